@@ -2,6 +2,7 @@
 
 pub module
 
+import ./heap/free_map { FreeMap }
 import ./heap/space { pieces_for }
 
 // The number of elements in a piece. An element takes eight bytes.
@@ -9,6 +10,38 @@ pub const piece_length = space.piece_length
 
 // A number of `pieces` and a number of `spine_entries`.
 pub type Space = space.Space
+
+// How many pieces or spine entries a heap can have, which is up to 2^31 - 1.
+pub type Capacity = space.Capacity
+
+// Refers to an array. Nothing ties it to one heap, so use it only with the heap that it came from.
+pub type Array { piece: u32, serial: Int }
+
+Array is Equal
+
+// An allocation was refused. `needed` is `space_needed` of its length.
+pub data OutOfSpace { needed: Space, free: Space }
+
+OutOfSpace is Shown {
+  fn text(self) -> Text { "the array needs {@needed}, but the heap has {@free} free" }
+}
+
+// Describes the array that starts at a piece.
+data Header {
+  // No two arrays ever share a serial number. It's 0 if no array starts here.
+  serial: Int = 0,
+  length: Size = 0,
+}
+
+pub type Heap {
+  pub readonly capacity: Space,
+  // The elements of all the pieces, end to end.
+  words: List<Int>,
+  // Every piece has one, so an allocation can't run out of headers.
+  headers: List<Header>,
+  free_pieces: FreeMap,
+  last_serial: Size = 0,
+}
 
 // The space that an array of this length takes. If this much is free, allocating it succeeds. An
 // array that turns out contiguous takes the same pieces, and no spine entries.
@@ -19,3 +52,54 @@ pub fn space_needed(length: Size) -> Space {
   pieces = pieces_for(length)
   Space { pieces, spine_entries: if pieces == 1 { 0 } else { pieces } }
 }
+
+// Makes an empty heap, and takes all the memory that it will ever use.
+pub fn Heap.new(pieces: Capacity) -> Heap {
+  Heap {
+    capacity: Space { pieces, spine_entries: 0 },
+    words: List.filled(pieces * piece_length, 0),
+    headers: List.filled(pieces, Header {}),
+    free_pieces: FreeMap.new(pieces),
+  }
+}
+
+pub fn Heap.free_space(self) -> Space { Space { pieces: @free_pieces.count, spine_entries: 0 } }
+
+// Allocates an array of zeros.
+pub fn Heap.allocate(edit self, length: Size) -> Array fails OutOfSpace {
+  needed = space_needed(length)
+  piece = @free_pieces.take_run(needed.pieces) else fail OutOfSpace { needed, free: @free_space() }
+  clear_pieces(edit @words, piece, needed.pieces)
+  @last_serial += 1
+  @headers[piece] = Header { serial: @last_serial, length }
+  Array { piece: u32(piece), serial: @last_serial }
+}
+
+fn clear_pieces(edit words: [Int], first: Size, count: Size) {
+  words[first * piece_length..][..count * piece_length].fill(0)
+}
+
+pub fn Heap.has(self, array: Array) -> Bool {
+  @headers.get(array.piece) is some(header) and header.serial == array.serial
+}
+
+pub fn Heap.length(self, array: Array) -> Size {
+  require @has(array)
+
+  @headers[array.piece].length
+}
+
+pub fn Heap.get(self, array: Array, index: Int) -> Int {
+  require @has(array), 0 <= index < @length(array)
+
+  @words[@address(array.piece, index)]
+}
+
+pub fn Heap.set(edit self, array: Array, index: Int, value: Int) {
+  require @has(array), 0 <= index < @length(array)
+
+  @words[@address(array.piece, index)] = value
+}
+
+// Where an element is in `words`, for the array that starts at the piece `first`.
+fn Heap.address(self, first: u32, index: Size) -> Int { Int(first) * piece_length + index }
