@@ -4,6 +4,7 @@ pub module
 
 import ./heap/free_map { FreeMap }
 import ./heap/space { pieces_for }
+import ./heap/spines { SpineArea }
 
 // The number of elements in a piece. An element takes eight bytes.
 pub const piece_length = space.piece_length
@@ -31,6 +32,9 @@ data Header {
   // No two arrays ever share a serial number. It's 0 if no array starts here.
   serial: Int = 0,
   length: Size = 0,
+  is_contiguous: Bool = true,
+  // Where its spine starts, unless it's contiguous.
+  spine: u32 = 0,
 }
 
 pub type Heap {
@@ -40,6 +44,7 @@ pub type Heap {
   // Every piece has one, so an allocation can't run out of headers.
   headers: List<Header>,
   free_pieces: FreeMap,
+  spines: SpineArea,
   last_serial: Size = 0,
 }
 
@@ -53,26 +58,48 @@ pub fn space_needed(length: Size) -> Space {
   Space { pieces, spine_entries: if pieces == 1 { 0 } else { pieces } }
 }
 
-// Makes an empty heap, and takes all the memory that it will ever use.
-pub fn Heap.new(pieces: Capacity) -> Heap {
+// Makes an empty heap, and takes all the memory that it will ever use. By default it has a spine
+// entry for each piece, and then spine space never runs out before the pieces do.
+pub fn Heap.new(pieces: Capacity, spine_entries: Capacity? = none) -> Heap {
+  entries = spine_entries else pieces
   Heap {
-    capacity: Space { pieces, spine_entries: 0 },
+    capacity: Space { pieces, spine_entries: entries },
     words: List.filled(pieces * piece_length, 0),
     headers: List.filled(pieces, Header {}),
     free_pieces: FreeMap.new(pieces),
+    spines: SpineArea.new(entries),
   }
 }
 
-pub fn Heap.free_space(self) -> Space { Space { pieces: @free_pieces.count, spine_entries: 0 } }
+pub fn Heap.free_space(self) -> Space {
+  Space { pieces: @free_pieces.count, spine_entries: @spines.free() }
+}
 
-// Allocates an array of zeros.
+// Allocates an array of zeros. It's contiguous if a long enough run of pieces is free.
 pub fn Heap.allocate(edit self, length: Size) -> Array fails OutOfSpace {
   needed = space_needed(length)
-  piece = @free_pieces.take_run(needed.pieces) else fail OutOfSpace { needed, free: @free_space() }
-  clear_pieces(edit @words, piece, needed.pieces)
+  free = @free_space()
+  if needed.pieces > free.pieces { fail OutOfSpace { needed, free } }
+
+  if @free_pieces.take_run(needed.pieces) is some(first) {
+    clear_pieces(edit @words, first, needed.pieces)
+    return @add_array(u32(first), Header { length })
+  }
+
+  if needed.spine_entries > free.spine_entries { fail OutOfSpace { needed, free } }
+
+  spine = @spines.add(needed.pieces, (edit pieces) => {
+    @free_pieces.take_scattered(edit pieces)
+    for piece in pieces { clear_pieces(edit @words, piece, 1) }
+  })
+
+  @add_array(@spines.piece(spine, 0), Header { length, is_contiguous: false, spine })
+}
+
+fn Heap.add_array(edit self, first: u32, header: Header) -> Array {
   @last_serial += 1
-  @headers[piece] = Header { serial: @last_serial, length }
-  Array { piece: u32(piece), serial: @last_serial }
+  @headers[first] = Header { ..header, serial: @last_serial }
+  Array { piece: first, serial: @last_serial }
 }
 
 fn clear_pieces(edit words: [Int], first: Size, count: Size) {
@@ -89,6 +116,12 @@ pub fn Heap.length(self, array: Array) -> Size {
   @headers[array.piece].length
 }
 
+pub fn Heap.is_contiguous(self, array: Array) -> Bool {
+  require @has(array)
+
+  @headers[array.piece].is_contiguous
+}
+
 pub fn Heap.get(self, array: Array, index: Int) -> Int {
   require @has(array), 0 <= index < @length(array)
 
@@ -102,4 +135,8 @@ pub fn Heap.set(edit self, array: Array, index: Int, value: Int) {
 }
 
 // Where an element is in `words`, for the array that starts at the piece `first`.
-fn Heap.address(self, first: u32, index: Size) -> Int { Int(first) * piece_length + index }
+fn Heap.address(self, first: u32, index: Size) -> Int {
+  header = @headers[first]
+  if header.is_contiguous { return Int(first) * piece_length + index }
+  Int(@spines.piece(header.spine, index / piece_length)) * piece_length + index % piece_length
+}

@@ -36,3 +36,43 @@ test "an array that's too long is refused, and nothing changes" {
   expect heap.allocate(length) fails OutOfSpace { .. }
   expect heap == before
 }
+
+// A heap in which just these pieces are free.
+fn heap_with_holes(pieces: Capacity, holes: [Int], spine_entries: Capacity? = none) -> Heap {
+  var heap = Heap.new(pieces, spine_entries)
+  heap.words.fill(-1)
+  _ = heap.free_pieces.take_run(pieces)
+  for piece in holes { heap.free_pieces.give_back(piece, 1) }
+  heap
+}
+
+test "one array can use all the free pieces, for every way of scattering them" {
+  for pattern in 1..256 {
+    holes = List.filled_by(8, piece => piece).filter(piece => ((pattern >> piece) & 1) == 1)
+    var heap = heap_with_holes(8, holes)
+    array = heap.allocate(holes.size * 32)
+    is_one_run = holes[holes.size - 1] - holes[0] == holes.size - 1
+    expect heap.is_contiguous(array) == is_one_run
+    expect heap.free_space().pieces == 0
+    expect heap.free_space().spine_entries == if is_one_run { 8 } else { 8 - holes.size }
+
+    for index in 0..holes.size * 32 { expect heap.get(array, index) == 0 }
+    heap.stamp(array)
+    heap.expect_stamped(array)
+    expect heap.words.count(word => word == -1) == (8 - holes.size) * 32
+  }
+}
+
+test "a full spine area refuses only an array that needs a spine" {
+  var heap = heap_with_holes(16, [0, 2, 4, 6, 8, 10, 14, 15], spine_entries: 3)
+  before = copy heap
+  expect heap.allocate(97) fails OutOfSpace {
+    needed: Space { pieces: 4, spine_entries: 4 },
+    free: Space { pieces: 8, spine_entries: 3 },
+  }
+
+  expect heap == before
+  expect not heap.is_contiguous(heap.allocate(96))
+  expect heap.free_space().spine_entries == 0
+  expect heap.is_contiguous(heap.allocate(64))
+}
