@@ -20,6 +20,9 @@ pub type Array { piece: u32, serial: Int }
 
 Array is Equal
 
+// An array's elements are all Ints, or all links. A link is another array, or none.
+pub type Kind = numbers | links
+
 // An allocation was refused. `needed` is `space_needed` of its length.
 pub data OutOfSpace { needed: Space, free: Space }
 
@@ -32,6 +35,7 @@ data Header {
   // No two arrays ever share a serial number. It's 0 if no array starts here.
   serial: Int = 0,
   length: Size = 0,
+  kind: Kind = :numbers,
   is_contiguous: Bool = true,
   // Where its spine starts, unless it's contiguous.
   spine: u32 = 0,
@@ -75,15 +79,16 @@ pub fn Heap.free_space(self) -> Space {
   Space { pieces: @free_pieces.count, spine_entries: @spines.free() }
 }
 
-// Allocates an array of zeros. It's contiguous if a long enough run of pieces is free.
-pub fn Heap.allocate(edit self, length: Size) -> Array fails OutOfSpace {
+// Allocates an array of zeros, or of links that are none. It's contiguous if a long enough run of
+// pieces is free.
+pub fn Heap.allocate(edit self, length: Size, kind: Kind = :numbers) -> Array fails OutOfSpace {
   needed = space_needed(length)
   free = @free_space()
   if needed.pieces > free.pieces { fail OutOfSpace { needed, free } }
 
   if @free_pieces.take_run(needed.pieces) is some(first) {
     clear_pieces(edit @words, first, needed.pieces)
-    return @add_array(u32(first), Header { length })
+    return @add_array(u32(first), Header { length, kind })
   }
 
   if needed.spine_entries > free.spine_entries { fail OutOfSpace { needed, free } }
@@ -93,7 +98,7 @@ pub fn Heap.allocate(edit self, length: Size) -> Array fails OutOfSpace {
     for piece in pieces { clear_pieces(edit @words, piece, 1) }
   })
 
-  @add_array(@spines.piece(spine, 0), Header { length, is_contiguous: false, spine })
+  @add_array(@spines.piece(spine, 0), Header { length, kind, is_contiguous: false, spine })
 }
 
 fn Heap.add_array(edit self, first: u32, header: Header) -> Array {
@@ -116,6 +121,12 @@ pub fn Heap.length(self, array: Array) -> Size {
   @headers[array.piece].length
 }
 
+pub fn Heap.kind(self, array: Array) -> Kind {
+  require @has(array)
+
+  @headers[array.piece].kind
+}
+
 pub fn Heap.is_contiguous(self, array: Array) -> Bool {
   require @has(array)
 
@@ -123,15 +134,40 @@ pub fn Heap.is_contiguous(self, array: Array) -> Bool {
 }
 
 pub fn Heap.get(self, array: Array, index: Int) -> Int {
-  require @has(array), 0 <= index < @length(array)
+  require @has(array), @kind(array) == :numbers, 0 <= index < @length(array)
 
   @words[@address(array.piece, index)]
 }
 
 pub fn Heap.set(edit self, array: Array, index: Int, value: Int) {
-  require @has(array), 0 <= index < @length(array)
+  require @has(array), @kind(array) == :numbers, 0 <= index < @length(array)
 
   @words[@address(array.piece, index)] = value
+}
+
+pub fn Heap.get_link(self, array: Array, index: Int) -> Array? {
+  require @has(array), @kind(array) == :links, 0 <= index < @length(array)
+
+  piece = try decode_link(@words[@address(array.piece, index)])
+  Array { piece, serial: @headers[piece].serial }
+}
+
+pub fn Heap.set_link(edit self, array: Array, index: Int, link: Array?) {
+  require @has(array), @kind(array) == :links, 0 <= index < @length(array)
+  require if link is some(target) { @has(target) }
+
+  @words[@address(array.piece, index)] = encode_link(link?.piece)
+}
+
+// A link is stored as its target's first piece plus one, so that a cleared word is none.
+fn encode_link(piece: u32?) -> Int {
+  claim decode_link(result) == piece
+
+  if piece is some(first) { Int(first) + 1 } else { 0 }
+}
+
+fn decode_link(word: Int) -> u32? {
+  if word == 0 { none } else { u32(word - 1) }
 }
 
 // Where an element is in `words`, for the array that starts at the piece `first`.

@@ -1,3 +1,6 @@
+import sim
+import tasks
+
 test space_needed {
   0      => Space { pieces: 1, spine_entries: 0 }
   32     => Space { pieces: 1, spine_entries: 0 }
@@ -75,4 +78,39 @@ test "a full spine area refuses only an array that needs a spine" {
   expect not heap.is_contiguous(heap.allocate(96))
   expect heap.free_space().spine_entries == 0
   expect heap.is_contiguous(heap.allocate(64))
+}
+
+test "links start as none, and can lead to any array" {
+  var heap = heap_with_holes(8, [0, 2, 4])
+  numbers = heap.allocate(1)
+  links = heap.allocate(40, :links)
+  for index in 0..40 { expect heap.get_link(links, index) is none }
+  heap.set_link(links, 0, links)
+  heap.set_link(links, 39, numbers)
+  expect heap.get_link(links, 0) == links and heap.get_link(links, 39) == numbers
+  heap.set_link(links, 39, none)
+  expect heap.get_link(links, 39) is none
+}
+
+test "a bad index, kind or handle panics, and doesn't reach another array" {
+  sim.allow_panics(1)
+  misuse = each(0..10)
+  expect tasks.isolated(() => {
+    var heap = Heap.new(4)
+    links = heap.allocate(5, :links)
+    numbers = heap.allocate(5)
+    stale = Array { ..numbers, serial: 99 }
+    match misuse {
+      0 => _ = heap.get(numbers, 5)
+      1 => heap.set(numbers, -1, 7)
+      2 => _ = heap.get_link(links, 5)
+      3 => heap.set_link(links, 32, none)
+      4 => _ = heap.get(links, 0)
+      5 => heap.set(links, 0, 7)
+      6 => _ = heap.get_link(numbers, 0)
+      7 => heap.set_link(numbers, 0, links)
+      8 => heap.set(stale, 0, 7)
+      else => heap.set_link(links, 0, stale)
+    }
+  }) fails tasks.StopReport { .. }
 }
