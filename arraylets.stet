@@ -2,6 +2,9 @@
 
 pub module
 
+part collector
+
+import ./heap/bits { word_bits }
 import ./heap/free_map { FreeMap }
 import ./heap/space { pieces_for }
 import ./heap/spines { SpineArea }
@@ -15,7 +18,8 @@ pub type Space = space.Space
 // How many pieces or spine entries a heap can have, which is up to 2^31 - 1.
 pub type Capacity = space.Capacity
 
-// Refers to an array. Nothing ties it to one heap, so use it only with the heap that it came from.
+// Refers to an array, but doesn't keep it alive. Nothing ties it to one heap, so use it only with
+// the heap that it came from.
 pub type Array { piece: u32, serial: Int }
 
 Array is Equal
@@ -35,7 +39,9 @@ data Header {
   // No two arrays ever share a serial number. It's 0 if no array starts here.
   serial: Int = 0,
   length: Size = 0,
+  holds: Size = 0,
   kind: Kind = :numbers,
+  mark: Bool = false,
   is_contiguous: Bool = true,
   // Where its spine starts, unless it's contiguous.
   spine: u32 = 0,
@@ -47,8 +53,11 @@ pub type Heap {
   words: List<Int>,
   // Every piece has one, so an allocation can't run out of headers.
   headers: List<Header>,
+  // A bit for each piece, which is set if an array starts there.
+  first_pieces: List<u64>,
   free_pieces: FreeMap,
   spines: SpineArea,
+  collector: Collector,
   last_serial: Size = 0,
 }
 
@@ -70,8 +79,10 @@ pub fn Heap.new(pieces: Capacity, spine_entries: Capacity? = none) -> Heap {
     capacity: Space { pieces, spine_entries: entries },
     words: List.filled(pieces * piece_length, 0),
     headers: List.filled(pieces, Header {}),
+    first_pieces: List.filled(pieces.ceil_div(word_bits), u64(0)),
     free_pieces: FreeMap.new(pieces),
     spines: SpineArea.new(entries),
+    collector: Collector { unscanned: List.filled(pieces, u32(0)) },
   }
 }
 
@@ -81,6 +92,9 @@ pub fn Heap.free_space(self) -> Space {
 
 // Allocates an array of zeros, or of links that are none. It's contiguous if a long enough run of
 // pieces is free.
+//
+// The array starts with one hold, so `release` it once it's linked to or no longer needed. This
+// never collects, so after a failure it may be worth calling `collect` and asking again.
 pub fn Heap.allocate(edit self, length: Size, kind: Kind = :numbers) -> Array fails OutOfSpace {
   needed = space_needed(length)
   free = @free_space()
@@ -103,16 +117,46 @@ pub fn Heap.allocate(edit self, length: Size, kind: Kind = :numbers) -> Array fa
 
 fn Heap.add_array(edit self, first: u32, header: Header) -> Array {
   @last_serial += 1
-  @headers[first] = Header { ..header, serial: @last_serial }
+  @headers[first] = Header { ..header, serial: @last_serial, holds: 1, mark: @collector.mark }
+  @first_pieces[first / word_bits] |= u64(1) << (first % word_bits)
   Array { piece: first, serial: @last_serial }
+}
+
+fn Heap.remove_array(edit self, first: u32) {
+  @headers[first] = Header {}
+  @first_pieces[first / word_bits] &= ~(u64(1) << (first % word_bits))
 }
 
 fn clear_pieces(edit words: [Int], first: Size, count: Size) {
   words[first * piece_length..][..count * piece_length].fill(0)
 }
 
+// Whether the array is still alive. Once it has been collected this is false for good, even if its
+// pieces are reused.
 pub fn Heap.has(self, array: Array) -> Bool {
-  @headers.get(array.piece) is some(header) and header.serial == array.serial
+  header = @headers.get(array.piece) else return false
+  header.serial == array.serial and not @collector.is_dead(header)
+}
+
+// Keeps an array alive, with all that its links lead to, until a matching `release`.
+pub fn Heap.hold(edit self, array: Array) {
+  require @has(array)
+
+  @headers[array.piece].holds += 1
+  @keep(array.piece)
+}
+
+// Gives up one hold. Any later step may collect an array that no held array leads to.
+pub fn Heap.release(edit self, array: Array) {
+  require @has(array), @is_held(array)
+
+  @headers[array.piece].holds -= 1
+}
+
+pub fn Heap.is_held(self, array: Array) -> Bool {
+  require @has(array)
+
+  @headers[array.piece].holds > 0
 }
 
 pub fn Heap.length(self, array: Array) -> Size {
@@ -156,6 +200,7 @@ pub fn Heap.set_link(edit self, array: Array, index: Int, link: Array?) {
   require @has(array), @kind(array) == :links, 0 <= index < @length(array)
   require if link is some(target) { @has(target) }
 
+  if link is some(target) { @keep(target.piece) }
   @words[@address(array.piece, index)] = encode_link(link?.piece)
 }
 

@@ -94,12 +94,15 @@ test "links start as none, and can lead to any array" {
 
 test "a bad index, kind or handle panics, and doesn't reach another array" {
   sim.allow_panics(1)
-  misuse = each(0..10)
+  misuse = each(0..12)
   expect tasks.isolated(() => {
     var heap = Heap.new(4)
     links = heap.allocate(5, :links)
     numbers = heap.allocate(5)
-    stale = Array { ..numbers, serial: 99 }
+    stale = heap.allocate(5)
+    heap.release(stale)
+    heap.collect()
+    _ = heap.allocate(5)
     match misuse {
       0 => _ = heap.get(numbers, 5)
       1 => heap.set(numbers, -1, 7)
@@ -110,7 +113,9 @@ test "a bad index, kind or handle panics, and doesn't reach another array" {
       6 => _ = heap.get_link(numbers, 0)
       7 => heap.set_link(numbers, 0, links)
       8 => heap.set(stale, 0, 7)
-      else => heap.set_link(links, 0, stale)
+      9 => heap.set_link(links, 0, stale)
+      10 => heap.hold(stale)
+      else => for _ in 0..2 { heap.release(numbers) }
     }
   }) fails tasks.StopReport { .. }
 }

@@ -1,0 +1,155 @@
+// The incremental collector. A cycle marks the arrays that can be reached, and then sweeps.
+//
+// While it marks, an array that's allocated, held or stored in a link is marked at once. So nothing
+// that the collector has already passed can lead to an unmarked array. When marking ends, all the
+// unmarked arrays die together, though the sweep frees their pieces later.
+
+part of arraylets
+
+pub type Phase = idle | marking | sweeping
+
+type Collector {
+  phase: Phase = :idle,
+  // An array is marked if its header's mark equals this, so flipping it unmarks them all.
+  mark: Bool = false,
+  // Each phase walks over the arrays once, and has passed those that start before this piece.
+  cursor: Size = 0,
+  // A stack of marked arrays whose links haven't been followed. It has room for every array.
+  unscanned: List<u32>,
+  unscanned_count: Size = 0,
+  job: Job = Job {},
+}
+
+type Task = scan_links | free_pieces
+
+// Work on one array, which can stop after any of its `size` links or pieces.
+data Job {
+  task: Task = :scan_links,
+  first: u32 = 0,
+  // This is a copy, since a dead array's first piece may be reused before its last is freed.
+  header: Header = Header {},
+  size: Size = 0,
+  done: Size = 0,
+}
+
+pub fn Heap.phase(self) -> Phase { @collector.phase }
+
+// Does at most `budget` units of collection, and returns true if that ended a cycle. If no cycle is
+// under way, it starts one. A unit visits one array, passes up to 64 pieces that start none,
+// follows one link or frees one piece.
+pub fn Heap.step(edit self, budget: Size) -> Bool {
+  var left = budget
+  while left > 0 {
+    units = min(left, @collector.job.size - @collector.job.done)
+    if units > 0 {
+      @continue_job(units)
+      left -= units
+      continue
+    }
+
+    left -= 1
+    match @collector.phase {
+      :idle => @start_marking()
+      :marking => @mark_next()
+      :sweeping => @sweep_next()
+    }
+
+    if @collector.phase == :idle { return true }
+  }
+
+  false
+}
+
+// Reclaims every array that can't be reached, in one pause.
+pub fn Heap.collect(edit self) {
+  // A cycle that's under way may have marked arrays that have been dropped since.
+  if @collector.phase != :idle { @finish_cycle() }
+  @finish_cycle()
+}
+
+fn Heap.finish_cycle(edit self) {
+  while not @step(1 << 56) {}
+}
+
+fn Collector.is_dead(self, header: Header) -> Bool { @phase == :sweeping and header.mark != @mark }
+
+fn Heap.start_marking(edit self) {
+  @collector.phase = :marking
+  @collector.mark = not @collector.mark
+  @collector.cursor = 0
+}
+
+// Makes sure that an array outlives the marking that's under way, if any is.
+fn Heap.keep(edit self, first: u32) {
+  if @collector.phase != :marking { return }
+  edit header = @headers[first]
+  if header.mark == @collector.mark { return }
+
+  header.mark = @collector.mark
+  if header.kind == :links {
+    @collector.unscanned[@collector.unscanned_count] = first
+    @collector.unscanned_count += 1
+  }
+}
+
+fn Heap.mark_next(edit self) {
+  if @collector.unscanned_count > 0 {
+    @collector.unscanned_count -= 1
+    first = @collector.unscanned[@collector.unscanned_count]
+    header = @headers[first]
+    @collector.job = Job { task: :scan_links, first, header, size: header.length }
+  } else if @collector.cursor >= @capacity.pieces {
+    @start_sweeping()
+  } else if @next_array() is some(first) and @headers[first].holds > 0 {
+    @keep(first)
+  }
+}
+
+fn Heap.start_sweeping(edit self) {
+  @collector.phase = :sweeping
+  @collector.cursor = 0
+}
+
+fn Heap.sweep_next(edit self) {
+  if @collector.cursor >= @capacity.pieces {
+    @collector.phase = :idle
+    return
+  }
+
+  first = @next_array() else return
+  header = @headers[first]
+  size = pieces_for(header.length)
+  if @collector.is_dead(header) {
+    @collector.job = Job { task: :free_pieces, first, header, size }
+    @remove_array(first)
+  }
+}
+
+// Moves the cursor past the next array's first piece, or else to the next word of the bitmap.
+fn Heap.next_array(edit self) -> u32? {
+  cursor = @collector.cursor
+  ahead = @first_pieces[cursor / word_bits] >> (cursor % word_bits)
+  if ahead == 0 {
+    @collector.cursor = (cursor / word_bits + 1) * word_bits
+    return none
+  }
+
+  first = cursor + ahead.trailing_zeros()
+  @collector.cursor = first + 1
+  u32(first)
+}
+
+fn Heap.continue_job(edit self, units: Size) {
+  job = @collector.job
+  end = job.done + units
+  @collector.job.done = end
+  match job.task {
+    :scan_links => for index in job.done..end {
+      if decode_link(@words[@address(job.first, index)]) is some(target) { @keep(target) }
+    }
+    :free_pieces if job.header.is_contiguous => @free_pieces.give_back(job.first + job.done, units)
+    :free_pieces => for position in job.done..end {
+      @free_pieces.give_back(@spines.piece(job.header.spine, position), 1)
+    }
+  }
+}

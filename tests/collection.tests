@@ -1,0 +1,88 @@
+import arraylets { Heap }
+
+fn finish_cycle(edit heap: Heap) {
+  while heap.phase() != :idle { _ = heap.step(1) }
+}
+
+test "a ring of arrays lives while one is held, and no longer" {
+  var heap = Heap.new(8)
+  ring = [1, 40, 70].map(length => heap.allocate(length, :links))
+  for at, array in ring {
+    heap.set_link(array, heap.length(array) - 1, ring[(at + 1) % 3])
+  }
+
+  heap.hold(ring[2])
+  for array in ring { heap.release(array) }
+  heap.collect()
+  expect ring.all(array => heap.has(array))
+
+  heap.release(ring[2])
+  heap.collect()
+  expect not ring.any(array => heap.has(array))
+  expect heap.free_space() == heap.capacity
+}
+
+test "a reused piece is cleared, and its old handle stays dead" {
+  var heap = Heap.new(1)
+  earlier = heap.allocate(32)
+  heap.set(earlier, 31, 7)
+  heap.release(earlier)
+  heap.collect()
+  later = heap.allocate(32)
+  expect heap.get(later, 31) == 0 and not heap.has(earlier)
+}
+
+test "an array survives when its only link moves, at any point in a cycle" {
+  var heap = Heap.new(3)
+  parents = [1, 1].map(length => heap.allocate(length, :links))
+  child = heap.allocate(1)
+  from = each(0, 1)
+  heap.set_link(parents[from], 0, child)
+  heap.release(child)
+
+  _ = heap.step(each(0..16))
+  if each(true, false) { heap.set_link(parents[1 - from], 0, child) } else { heap.hold(child) }
+  heap.set_link(parents[from], 0, none)
+  finish_cycle(edit heap)
+  expect heap.has(child)
+}
+
+test "a dropped array is either gone or can be held again, with all that it links to" {
+  var heap = Heap.new(2)
+  child = heap.allocate(1)
+  parent = heap.allocate(1, :links)
+  heap.set_link(parent, 0, child)
+  heap.release(child)
+  heap.release(parent)
+
+  _ = heap.step(each(0..12))
+  was_in_time = heap.has(parent)
+  if was_in_time { heap.hold(parent) }
+  finish_cycle(edit heap)
+  expect heap.has(parent) == was_in_time and heap.has(child) == was_in_time
+}
+
+test "a dead array's first piece can be reused while the rest are still being freed" {
+  var heap = Heap.new(4)
+  heap.release(heap.allocate(128))
+  while heap.free_space().pieces == 0 { _ = heap.step(1) }
+  expect heap.free_space().pieces == 1
+  newcomer = heap.allocate(1)
+  finish_cycle(edit heap)
+  expect heap.has(newcomer) and heap.free_space().pieces == 3
+}
+
+test "collect reclaims an array that the cycle under way has already marked" {
+  var heap = Heap.new(1)
+  array = heap.allocate(1)
+  _ = heap.step(each(0..6))
+  heap.release(array)
+  heap.collect()
+  expect not heap.has(array)
+}
+
+test "a heap with no pieces can be collected" {
+  var heap = Heap.new(0)
+  expect not heap.step(0) and heap.phase() == :idle
+  expect heap.step(3)
+}
