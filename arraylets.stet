@@ -112,6 +112,7 @@ pub fn Heap.allocate(edit self, length: Size, kind: Kind = :numbers) -> Array fa
     for piece in pieces { clear_pieces(edit @words, piece, 1) }
   })
 
+  @collector.marked_spine_entries += needed.spine_entries
   @add_array(@spines.piece(spine, 0), Header { length, kind, is_contiguous: false, spine })
 }
 

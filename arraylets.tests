@@ -119,3 +119,43 @@ test "a bad index, kind or handle panics, and doesn't reach another array" {
     }
   }) fails tasks.StopReport { .. }
 }
+
+// Steps until just this many entries of a spine have been copied.
+fn Heap.step_into_copy(edit self, copied: Size) {
+  while not (@collector.job.task is :copy_spine_to(_) and @collector.job.done == copied) {
+    expect not @step(1)
+  }
+}
+
+test "reads and writes are right at every point in a spine's copy" {
+  var heap = heap_with_holes(12, [1, 3, 5, 7, 9, 11])
+  array = heap.allocate(190)
+  heap.stamp(array)
+  heap.step_into_copy(each(0..=6))
+  heap.expect_stamped(array)
+
+  for index in 0..190 { heap.set(array, index, -index) }
+  words = copy heap.words
+  heap.collect()
+  for index in 0..190 { expect heap.get(array, index) == -index }
+  expect heap.words == words
+}
+
+test "a dead spine's space can be used while a live one is half copied" {
+  var heap = heap_with_holes(20, List.filled_by(10, n => 2 * n), spine_entries: 6)
+  heap.release(heap.allocate(64))
+  survivor = heap.allocate(128)
+  heap.stamp(survivor)
+  expect heap.allocate(64) fails OutOfSpace { .. }
+
+  heap.step_into_copy(2)
+  expect heap.allocate(65) fails OutOfSpace { .. }
+  newcomer = heap.allocate(64)
+  heap.stamp(newcomer)
+  for _ in 0..3 {
+    heap.finish_cycle()
+    heap.expect_stamped(survivor)
+    heap.expect_stamped(newcomer)
+    expect heap.free_space().spine_entries == 0
+  }
+}

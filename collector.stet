@@ -1,4 +1,5 @@
-// The incremental collector. A cycle marks the arrays that can be reached, and then sweeps.
+// The incremental collector. A cycle marks the arrays that can be reached, and then sweeps. The
+// sweep frees the pieces of each dead array, and copies the spine of each live one.
 //
 // While it marks, an array that's allocated, held or stored in a link is marked at once. So nothing
 // that the collector has already passed can lead to an unmarked array. When marking ends, all the
@@ -17,12 +18,14 @@ type Collector {
   // A stack of marked arrays whose links haven't been followed. It has room for every array.
   unscanned: List<u32>,
   unscanned_count: Size = 0,
+  // The total size of the marked arrays' spines.
+  marked_spine_entries: Size = 0,
   job: Job = Job {},
 }
 
-type Task = scan_links | free_pieces
+type Task = scan_links | free_pieces | copy_spine_to(u32)
 
-// Work on one array, which can stop after any of its `size` links or pieces.
+// Work on one array, which can stop after any of its `size` links, pieces or spine entries.
 data Job {
   task: Task = :scan_links,
   first: u32 = 0,
@@ -36,7 +39,7 @@ pub fn Heap.phase(self) -> Phase { @collector.phase }
 
 // Does at most `budget` units of collection, and returns true if that ended a cycle. If no cycle is
 // under way, it starts one. A unit visits one array, passes up to 64 pieces that start none,
-// follows one link or frees one piece.
+// follows one link, frees one piece or copies one spine entry.
 pub fn Heap.step(edit self, budget: Size) -> Bool {
   var left = budget
   while left > 0 {
@@ -76,6 +79,7 @@ fn Collector.is_dead(self, header: Header) -> Bool { @phase == :sweeping and hea
 fn Heap.start_marking(edit self) {
   @collector.phase = :marking
   @collector.mark = not @collector.mark
+  @collector.marked_spine_entries = 0
   @collector.cursor = 0
 }
 
@@ -86,6 +90,7 @@ fn Heap.keep(edit self, first: u32) {
   if header.mark == @collector.mark { return }
 
   header.mark = @collector.mark
+  if not header.is_contiguous { @collector.marked_spine_entries += pieces_for(header.length) }
   if header.kind == :links {
     @collector.unscanned[@collector.unscanned_count] = first
     @collector.unscanned_count += 1
@@ -106,6 +111,7 @@ fn Heap.mark_next(edit self) {
 }
 
 fn Heap.start_sweeping(edit self) {
+  @spines.swap_halves(@collector.marked_spine_entries)
   @collector.phase = :sweeping
   @collector.cursor = 0
 }
@@ -122,6 +128,8 @@ fn Heap.sweep_next(edit self) {
   if @collector.is_dead(header) {
     @collector.job = Job { task: :free_pieces, first, header, size }
     @remove_array(first)
+  } else if not header.is_contiguous and @spines.is_in_old_half(header.spine) {
+    @collector.job = Job { task: :copy_spine_to(@spines.place_survivor(size)), first, header, size }
   }
 }
 
@@ -150,6 +158,10 @@ fn Heap.continue_job(edit self, units: Size) {
     :free_pieces if job.header.is_contiguous => @free_pieces.give_back(job.first + job.done, units)
     :free_pieces => for position in job.done..end {
       @free_pieces.give_back(@spines.piece(job.header.spine, position), 1)
+    }
+    :copy_spine_to(spine) => {
+      @spines.copy_entries(job.header.spine + job.done, spine + job.done, units)
+      if end == job.size { @headers[job.first].spine = spine }
     }
   }
 }

@@ -1,27 +1,64 @@
-// The area that holds spines. A spine lists an array's pieces in order.
+// The area that holds spines. A spine lists an array's pieces in order, and never changes.
+//
+// The area has two halves, and spines are added to the current one. In each cycle the halves swap,
+// and the surviving spines are copied over and packed together, so the free space is always one
+// run. A copy doesn't disturb its original, which readers go on using until the copy is complete.
 
 import ./space { Capacity }
 
 pub type SpineArea {
+  // The size of each half.
+  capacity: Capacity,
   entries: List<u32>,
-  // Where the next spine goes.
-  top: Size,
+  // Where the current half starts, and how much of it is filled.
+  start: Size = 0,
+  used: Size = 0,
+  // Room in the current half that's set aside for survivors whose copy hasn't begun.
+  reserved: Size = 0,
 }
 
 pub fn SpineArea.new(capacity: Capacity) -> SpineArea {
-  SpineArea { entries: List.filled(capacity, u32(0)), top: 0 }
+  SpineArea { capacity, entries: List.filled(2 * capacity, u32(0)) }
 }
 
-pub fn SpineArea.free(self) -> Size { @entries.size - @top }
+pub fn SpineArea.free(self) -> Size { @capacity - @used - @reserved }
 
 // Adds a spine whose entries are written by `fill`, and returns where it starts.
 pub fn SpineArea.add(edit self, size: Size, fill: fn(edit [u32])) -> u32 {
   require size <= @free()
 
-  spine = @top
-  @top += size
+  spine = @start + @used
+  @used += size
   fill(edit @entries[spine..spine + size])
   u32(spine)
 }
 
 pub fn SpineArea.piece(self, spine: u32, position: Size) -> u32 { @entries[spine + position] }
+
+// Abandons all the spines, apart from `surviving` entries that have to be copied before the next
+// swap. The space of the others is free at once.
+pub fn SpineArea.swap_halves(edit self, surviving: Size) {
+  require @reserved == 0, surviving <= @used
+
+  @start = @capacity - @start
+  @used = 0
+  @reserved = surviving
+}
+
+pub fn SpineArea.is_in_old_half(self, spine: u32) -> Bool {
+  not @start <= spine < @start + @capacity
+}
+
+// Returns the place to which a surviving spine is to be copied.
+pub fn SpineArea.place_survivor(edit self, size: Size) -> u32 {
+  require size <= @reserved
+
+  spine = @start + @used
+  @used += size
+  @reserved -= size
+  u32(spine)
+}
+
+pub fn SpineArea.copy_entries(edit self, from: Size, to: Size, count: Size) {
+  @entries.copy_items(from, to, count)
+}
