@@ -1,0 +1,158 @@
+// Runs random programs on a heap and on a plain model, in which an array is a list and nothing is
+// ever reused. The model takes its numbers from README.md, and calls nothing of the package's.
+
+import arraylets { Array, Heap, Kind }
+import random
+
+// A link is its target's position in `World.arrays` plus one, or 0 for none.
+data ModelArray { handle: Array, kind: Kind, elements: List<Int>, holds: Int, has_spine: Bool }
+
+fn pieces_in(length: Int) -> Int {
+  if length == 0 { 1 } else { (length + 31) / 32 }
+}
+
+data World {
+  heap: Heap,
+  rng: random.Rng,
+  arrays: List<ModelArray> = [],
+  // The arrays that the heap still has, which may include some that can't be reached.
+  alive: List<Int> = [],
+  // The most work that the cycle under way may still take.
+  units_left: Int = 0,
+}
+
+fn World.reachable(self) -> Set<Int> {
+  var pending = @alive.filter(id => @arrays[id].holds > 0), found = Set<Int>()
+  while pending.pop() is some(id) {
+    if found.has(id) { continue }
+    found.add(id)
+    if @arrays[id].kind == :links {
+      for link in @arrays[id].elements {
+        if link != 0 { pending.push(link - 1) }
+      }
+    }
+  }
+
+  found
+}
+
+fn World.allocate(edit self) {
+  length = @rng.below(if @rng.below(3) == 0 { 260 } else { 40 })
+  kind = if @rng.below(2) == 0 { Kind.numbers } else { Kind.links }
+  pieces = pieces_in(length)
+  before = @heap.free_space()
+  handle = @heap.allocate(length, kind) catch _ {
+    expect pieces > before.pieces or (pieces > 1 and pieces > before.spine_entries)
+    expect @heap.free_space() == before
+    return
+  }
+
+  has_spine = not @heap.is_contiguous(handle)
+  after = @heap.free_space()
+  expect before.pieces - after.pieces == pieces
+  expect before.spine_entries - after.spine_entries == if has_spine { pieces } else { 0 }
+  @alive.push(@arrays.size)
+  @arrays.push(ModelArray { handle, kind, elements: List.filled(length, 0), holds: 1, has_spine })
+}
+
+fn World.expect_element(self, id: Int, index: Int) {
+  array = @arrays[id]
+  element = array.elements[index]
+  match array.kind {
+    :numbers => expect @heap.get(array.handle, index) == element
+    :links => expect @heap.get_link(array.handle, index) == @arrays.get(element - 1)?.handle
+  }
+}
+
+fn World.overwrite(edit self, id: Int) {
+  handle = @arrays[id].handle
+  length = @arrays[id].elements.size
+  if length == 0 { return }
+
+  // Favoring one index makes links replace each other.
+  index = if @rng.below(2) == 0 { length - 1 } else { @rng.below(length) }
+  @expect_element(id, index)
+  if @arrays[id].kind == :numbers {
+    value = @rng.below(2000) - 1000
+    @heap.set(handle, index, value)
+    @arrays[id].elements[index] = value
+  } else {
+    link = if @rng.below(3) == 0 { 0 } else { @alive[@rng.below(@alive.size)] + 1 }
+    @heap.set_link(handle, index, @arrays.get(link - 1)?.handle)
+    @arrays[id].elements[index] = link
+  }
+}
+
+fn World.note_deaths(edit self) {
+  if @alive.all(id => @heap.has(@arrays[id].handle)) { return }
+  for id in @reachable() { expect @heap.has(@arrays[id].handle) }
+  @alive.retain(id => @heap.has(@arrays[id].handle))
+}
+
+fn World.step(edit self, budget: Size) {
+  if @heap.phase() == :idle {
+    links = @alive.sum(id => if @arrays[id].kind == :links { @arrays[id].elements.size } else { 0 })
+    @units_left = 4 * @heap.capacity.pieces + links + 3
+  }
+
+  before = @heap.free_space().pieces
+  has_ended = @heap.step(budget)
+  @units_left -= budget
+  expect has_ended or @units_left > 0
+  expect before <= @heap.free_space().pieces <= before + budget
+  @note_deaths()
+}
+
+fn World.act(edit self, budget: Size) {
+  if @alive.is_empty() { return @allocate() }
+  id = @alive[@rng.below(@alive.size)]
+  match @rng.below(20) {
+    0..=2 => @allocate()
+    3..=7 => @overwrite(id)
+    8 => {
+      @heap.hold(@arrays[id].handle)
+      @arrays[id].holds += 1
+    }
+    9..=14 => if @arrays[id].holds > 0 {
+      @heap.release(@arrays[id].handle)
+      @arrays[id].holds -= 1
+    }
+    else => @step(budget)
+  }
+}
+
+// After a full collection, the heap has exactly what can be reached, and all other space is free.
+fn World.collect_and_compare(edit self) {
+  @heap.collect()
+  reachable = @reachable()
+  @note_deaths()
+  var pieces = 0, spine_entries = 0
+  for id, array in @arrays {
+    expect @heap.has(array.handle) == reachable.has(id)
+    if not reachable.has(id) { continue }
+    for index in 0..array.elements.size { @expect_element(id, index) }
+    pieces += pieces_in(array.elements.size)
+    if array.has_spine { spine_entries += pieces_in(array.elements.size) }
+  }
+
+  expect @heap.free_space().pieces == @heap.capacity.pieces - pieces
+  expect @heap.free_space().spine_entries == @heap.capacity.spine_entries - spine_entries
+}
+
+fn run_program(pieces: Size, spine_entries: Size, budget: Size, seed: u64) {
+  var world = World { heap: Heap.new(pieces, spine_entries), rng: random.new(seed) }
+  for _ in 0..3 {
+    for _ in 0..700 { world.act(budget) }
+    world.collect_and_compare()
+  }
+}
+
+type Budget = Int where 1 <= it <= 100
+
+test "a heap agrees with the model" (pieces: u8, spine_entries: u8, budget: Budget, seed: u64) {
+  run_program(pieces, spine_entries, budget, seed)
+}
+
+test "a crowded heap agrees with the model" {
+  run_program(each(24, 70), each(6, 70), each(3, 40), u64(each(0..8)))
+}
