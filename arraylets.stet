@@ -190,6 +190,24 @@ pub fn Heap.set(edit self, array: Array, index: Int, value: Int) {
   @words[@address(array.piece, index)] = value
 }
 
+// The whole array, to read or edit in place, or none if it isn't contiguous.
+pub fn Heap.as_slice(self, array: Array) -> edit [Int]? {
+  require @has(array), @kind(array) == :numbers
+
+  if not @is_contiguous(array) { return none }
+  @words[@address(array.piece, 0)..][..@length(array)]
+}
+
+// The elements from `index` to the end of its piece, or to the end of the array if it's contiguous.
+// They can be read or edited in place, which is the fastest way through an array of either layout.
+pub fn Heap.slice_from(self, array: Array, index: Int) -> edit [Int] {
+  require @has(array), @kind(array) == :numbers, 0 <= index < @length(array)
+
+  rest = @length(array) - index
+  size = if @is_contiguous(array) { rest } else { min(rest, piece_length - index % piece_length) }
+  @words[@address(array.piece, index)..][..size]
+}
+
 pub fn Heap.get_link(self, array: Array, index: Int) -> Array? {
   require @has(array), @kind(array) == :links, 0 <= index < @length(array)
 

@@ -159,3 +159,28 @@ test "a dead spine's space can be used while a live one is half copied" {
     expect heap.free_space().spine_entries == 0
   }
 }
+
+test "only a contiguous array is lent as one slice" {
+  var heap = heap_with_holes(9, [0, 2, 3, 5, 7])
+  whole = heap.allocate(50)
+  if edit heap.as_slice(whole) is some(elements) { elements.fill(7) }
+  expect heap.get(whole, 0) == 7 and heap.get(whole, 49) == 7
+  expect heap.words.count(word => word == 7) == 50
+  expect heap.as_slice(heap.allocate(50)) is none
+  expect heap.as_slice(heap.allocate(0))?.size == 0
+}
+
+test "a slice runs to the end of its piece, or of a contiguous array" {
+  second_hole = each(2, 3)
+  var heap = heap_with_holes(4, [1, second_hole])
+  array = heap.allocate(50)
+  heap.stamp(array)
+  for index in 0..50 {
+    slice = heap.slice_from(array, index)
+    expect index + slice.size == if second_hole == 3 and index < 32 { 32 } else { 50 }
+    for offset, element in slice { expect element == heap.get(array, index + offset) }
+  }
+
+  heap.slice_from(array, 40).fill(7)
+  expect heap.get(array, 49) == 7
+}
