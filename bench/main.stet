@@ -1,0 +1,107 @@
+// Times a heap of a million pieces (256 MiB of elements), with a List beside it for comparison.
+
+import arraylets { Array, Heap, piece_length }
+import random
+
+const pieces = 1 << 20
+
+// Prints the time that `work` takes for each of its items. Its result is printed too, so that the
+// compiler can't leave the work out.
+fn time(name: Str, items: Int, work: fn() -> Int) {
+  start = Clock.monotonic()
+  checksum = work()
+  nanoseconds = (Clock.monotonic() - start).float_seconds() * 1e9 / F64(items)
+  Console.print("{name.pad_end(44)}{nanoseconds.to_fixed(2).pad_start(8)} ns  ({checksum})")
+}
+
+fn allocate(edit heap: Heap, length: Size) -> Array {
+  heap.allocate(length) catch _ { panic("the benchmark leaves enough room") }
+}
+
+// A heap in which every other piece is free.
+fn checkered_heap() -> Heap {
+  var heap = Heap.new(pieces)
+  for piece in 0..pieces {
+    array = allocate(edit heap, 1)
+    if piece % 2 == 0 { heap.release(array) }
+  }
+
+  heap.collect()
+  heap
+}
+
+// The array fits in the cache, so that these time the steps of an access and not the memory.
+const access_length = 1 << 14
+const accesses = 1 << 26
+
+fn scrambled(n: Int) -> Int { n * 40_503 % access_length }
+
+fn time_access(layout: Str, edit heap: Heap) {
+  array = allocate(edit heap, access_length)
+  time("set, {layout}", accesses, () => {
+    for n in 0..accesses { heap.set(array, scrambled(n), n) }
+    heap.get(array, 1)
+  })
+
+  time("get, {layout}", accesses, () => {
+    var total = 0
+    for n in 0..accesses { total += heap.get(array, scrambled(n)) }
+    total
+  })
+}
+
+fn time_list() {
+  var list = List.filled(access_length, 0)
+  time("set, List", accesses, () => {
+    for n in 0..accesses { list[scrambled(n)] = n }
+    list[1]
+  })
+
+  time("get, List", accesses, () => {
+    var total = 0
+    for n in 0..accesses { total += list[scrambled(n)] }
+    total
+  })
+}
+
+// Replaces random arrays of up to `max_pieces` pieces, in a heap that's about a quarter live.
+fn time_turnover(max_pieces: Int) {
+  var heap = Heap.new(pieces), rng = random.new(1)
+  var held = List.filled_by(pieces / 2 / (max_pieces + 1), _ => allocate(edit heap, 1))
+  rounds = 4_000_000
+  time("allocate and collect, up to {max_pieces.with_noun("piece", "pieces")}", rounds, () => {
+    var cycles = 0
+    for _ in 0..rounds {
+      slot = rng.below(held.size)
+      heap.release(held[slot])
+      held[slot] = allocate(edit heap, 1 + rng.below(max_pieces * piece_length))
+      cycles += Int(heap.step(8 * (max_pieces + 1)))
+    }
+
+    cycles
+  })
+}
+
+fn time_longest_array(edit heap: Heap) {
+  size = heap.free_space().pieces
+  time("allocate a long scattered array, per piece", size, () => {
+    heap.release(allocate(edit heap, size * piece_length))
+    size
+  })
+
+  time("collect it, per piece of the heap", pieces, () => {
+    heap.collect()
+    heap.free_space().pieces
+  })
+}
+
+fn main() {
+  time_list()
+  var heap = Heap.new(pieces)
+  time_access("contiguous", edit heap)
+  heap = checkered_heap()
+  time_access("scattered", edit heap)
+  time_longest_array(edit heap)
+  time_turnover(1)
+  time_turnover(8)
+}
