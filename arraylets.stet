@@ -4,6 +4,7 @@ pub module
 
 part collector
 
+import cost
 import ./heap/bits { word_bits }
 import ./heap/free_map { FreeMap }
 import ./heap/space { pieces_for }
@@ -74,6 +75,8 @@ pub fn space_needed(length: Size) -> Space {
 // Makes an empty heap, and takes all the memory that it will ever use. By default it has a spine
 // entry for each piece, and then spine space never runs out before the pieces do.
 pub fn Heap.new(pieces: Capacity, spine_entries: Capacity? = none) -> Heap {
+  claim result.free_space() == Space { pieces, spine_entries: spine_entries else pieces }
+
   entries = spine_entries else pieces
   Heap {
     capacity: Space { pieces, spine_entries: entries },
@@ -96,6 +99,26 @@ pub fn Heap.free_space(self) -> Space {
 // The array starts with one hold, so `release` it once it's linked to or no longer needed. This
 // never collects, so after a failure it may be worth calling `collect` and asking again.
 pub fn Heap.allocate(edit self, length: Size, kind: Kind = :numbers) -> Array fails OutOfSpace {
+  spec wanted = space_needed(length)
+  spec before = (old self).free_space()
+
+  claim if wanted.pieces <= before.pieces and wanted.spine_entries <= before.spine_entries {
+    succeeds
+  }
+
+  claim if fails { identical(self, old self) }
+  claim if succeeds {
+    @has(result) and @length(result) == length and @kind(result) == kind
+  }
+
+  claim if succeeds { @free_space().pieces == before.pieces - wanted.pieces }
+  claim if succeeds {
+    @free_space().spine_entries
+      == before.spine_entries - if @is_contiguous(result) { 0 } else { wanted.spine_entries }
+  }
+
+  claim never allocates
+
   needed = space_needed(length)
   free = @free_space()
   if needed.pieces > free.pieces { fail OutOfSpace { needed, free } }
@@ -105,13 +128,15 @@ pub fn Heap.allocate(edit self, length: Size, kind: Kind = :numbers) -> Array fa
     return @add_array(u32(first), Header { length, kind })
   }
 
+  if needed.pieces == 1 { panic("any free piece is a run of one") }
   if needed.spine_entries > free.spine_entries { fail OutOfSpace { needed, free } }
 
-  spine = @spines.add(needed.pieces, (edit pieces) => {
+  spine = @spines.add(needed.spine_entries, (edit pieces) => {
     @free_pieces.take_scattered(edit pieces)
     for piece in pieces { clear_pieces(edit @words, piece, 1) }
   })
 
+  // A new array is born marked.
   @collector.marked_spine_entries += needed.spine_entries
   @add_array(@spines.piece(spine, 0), Header { length, kind, is_contiguous: false, spine })
 }
@@ -180,12 +205,15 @@ pub fn Heap.is_contiguous(self, array: Array) -> Bool {
 
 pub fn Heap.get(self, array: Array, index: Int) -> Int {
   require @has(array), @kind(array) == :numbers, 0 <= index < @length(array)
+  claim cost.steps() <= 4
 
   @words[@address(array.piece, index)]
 }
 
 pub fn Heap.set(edit self, array: Array, index: Int, value: Int) {
   require @has(array), @kind(array) == :numbers, 0 <= index < @length(array)
+  claim @get(array, index) == value
+  claim cost.steps() <= 4
 
   @words[@address(array.piece, index)] = value
 }
@@ -210,6 +238,7 @@ pub fn Heap.slice_from(self, array: Array, index: Int) -> edit [Int] {
 
 pub fn Heap.get_link(self, array: Array, index: Int) -> Array? {
   require @has(array), @kind(array) == :links, 0 <= index < @length(array)
+  claim cost.steps() <= 4
 
   piece = try decode_link(@words[@address(array.piece, index)])
   Array { piece, serial: @headers[piece].serial }
@@ -218,6 +247,8 @@ pub fn Heap.get_link(self, array: Array, index: Int) -> Array? {
 pub fn Heap.set_link(edit self, array: Array, index: Int, link: Array?) {
   require @has(array), @kind(array) == :links, 0 <= index < @length(array)
   require if link is some(target) { @has(target) }
+  claim @get_link(array, index) == link
+  claim cost.steps() <= 4
 
   if link is some(target) { @keep(target.piece) }
   @words[@address(array.piece, index)] = encode_link(link?.piece)

@@ -41,6 +41,10 @@ pub fn Heap.phase(self) -> Phase { @collector.phase }
 // under way, it starts one. A unit visits one array, passes up to 64 pieces that start none,
 // follows one link, frees one piece or copies one spine entry.
 pub fn Heap.step(edit self, budget: Size) -> Bool {
+  // The collector never writes to a piece, so it can't move or damage one.
+  claim @words == old @words
+  claim never allocates
+
   var left = budget
   while left > 0 {
     units = min(left, @collector.job.size - @collector.job.done)
