@@ -163,9 +163,9 @@ fn Heap.continue_job(edit self, units: Size) {
     :free_pieces => for position in job.done..end {
       @free_pieces.give_back(@spines.piece(job.header.spine, position), 1)
     }
-    :copy_spine_to(spine) => {
-      @spines.copy_entries(job.header.spine + job.done, spine + job.done, units)
-      if end == job.size { @headers[job.first].spine = spine }
+    :copy_spine_to(to) => {
+      @headers[job.first].spine =
+        @spines.continue_copy(job.header.spine, to, job.size, job.done, end)
     }
   }
 }

@@ -16,6 +16,9 @@ pub type SpineArea {
   // Room in the current half that's set aside for survivors whose copy hasn't begun.
   reserved: Size = 0,
 }
+  claim @entries.size == 2 * @capacity and (@start == 0 or @start == @capacity)
+  // A new spine never takes the room that a survivor will need.
+  claim @used + @reserved <= @capacity
 
 pub fn SpineArea.new(capacity: Capacity) -> SpineArea {
   SpineArea { capacity, entries: List.filled(2 * capacity, u32(0)) }
@@ -59,6 +62,32 @@ pub fn SpineArea.place_survivor(edit self, size: Size) -> u32 {
   u32(spine)
 }
 
-pub fn SpineArea.copy_entries(edit self, from: Size, to: Size, count: Size) {
-  @entries.copy_items(from, to, count)
+// Copies the entries done..end of a spine, and returns the spine that readers should now use.
+pub fn SpineArea.continue_copy(
+  edit self,
+  from: u32,
+  to: u32,
+  size: Size,
+  done: Size,
+  end: Size,
+) -> u32 {
+  require done <= end <= size, max(from, to) + size <= @entries.size
+  require from + size <= to or to + size <= from
+
+  // However the copy is divided up, readers find the pieces that they found before.
+  claim if (old self).spines_agree(from, to, done) {
+    @spines_agree(from, to, end)
+      and every position in 0..size { @piece(result, position) == (old self).piece(from, position) }
+  }
+
+  // Nothing outside the new spine changes.
+  claim @entries.size == old @entries.size
+  claim every at in 0..@entries.size { to <= at < to + size or @entries[at] == old @entries[at] }
+
+  @entries.copy_items(from + done, to + done, end - done)
+  if end == size { to } else { from }
+}
+
+pub spec fn SpineArea.spines_agree(self, a: u32, b: u32, size: Int) -> Bool {
+  every position in 0..size { @entries[a + position] == @entries[b + position] }
 }
