@@ -86,3 +86,16 @@ test "a heap with no pieces can be collected" {
   expect not heap.step(0) and heap.phase() == :idle
   expect heap.step(3)
 }
+
+test "a long array of links is scanned no faster than the budget allows" {
+  var heap = Heap.new(40)
+  _ = heap.allocate(1000, :links)
+  for _ in 0..100 { expect not heap.step(10) and heap.phase() == :marking }
+  expect heap.step(10)
+}
+
+test "a heap full of links is collected within the work that README.md allows" {
+  var heap = Heap.new(100)
+  for _ in 0..100 { _ = heap.allocate(32, :links) }
+  expect heap.step(4 * 100 + 3200 + 3)
+}
