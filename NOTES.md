@@ -19,3 +19,12 @@
 5. All the space of an array that I can't reach comes back, so the heap can run for years.
 6. If a long enough run of pieces is free, my array is contiguous.
 7. A read or a write takes a fixed few steps, and the collector does no more work than I allow it.
+
+## Other rules
+- Holds are counted, so an array needs one `release` for its allocation and one for each `hold`.
+- A dropped array can still be used, held or linked to while `has` is true of it, and then all that
+  it links to is alive too.
+- When marking ends, `has` turns false for all dead arrays and their spine space is free. Their
+  pieces come back as the sweep reaches them.
+- An array keeps its layout for life. A scattered one never becomes contiguous.
+- A step stops when its cycle ends, even with budget left. A budget of 0 does nothing.
