@@ -74,12 +74,11 @@ a one-piece array and doing 16 units of collection took 300 to 400 ns.
 These are proved, for calls that return:
 - An allocation succeeds if `free_space()` covers `space_needed(length)`, and one that fails changes
   nothing. One that succeeds lowers `free_space()` by exactly the amounts given above.
-- Reading or writing an element takes a fixed number of steps, in every state of the collector.
 - A read just after a write finds what was written, in every state of the collector.
 - A step of the collector never changes what any piece holds.
 - Copying the next part of a spine leaves readers the same pieces, if the earlier parts are intact,
   and writes nothing outside the new spine. That they stay intact between steps is only tested.
-- `allocate` and `step` never ask the system for memory.
+- `allocate`, `step`, and reading or writing an element never ask the system for memory.
 
 These are only tested, mostly by running random programs beside a plain model:
 - The pieces that are counted as free really are, so arrays never overlap, and an element keeps its
@@ -88,6 +87,9 @@ These are only tested, mostly by running random programs beside a plain model:
 - An array is contiguous whenever a long enough run is free.
 - A step keeps to its budget, and a cycle to the limit above.
 - Slices have the right elements, and correct use never panics.
+
+Reading or writing an element has no loop: it finds the element by the array's header and at most
+one spine entry. That's how it's built and was timed, but no claim states it.
 
 These are checked on every call, and panic: an index out of range, an array that has been collected,
 an array of the wrong kind, and a `release` without a hold.

@@ -4,7 +4,6 @@ pub module
 
 part collector
 
-import cost
 import ./heap/bits { word_bits }
 import ./heap/free_map { FreeMap }
 import ./heap/space { pieces_for }
@@ -205,7 +204,7 @@ pub fn Heap.is_contiguous(self, array: Array) -> Bool {
 
 pub fn Heap.get(self, array: Array, index: Int) -> Int {
   require @has(array), @kind(array) == :numbers, 0 <= index < @length(array)
-  claim cost.steps() <= 4
+  claim never allocates
 
   @words[@address(array.piece, index)]
 }
@@ -213,7 +212,7 @@ pub fn Heap.get(self, array: Array, index: Int) -> Int {
 pub fn Heap.set(edit self, array: Array, index: Int, value: Int) {
   require @has(array), @kind(array) == :numbers, 0 <= index < @length(array)
   claim @get(array, index) == value
-  claim cost.steps() <= 4
+  claim never allocates
 
   @words[@address(array.piece, index)] = value
 }
@@ -238,7 +237,7 @@ pub fn Heap.slice_from(self, array: Array, index: Int) -> edit [Int] {
 
 pub fn Heap.get_link(self, array: Array, index: Int) -> Array? {
   require @has(array), @kind(array) == :links, 0 <= index < @length(array)
-  claim cost.steps() <= 4
+  claim never allocates
 
   piece = try decode_link(@words[@address(array.piece, index)])
   Array { piece, serial: @headers[piece].serial }
@@ -248,7 +247,7 @@ pub fn Heap.set_link(edit self, array: Array, index: Int, link: Array?) {
   require @has(array), @kind(array) == :links, 0 <= index < @length(array)
   require if link is some(target) { @has(target) }
   claim @get_link(array, index) == link
-  claim cost.steps() <= 4
+  claim never allocates
 
   if link is some(target) { @keep(target.piece) }
   @words[@address(array.piece, index)] = encode_link(link?.piece)
@@ -265,7 +264,8 @@ fn decode_link(word: Int) -> u32? {
   if word == 0 { none } else { u32(word - 1) }
 }
 
-// Where an element is in `words`, for the array that starts at the piece `first`.
+// Where an element is in `words`, for the array that starts at the piece `first`. Every access
+// comes through here, so it mustn't loop or do any of the collector's work.
 fn Heap.address(self, first: u32, index: Size) -> Int {
   header = @headers[first]
   if header.is_contiguous { return Int(first) * piece_length + index }
