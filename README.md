@@ -27,7 +27,7 @@ fn main() {
   }
 
   Console.print("{heap.get(readings, 86_399)}")  // 1180
-  Console.print("{space_needed(86_400)}")  // 2700 pieces and 2700 spine entries
+  Console.print("{space_needed(86_400)}")  // 2,700 pieces and 2,700 spine entries
 
   heap.set_link(zones, 0, none)
   heap.collect()
@@ -77,7 +77,8 @@ These are proved, for calls that return:
 - A read just after a write finds what was written, in every state of the collector.
 - A step of the collector never changes what any piece holds.
 - Copying the next part of a spine leaves readers the same pieces, if the earlier parts are intact,
-  and writes nothing outside the new spine. That they stay intact between steps is only tested.
+  and writes nothing outside the new spine. That they stay intact between steps, and that the
+  collector copies the right spines, is only tested.
 - `allocate`, `step`, and reading or writing an element never ask the system for memory.
 
 These are only tested, mostly by running random programs beside a plain model:
