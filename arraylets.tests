@@ -184,3 +184,47 @@ test "a slice runs to the end of its piece, or of a contiguous array" {
   heap.slice_from(array, 40).fill(7)
   expect heap.get(array, 49) == 7
 }
+
+test "a step copies just the entries that its budget covers" {
+  var heap = heap_with_holes(24, List.filled_by(12, n => 2 * n + 1))
+  array = heap.allocate(12 * 32)
+  original = heap.headers[array.piece].spine
+  done = each(0..12)
+  budget = each(1..=12 - done)
+  heap.step_into_copy(done)
+  :copy_spine_to(to) = heap.collector.job.task else panic("a copy is under way")
+
+  // The array doesn't have piece 0, so clearing the new spine shows which entries the step writes.
+  _ = heap.spines.continue_copy(from: original + 12, to, 12, 0, 12)
+  _ = heap.step(budget)
+  for position in 0..12 {
+    expected = if done <= position < done + budget {
+      heap.spines.piece(original, position)
+    } else {
+      0
+    }
+
+    expect heap.spines.piece(to, position) == expected
+  }
+}
+
+test "a step follows just the links that its budget covers" {
+  var heap = Heap.new(13)
+  links = heap.allocate(12, :links)
+  targets = List.filled_by(12, _ => heap.allocate(1))
+  for target in targets { heap.release(target) }
+  done = each(0..12)
+  budget = each(1..=12 - done)
+  while not (heap.collector.job.size == 12 and heap.collector.job.done == done) { _ = heap.step(1) }
+
+  // These links get past `set_link`, so a target is only marked if the step follows its link.
+  for index, target in targets {
+    heap.words[heap.address(links.piece, index)] = encode_link(target.piece)
+  }
+
+  _ = heap.step(budget)
+  for index, target in targets {
+    expect (heap.headers[target.piece].mark == heap.collector.mark)
+      == (done <= index < done + budget)
+  }
+}
