@@ -1,0 +1,102 @@
+// Makes the calls whose instructions test/work.py counts. Each one stands between two readings of
+// the clock, and then prints a line with its name and the size of its arrays.
+
+import arraylets { Array, Heap, Kind, piece_length }
+
+const budget = 64
+
+fn measure(name: Str, size: Int, call: fn() -> Int) {
+  _ = Clock.monotonic()
+  answer = call()
+  _ = Clock.monotonic()
+  Console.print("{name},{size},{answer}")
+}
+
+fn allocate(edit heap: Heap, pieces: Size, kind: Kind = :numbers) -> Array {
+  heap.allocate(pieces * piece_length, kind) catch _ { panic("the heap has enough room") }
+}
+
+// An empty heap with room for an array of this many pieces, either in one run or in two.
+fn heap_for(pieces: Size, is_contiguous: Bool) -> Heap {
+  if is_contiguous { return Heap.new(pieces) }
+  var heap = Heap.new(pieces + 1)
+  half = allocate(edit heap, pieces / 2)
+  _ = allocate(edit heap, 1)
+  heap.release(half)
+  heap.collect()
+  heap
+}
+
+fn measure_access(edit heap: Heap, array: Array, layout: Str, size: Int) {
+  length = heap.length(array)
+  for index in [0, length / 2, length - 1] {
+    if heap.kind(array) == :numbers {
+      measure("access: get {layout}", size, () => heap.get(array, index))
+      measure("access: set {layout}", size, () => {
+        heap.set(array, index, 7)
+        0
+      })
+    } else {
+      measure("access: get_link {layout}", size, () => Int(heap.get_link(array, index) == array))
+      measure("access: set_link {layout}", size, () => {
+        heap.set_link(array, index, array)
+        0
+      })
+    }
+  }
+}
+
+fn measure_step(edit heap: Heap, name: Str, size: Int) {
+  measure(name, size, () => Int(heap.step(budget)))
+}
+
+// Follows one array through a cycle that keeps it, and then through one that frees it. Its `size`
+// is the number of its links, or else of its pieces.
+fn measure_life(kind: Kind, is_contiguous: Bool, size: Size) {
+  pieces = if kind == :links { size / piece_length } else { size }
+  var heap = heap_for(pieces, is_contiguous)
+  array = allocate(edit heap, pieces, kind)
+  if heap.is_contiguous(array) != is_contiguous { panic("the heap's room decides the layout") }
+  layout = if is_contiguous { "contiguous" } else { "scattered" }
+
+  measure_access(edit heap, array, layout, size)
+  for steps in 0..Int.max_value() {
+    measure_step(edit heap, "keep: {layout} {kind}", size)
+    if heap.phase() == :idle { break }
+    if steps < 16 or steps % 64 == 0 { measure_access(edit heap, array, layout, size) }
+  }
+
+  heap.release(array)
+  loop {
+    measure_step(edit heap, "free: {layout} {kind}", size)
+    if heap.phase() == :idle { break }
+  }
+}
+
+// A cycle over this many small arrays, each of which links to the one before it.
+fn measure_chain(size: Size) {
+  var heap = Heap.new(size)
+  var head = allocate(edit heap, 1, :links)
+  for _ in 1..size {
+    next = allocate(edit heap, 1, :links)
+    heap.set_link(next, 0, head)
+    heap.release(head)
+    head = next
+  }
+
+  loop {
+    measure_step(edit heap, "keep: a chain", size)
+    if heap.phase() == :idle { break }
+  }
+}
+
+fn main() {
+  for _ in 0..2 { measure("nothing", 0, () => 0) }
+  for size in [1 << 12, 1 << 17] {
+    for kind in Kind.all {
+      for is_contiguous in [true, false] { measure_life(kind, is_contiguous, size) }
+    }
+
+    measure_chain(size / 16)
+  }
+}
