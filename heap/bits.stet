@@ -2,9 +2,18 @@
 
 pub const word_bits = 64
 
+// Whether the word has this many ones side by side, from the bit `start` up.
+pub spec fn has_ones(word: u64, start: Int, count: Int) -> Bool {
+  0 <= start
+    and start + count <= word_bits
+    and every bit in start..start + count { has_bit(word, bit) }
+}
+
 // A word with ones in the bits from..to.
 pub fn bit_range(from: Int, to: Int) -> u64 {
   require 0 <= from < to <= word_bits
+  claim every bit in 0..64 { has_bit(result, bit) == (from <= bit < to) }
+  claim never panics
 
   (u64.max_value() >> (word_bits - (to - from))) <<% from
 }
@@ -12,31 +21,118 @@ pub fn bit_range(from: Int, to: Int) -> u64 {
 // The bit at which the lowest run of at least this many ones starts.
 pub fn find_ones(word: u64, count: Int) -> Int? {
   require count >= 1
+  claim if result is some(start) { has_ones(word, start, count) }
+  claim every start in 0..(result else word_bits) { not has_ones(word, start, count) }
+  claim never panics
+  claim terminates
 
   if count > word_bits { return none }
 
   // A bit stays set if `covered` ones start there, and each pass doubles that at most.
   var starts = word, covered = 1
   while covered < count {
+    invariant 1 <= covered <= count
+    invariant every bit in 0..64 { has_bit(starts, bit) == has_ones(word, bit, covered) }
+
     shift = min(covered, count - covered)
+    proof overlaps_itself(starts, shift)
     starts &= starts >> shift
     covered += shift
   }
 
+  proof lowest_one(starts)
   if starts == 0 { none } else { starts.trailing_zeros() }
 }
 
 // The length of the longest run of ones.
 pub fn longest_ones(word: u64) -> Int {
-  if word == u64.max_value() { return word_bits }
+  claim 0 <= result <= word_bits
+  claim any start in 0..=word_bits { has_ones(word, start, result) }
+  claim every start in 0..word_bits { not has_ones(word, start, result + 1) }
+  claim never panics
+  claim terminates
+
+  proof ones_at_ends(word)
+  if word == u64.max_value() {
+    prove has_ones(word, 0, word_bits)
+    return word_bits
+  }
 
   var rest = word, longest = 0
+  spec var passed = 0
+  spec var best = 0
   while rest != 0 {
+    invariant 0 <= passed <= word_bits and 0 <= longest <= word_bits and rest != u64.max_value()
+    invariant every bit in 0..64 { has_bit(rest, bit) == has_bit(word, passed + bit) }
+    invariant 0 <= best <= word_bits and has_ones(word, best, longest)
+    invariant every start in 0..passed { not has_ones(word, start, longest + 1) }
+    decreases word_bits - passed
+
+    spec gap = rest.trailing_zeros()
+    proof {
+      lowest_one(rest)
+      shifts_down(rest, gap)
+    }
+
+    prove every bit in passed..passed + gap { not has_bit(word, bit) } by {
+      prove not has_bit(rest, bit - passed)
+    }
+
     rest >>= rest.trailing_zeros()
+    spec passed += gap
+    prove every bit in 0..64 { has_bit(rest, bit) == has_bit(word, passed + bit) }
     run = (~rest).trailing_zeros()
+    proof {
+      ones_at_ends(rest)
+      shifts_down(rest, run)
+    }
+
+    prove every bit in passed..passed + run { has_bit(word, bit) } by {
+      prove has_bit(rest, bit - passed)
+    }
+
+    prove run >= 1 and has_bit(word, passed + run - 1) and not has_bit(word, passed + run)
+    spec best = if run > longest { passed } else { best }
     longest = max(longest, run)
     rest >>= run
+    spec passed += run
+  }
+
+  prove every bit in passed..word_bits { not has_bit(word, bit) } by {
+    prove not has_bit(rest, bit - passed)
   }
 
   longest
+}
+
+pub proof fn lowest_one(word: u64) {
+  claim if word != 0 { has_bit(word, word.trailing_zeros()) } by bits
+  claim every bit in 0..64 {
+    if word == 0 or bit < word.trailing_zeros() { not has_bit(word, bit) }
+  } by bits
+}
+
+pub proof fn ones_at_ends(word: u64) {
+  spec low = (~word).trailing_zeros()
+  spec high = (~word).leading_zeros()
+
+  claim every bit in 0..64 {
+    if bit < low or bit >= 64 - high { has_bit(word, bit) }
+  } by bits
+
+  claim not has_bit(word, low) and not has_bit(word, 63 - high) by bits
+  claim (low == 64) == (word == u64.max_value()) by bits
+}
+
+proof fn shifts_down(word: u64, shift: Int) {
+  require 0 <= shift < word_bits
+  claim every bit in 0..64 { has_bit(word >> shift, bit) == has_bit(word, bit + shift) } by bits
+  claim if word != u64.max_value() { word >> shift != u64.max_value() } by bits
+}
+
+proof fn overlaps_itself(word: u64, shift: Int) {
+  require 0 <= shift < word_bits
+  claim every bit in 0..64 {
+    has_bit(word & (word >> shift), bit) == (has_bit(word, bit) and has_bit(word, bit + shift))
+  } by bits
 }
