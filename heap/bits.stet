@@ -136,3 +136,24 @@ proof fn overlaps_itself(word: u64, shift: Int) {
     has_bit(word & (word >> shift), bit) == (has_bit(word, bit) and has_bit(word, bit + shift))
   } by bits
 }
+
+// Whether a bit of a whole bitmap is set. Those beyond its ends aren't.
+pub spec fn is_set(words: [u64], bit: Int) -> Bool {
+  opaque
+  0 <= bit < words.size * word_bits and has_bit(words[bit / word_bits], bit % word_bits)
+}
+
+pub spec fn all_set(words: [u64], from: Int, to: Int) -> Bool {
+  every bit in from..to { is_set(words, bit) }
+}
+
+pub proof fn bits_of_word(words: [u64], at: Int) {
+  require 0 <= at < words.size
+  claim every bit in 0..word_bits {
+    has_bit(words[at], bit) == is_set(words, at * word_bits + bit)
+  }
+
+  claim every bit in at * word_bits..(at + 1) * word_bits {
+    is_set(words, bit) == has_bit(words[at], bit - at * word_bits)
+  }
+}
