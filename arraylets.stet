@@ -2,9 +2,9 @@
 
 pub module
 
-part collector
+part collector, invariants
 
-import ./heap/bits { word_bits }
+import ./heap/bits { is_set, next_set_bit, set_bit, word_bits }
 import ./heap/free_map { FreeMap }
 import ./heap/space { pieces_for }
 import ./heap/spines { SpineArea }
@@ -60,6 +60,12 @@ pub type Heap {
   collector: Collector,
   last_serial: Size = 0,
 }
+  claim @headers.size == @capacity.pieces <= space.max_capacity
+  claim @words.size == @headers.size * piece_length
+  claim @first_pieces.size == (@headers.size + word_bits - 1) / word_bits
+  claim arrays_are_listed(@headers, @first_pieces)
+  claim serials_are_spent(@headers, @last_serial)
+  claim marks_follow_cursor(@headers, @collector.phase, @collector.mark, @collector.cursor)
 
 // The space that an array of this length takes. If this much is free, allocating it succeeds. An
 // array that turns out contiguous takes the same pieces, and no spine entries.
@@ -122,34 +128,63 @@ pub fn Heap.allocate(edit self, length: Size, kind: Kind = :numbers) -> Array fa
   free = @free_space()
   if needed.pieces > free.pieces { fail OutOfSpace { needed, free } }
 
-  if @free_pieces.take_run(needed.pieces) is some(first) {
-    clear_pieces(edit @words, first, needed.pieces)
-    return @add_array(u32(first), Header { length, kind })
-  }
-
+  if @allocate_run(length, kind) is some(array) { return array }
   if needed.pieces == 1 { panic("any free piece is a run of one") }
   if needed.spine_entries > free.spine_entries { fail OutOfSpace { needed, free } }
+  @allocate_scattered(length, kind)
+}
 
-  spine = @spines.add(needed.spine_entries, (edit pieces) => {
-    @free_pieces.take_scattered(edit pieces)
-    for piece in pieces { clear_pieces(edit @words, piece, 1) }
-  })
+fn Heap.allocate_run(edit self, length: Size, kind: Kind) -> Array? {
+  size = pieces_for(length)
+  first = try @free_pieces.take_run(size)
+  clear_pieces(edit @words, first, size)
+  header = Header {
+    serial: next_serial(edit @last_serial),
+    length,
+    kind,
+    holds: 1,
+    mark: @collector.mark,
+  }
+
+  add_array(edit @headers, edit @first_pieces, u32(first), header)
+}
+
+fn Heap.allocate_scattered(edit self, length: Size, kind: Kind) -> Array {
+  size = pieces_for(length)
+  spine = @spines.add(size, (edit pieces) => @free_pieces.take_scattered(edit pieces))
+  for position in 0..size { clear_pieces(edit @words, @spines.piece(spine, position), 1) }
 
   // A new array is born marked.
-  @collector.marked_spine_entries += needed.spine_entries
-  @add_array(@spines.piece(spine, 0), Header { length, kind, is_contiguous: false, spine })
+  @collector.marked_spine_entries += size
+  header = Header {
+    serial: next_serial(edit @last_serial),
+    length,
+    kind,
+    holds: 1,
+    mark: @collector.mark,
+    is_contiguous: false,
+    spine,
+  }
+
+  add_array(edit @headers, edit @first_pieces, @spines.piece(spine, 0), header)
 }
 
-fn Heap.add_array(edit self, first: u32, header: Header) -> Array {
-  @last_serial += 1
-  @headers[first] = Header { ..header, serial: @last_serial, holds: 1, mark: @collector.mark }
-  @first_pieces[first / word_bits] |= u64(1) << (first % word_bits)
-  Array { piece: first, serial: @last_serial }
+fn next_serial(edit last: Size) -> Size {
+  last += 1
+  last
 }
 
-fn Heap.remove_array(edit self, first: u32) {
-  @headers[first] = Header {}
-  @first_pieces[first / word_bits] &= ~(u64(1) << (first % word_bits))
+fn add_array(
+  edit headers: [Header],
+  edit first_pieces: [u64],
+  first: u32,
+  header: Header,
+) -> Array {
+  proved require headers.size <= first_pieces.size * word_bits
+
+  headers[first] = header
+  set_bit(edit first_pieces, first, true)
+  Array { piece: first, serial: header.serial }
 }
 
 fn clear_pieces(edit words: [Int], first: Size, count: Size) {
@@ -167,8 +202,8 @@ pub fn Heap.has(self, array: Array) -> Bool {
 pub fn Heap.hold(edit self, array: Array) {
   require @has(array)
 
-  @headers[array.piece].holds += 1
   @keep(array.piece)
+  @headers[array.piece].holds += 1
 }
 
 // Gives up one hold. Any later step may collect an array that no held array leads to.

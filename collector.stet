@@ -81,6 +81,8 @@ fn Heap.finish_cycle(edit self) {
 fn Collector.is_dead(self, header: Header) -> Bool { @phase == :sweeping and header.mark != @mark }
 
 fn Heap.start_marking(edit self) {
+  proved require @collector.phase == :idle
+
   @collector.phase = :marking
   @collector.mark = not @collector.mark
   @collector.marked_spine_entries = 0
@@ -102,6 +104,8 @@ fn Heap.keep(edit self, first: u32) {
 }
 
 fn Heap.mark_next(edit self) {
+  proved require @collector.phase == :marking
+
   if @collector.unscanned_count > 0 {
     @collector.unscanned_count -= 1
     first = @collector.unscanned[@collector.unscanned_count]
@@ -109,46 +113,42 @@ fn Heap.mark_next(edit self) {
     @collector.job = Job { task: :scan_links, first, header, size: header.length }
   } else if @collector.cursor >= @capacity.pieces {
     @start_sweeping()
-  } else if @next_array() is some(first) and @headers[first].holds > 0 {
-    @keep(first)
+  } else {
+    var cursor = @collector.cursor
+    if next_set_bit(@first_pieces, edit cursor) is some(first) and @headers[first].holds > 0 {
+      @keep(u32(first))
+    }
+
+    @collector.cursor = cursor
   }
 }
 
 fn Heap.start_sweeping(edit self) {
+  proved require @collector.phase == :marking and @collector.cursor >= @capacity.pieces
+
   @spines.swap_halves(@collector.marked_spine_entries)
   @collector.phase = :sweeping
   @collector.cursor = 0
 }
 
 fn Heap.sweep_next(edit self) {
+  proved require @collector.phase == :sweeping
+
   if @collector.cursor >= @capacity.pieces {
     @collector.phase = :idle
     return
   }
 
-  first = @next_array() else return
+  first = u32(next_set_bit(@first_pieces, edit @collector.cursor) else return)
   header = @headers[first]
   size = pieces_for(header.length)
   if @collector.is_dead(header) {
     @collector.job = Job { task: :free_pieces, first, header, size }
-    @remove_array(first)
+    @headers[first] = Header {}
+    set_bit(edit @first_pieces, first, false)
   } else if not header.is_contiguous and @spines.is_in_old_half(header.spine) {
     @collector.job = Job { task: :copy_spine_to(@spines.place_survivor(size)), first, header, size }
   }
-}
-
-// Moves the cursor past the next array's first piece, or else to the next word of the bitmap.
-fn Heap.next_array(edit self) -> u32? {
-  cursor = @collector.cursor
-  ahead = @first_pieces[cursor / word_bits] >> (cursor % word_bits)
-  if ahead == 0 {
-    @collector.cursor = (cursor / word_bits + 1) * word_bits
-    return none
-  }
-
-  first = cursor + ahead.trailing_zeros()
-  @collector.cursor = first + 1
-  u32(first)
 }
 
 fn Heap.continue_job(edit self, units: Size) {

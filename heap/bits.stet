@@ -157,3 +157,63 @@ pub proof fn bits_of_word(words: [u64], at: Int) {
     is_set(words, bit) == has_bit(words[at], bit - at * word_bits)
   }
 }
+
+pub inline fn set_bit(edit words: [u64], bit: Size, to: Bool) {
+  proved require bit < words.size * word_bits
+  claim every other in 0..words.size * word_bits {
+    is_set(words, other) == if other == bit { to } else { is_set(old words, other) }
+  }
+
+  claim never panics
+
+  spec before = words
+  mask = u64(1) << (bit % word_bits)
+  proof sets_one_bit(words[bit / word_bits], bit % word_bits)
+  if to { words[bit / word_bits] |= mask } else { words[bit / word_bits] &= ~mask }
+  prove every other in 0..words.size * word_bits {
+    is_set(words, other) == if other == bit { to } else { is_set(before, other) }
+  } by {
+    unfold is_set(words, other)
+    unfold is_set(before, other)
+  }
+}
+
+proof fn sets_one_bit(word: u64, at: Int) {
+  require 0 <= at < word_bits
+  claim every bit in 0..64 {
+    has_bit(word | (u64(1) <<% at), bit) == (bit == at or has_bit(word, bit))
+  } by bits
+
+  claim every bit in 0..64 {
+    has_bit(word & ~(u64(1) <<% at), bit) == (bit != at and has_bit(word, bit))
+  } by bits
+}
+
+// Moves the cursor past the next set bit and returns that, or else moves it to the next word.
+pub inline fn next_set_bit(words: [u64], edit cursor: Size) -> Size? {
+  proved require cursor < words.size * word_bits <= 1 << 32
+  claim old cursor < cursor <= words.size * word_bits
+  claim if result is some(bit) { is_set(words, bit) and cursor == bit + 1 }
+  claim every bit in old cursor..(result else cursor) { not is_set(words, bit) }
+  claim never panics
+
+  ahead = words[cursor / word_bits] >> (cursor % word_bits)
+  proof {
+    shifts_down(words[cursor / word_bits], cursor % word_bits)
+    lowest_one(ahead)
+    bits_of_word(words, cursor / word_bits)
+  }
+
+  prove every bit in cursor..(cursor / word_bits + 1) * word_bits {
+    is_set(words, bit) == has_bit(ahead, bit - cursor)
+  }
+
+  if ahead == 0 {
+    cursor = (cursor / word_bits + 1) * word_bits
+    return none
+  }
+
+  bit = cursor + ahead.trailing_zeros()
+  cursor = bit + 1
+  bit
+}
