@@ -6,6 +6,7 @@ part collector, invariants
 
 import ./heap/bits { is_set, next_set_bit, set_bit, word_bits }
 import ./heap/free_map { FreeMap }
+import ./heap/layout { are_apart }
 import ./heap/space { pieces_for }
 import ./heap/spines { SpineArea }
 
@@ -59,6 +60,9 @@ pub type Heap {
   spines: SpineArea,
   collector: Collector,
   last_serial: Size = 0,
+  // The pieces of the array that starts at each piece. One more list has those that a dead array
+  // has yet to give back.
+  layout: ProofOnly<List<List<Int>>>,
 }
   claim @headers.size == @capacity.pieces <= space.max_capacity
   claim @words.size == @headers.size * piece_length
@@ -66,6 +70,15 @@ pub type Heap {
   claim arrays_are_listed(@headers, @first_pieces)
   claim serials_are_spent(@headers, @last_serial)
   claim marks_follow_cursor(@headers, @collector.phase, @collector.mark, @collector.cursor)
+  claim @layout.size == @headers.size + 1 and @free_pieces.is_free.size == @headers.size
+  // Arrays never share a piece, and none of their pieces is free.
+  claim are_apart(@layout, @free_pieces.is_free)
+  // Every piece is either free or someone's.
+  claim @free_pieces.count + @layout.sum(pieces => pieces.size) == @capacity.pieces
+  // Headers and spines lead to those pieces, even while a spine is half copied.
+  claim headers_lead_to_pieces(@headers, @spines.entries, @layout)
+  claim spines_are_safe(@headers, @spines, @collector)
+  claim job_is_sound(@headers, @spines, @collector, @layout)
 
 // The space that an array of this length takes. If this much is free, allocating it succeeds. An
 // array that turns out contiguous takes the same pieces, and no spine entries.
@@ -91,6 +104,7 @@ pub fn Heap.new(pieces: Capacity, spine_entries: Capacity? = none) -> Heap {
     free_pieces: FreeMap.new(pieces),
     spines: SpineArea.new(entries),
     collector: Collector { unscanned: List.filled(pieces, u32(0)) },
+    layout: proof_only(range_list(0, pieces + 1).map(_ => List<Int>())),
   }
 }
 
@@ -136,7 +150,12 @@ pub fn Heap.allocate(edit self, length: Size, kind: Kind = :numbers) -> Array fa
 
 fn Heap.allocate_run(edit self, length: Size, kind: Kind) -> Array? {
   size = pieces_for(length)
+  spec was_free = @free_pieces.is_free
   first = try @free_pieces.take_run(size)
+  spec pieces = range_list(first, first + size)
+  prove not is_array(@headers, first)
+  proof layout.takes(@layout, first, pieces, was_free, @free_pieces.is_free)
+  @layout = proof_only(@layout.with_item_at(first, pieces))
   clear_pieces(edit @words, first, size)
   header = Header {
     serial: next_serial(edit @last_serial),
@@ -151,7 +170,15 @@ fn Heap.allocate_run(edit self, length: Size, kind: Kind) -> Array? {
 
 fn Heap.allocate_scattered(edit self, length: Size, kind: Kind) -> Array {
   size = pieces_for(length)
+  spec was_free = @free_pieces.is_free
   spine = @spines.add(size, (edit pieces) => @free_pieces.take_scattered(edit pieces))
+  spec taken = @spines.entries[spine..spine + size]
+  prove free_map.were_taken(taken, was_free, @free_pieces.is_free)
+  spec pieces = taken.map(piece => Int(piece))
+  first = @spines.piece(spine, 0)
+  prove first == pieces[0] and not is_array(@headers, first)
+  proof layout.takes(@layout, first, pieces, was_free, @free_pieces.is_free)
+  @layout = proof_only(@layout.with_item_at(first, pieces))
   for position in 0..size { clear_pieces(edit @words, @spines.piece(spine, position), 1) }
 
   // A new array is born marked.
@@ -166,7 +193,7 @@ fn Heap.allocate_scattered(edit self, length: Size, kind: Kind) -> Array {
     spine,
   }
 
-  add_array(edit @headers, edit @first_pieces, @spines.piece(spine, 0), header)
+  add_array(edit @headers, edit @first_pieces, first, header)
 }
 
 fn next_serial(edit last: Size) -> Size {

@@ -23,6 +23,14 @@ fn Heap.expect_stamped(self, array: Array) {
   }
 }
 
+// A heap has no `==`, since code can't compare its proof-only fields. These are all the others.
+fn Heap.expect_same_as(self, other: Heap) {
+  expect @capacity == other.capacity and @words == other.words and @headers == other.headers
+  expect @first_pieces == other.first_pieces and @free_pieces == other.free_pieces
+  expect @spines == other.spines and @collector == other.collector
+  expect @last_serial == other.last_serial
+}
+
 test "neighboring arrays keep their own elements" {
   var heap = Heap.new(8)
   arrays = [0, 1, 32, 33, 96].map(length => heap.allocate(length))
@@ -37,15 +45,16 @@ test "an array that's too long is refused, and nothing changes" {
   length = each(129, 1 << 56)
   before = copy heap
   expect heap.allocate(length) fails OutOfSpace { .. }
-  expect heap == before
+  heap.expect_same_as(before)
 }
 
 // A heap in which just these pieces are free.
 fn heap_with_holes(pieces: Capacity, holes: [Int], spine_entries: Capacity? = none) -> Heap {
   var heap = Heap.new(pieces, spine_entries)
-  heap.words.fill(-1)
-  _ = heap.free_pieces.take_run(pieces)
-  for piece in holes { heap.free_pieces.give_back(piece, 1) }
+  singles = List.filled_by(pieces, _ => heap.allocate(32))
+  for array in singles { heap.slice_from(array, 0).fill(-1) }
+  for piece in holes { heap.release(singles[piece]) }
+  heap.collect()
   heap
 }
 
@@ -74,7 +83,7 @@ test "a full spine area refuses only an array that needs a spine" {
     free: Space { pieces: 8, spine_entries: 3 },
   }
 
-  expect heap == before
+  heap.expect_same_as(before)
   expect not heap.is_contiguous(heap.allocate(96))
   expect heap.free_space().spine_entries == 0
   expect heap.is_contiguous(heap.allocate(64))

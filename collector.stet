@@ -104,7 +104,7 @@ fn Heap.keep(edit self, first: u32) {
 }
 
 fn Heap.mark_next(edit self) {
-  proved require @collector.phase == :marking
+  proved require @collector.phase == :marking and not @collector.job.is_under_way()
 
   if @collector.unscanned_count > 0 {
     @collector.unscanned_count -= 1
@@ -125,6 +125,7 @@ fn Heap.mark_next(edit self) {
 
 fn Heap.start_sweeping(edit self) {
   proved require @collector.phase == :marking and @collector.cursor >= @capacity.pieces
+  proved require not @collector.job.is_under_way()
 
   @spines.swap_halves(@collector.marked_spine_entries)
   @collector.phase = :sweeping
@@ -132,7 +133,7 @@ fn Heap.start_sweeping(edit self) {
 }
 
 fn Heap.sweep_next(edit self) {
-  proved require @collector.phase == :sweeping
+  proved require @collector.phase == :sweeping and not @collector.job.is_under_way()
 
   if @collector.cursor >= @capacity.pieces {
     @collector.phase = :idle
@@ -144,6 +145,9 @@ fn Heap.sweep_next(edit self) {
   size = pieces_for(header.length)
   if @collector.is_dead(header) {
     @collector.job = Job { task: :free_pieces, first, header, size }
+    proof layout.hands_over(@layout, first, @headers.size, @free_pieces.is_free)
+    @layout =
+      proof_only(@layout.with_item_at(first, []).with_item_at(@headers.size, @layout[first]))
     @headers[first] = Header {}
     set_bit(edit @first_pieces, first, false)
   } else if not header.is_contiguous and @spines.is_in_old_half(header.spine) {
@@ -152,20 +156,54 @@ fn Heap.sweep_next(edit self) {
 }
 
 fn Heap.continue_job(edit self, units: Size) {
+  proved require 1 <= units <= @collector.job.size - @collector.job.done
+
   job = @collector.job
-  end = job.done + units
-  @collector.job.done = end
   match job.task {
-    :scan_links => for index in job.done..end {
-      if decode_link(@words[@address(job.first, index)]) is some(target) { @keep(target) }
+    :scan_links => @scan_links(units)
+    :free_pieces if job.header.is_contiguous => @free_run(job.first + job.done, units)
+    :free_pieces => for position in job.done..job.done + units {
+      invariant @collector.job == Job { ..job, done: position }
+
+      prove @layout[@headers.size][0] == @spines.piece(job.header.spine, position)
+      @free_run(@spines.piece(job.header.spine, position), 1)
     }
-    :free_pieces if job.header.is_contiguous => @free_pieces.give_back(job.first + job.done, units)
-    :free_pieces => for position in job.done..end {
-      @free_pieces.give_back(@spines.piece(job.header.spine, position), 1)
-    }
-    :copy_spine_to(to) => {
-      @headers[job.first].spine =
-        @spines.continue_copy(job.header.spine, to, job.size, job.done, end)
-    }
+    :copy_spine_to(to) => @copy_spine(to, units)
   }
+}
+
+fn Heap.scan_links(edit self, units: Size) {
+  proved require @collector.job.task == :scan_links
+    and 1 <= units <= @collector.job.size - @collector.job.done
+
+  job = @collector.job
+  for index in job.done..job.done + units {
+    invariant @collector.job == job
+
+    if decode_link(@words[@address(job.first, index)]) is some(target) { @keep(target) }
+  }
+
+  @collector.job.done += units
+}
+
+// Frees the dead array's next few pieces, which lie side by side.
+fn Heap.free_run(edit self, start: Size, size: Size) {
+  proved require @collector.job.task == :free_pieces and 1 <= size <= @layout[@headers.size].size
+  proved require every at in 0..size { @layout[@headers.size][at] == start + at }
+  claim @collector.job == Job { ..old @collector.job, done: old @collector.job.done + size }
+
+  proof layout.gives_back(@layout, @headers.size, start, size, @free_pieces.is_free)
+  @free_pieces.give_back(start, size)
+  @layout = proof_only(@layout.with_item_at(@headers.size, @layout[@headers.size][size..]))
+  @collector.job.done += size
+}
+
+fn Heap.copy_spine(edit self, to: u32, units: Size) {
+  proved require @collector.job.task == :copy_spine_to(to)
+    and 1 <= units <= @collector.job.size - @collector.job.done
+
+  job = @collector.job
+  @collector.job.done += units
+  @headers[job.first].spine =
+    @spines.continue_copy(job.header.spine, to, job.size, job.done, job.done + units)
 }

@@ -41,3 +41,98 @@ spec fn marks_follow_cursor(headers: [Header], phase: Phase, mark: Bool, cursor:
     }
   }
 }
+
+// The number of pieces that a header's array has, and the number of spine entries.
+spec fn size_of(header: Header) -> Int {
+  if header.serial == 0 { 0 } else { max(1, (header.length + piece_length - 1) / piece_length) }
+}
+
+spec fn spine_size(header: Header) -> Int {
+  if header.is_contiguous { 0 } else { size_of(header) }
+}
+
+// Whether these are the pieces that a reader finds, after skipping some.
+spec fn finds(header: Header, first: Int, entries: [u32], skipped: Int, pieces: [Int]) -> Bool {
+  require skipped >= 0
+
+  if header.is_contiguous {
+    return every at in 0..pieces.size { pieces[at] == first + skipped + at }
+  }
+
+  header.spine + skipped + pieces.size <= entries.size
+    and every at in 0..pieces.size { pieces[at] == entries[header.spine + skipped + at] }
+}
+
+spec fn headers_lead_to_pieces(headers: [Header], entries: [u32], layout: [List<Int>]) -> Bool {
+  opaque
+  layout.size > headers.size and every first in 0..headers.size {
+    layout[first].size == size_of(headers[first])
+      and if is_array(headers, first) {
+        layout[first][0] == first and finds(headers[first], first, entries, 0, layout[first])
+      }
+  }
+}
+
+spec fn Job.is_under_way(self) -> Bool { @done < @size }
+
+spec fn Job.is_copying(self, first: Int) -> Bool {
+  @is_under_way() and @task is :copy_spine_to(_) and @first == first
+}
+
+// Nothing will overwrite a spine that's in use. A dead array's stays in the old half, and a live
+// one's is out of it by the time that the sweep has finished with it.
+spec fn spines_are_safe(headers: [Header], spines: SpineArea, collector: Collector) -> Bool {
+  opaque
+  every first, header in headers {
+    if not header.is_contiguous {
+      if spines.is_placed(header.spine, size_of(header)) {
+        collector.phase != :sweeping or header.mark == collector.mark
+      } else {
+        spines.is_left_behind(header.spine, size_of(header))
+          and collector.phase == :sweeping
+          and (first >= collector.cursor or collector.job.is_copying(first))
+      }
+    }
+  }
+}
+
+spec fn job_is_sound(
+  headers: [Header],
+  spines: SpineArea,
+  collector: Collector,
+  layout: [List<Int>],
+) -> Bool {
+  opaque
+  job = collector.job
+  if layout.size <= headers.size or job.done > job.size { return false }
+  dying = layout[headers.size]
+  if not job.is_under_way() { return dying.size == 0 }
+
+  match job.task {
+    :scan_links => dying.size == 0 and collector.phase == :marking
+    :free_pieces => collector.phase == :sweeping
+      and dying.size == job.size - job.done
+      and finds(job.header, job.first, spines.entries, job.done, dying)
+      and (job.header.is_contiguous or spines.is_left_behind(job.header.spine, job.size))
+    :copy_spine_to(to) => dying.size == 0
+      and collector.phase == :sweeping
+      and job.first < collector.cursor
+      and is_marked(headers, job.first, collector.mark)
+      and copy_is_sound(headers, spines, job, to)
+  }
+}
+
+// The part that has been copied is intact, and no other spine is in the way of the rest.
+spec fn copy_is_sound(headers: [Header], spines: SpineArea, job: Job, to: u32) -> Bool {
+  require job.first < headers.size, job.done <= job.size
+
+  from = job.header.spine
+  headers[job.first].spine == from
+    and spine_size(headers[job.first]) == job.size
+    and spines.is_left_behind(from, job.size)
+    and spines.is_placed(to, job.size)
+    and spines.spines_agree(from, to, job.done)
+    and every header in headers {
+      header.is_contiguous or header.spine + size_of(header) <= to or to + job.size <= header.spine
+    }
+}

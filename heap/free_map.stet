@@ -237,7 +237,6 @@ fn FreeMap.find_run(self, size: Size) -> Size? {
   }
 
   claim if size == 1 and @count > 0 { result is not none }
-  claim @is_free.size <= 1 << 31
   claim never panics
   claim terminates
 

@@ -8,13 +8,13 @@ import ./space { Capacity }
 
 pub type SpineArea {
   // The size of each half.
-  capacity: Capacity,
-  entries: List<u32>,
+  pub readonly capacity: Capacity,
+  pub readonly entries: List<u32>,
   // Where the current half starts, and how much of it is filled.
-  start: Size = 0,
-  used: Size = 0,
+  pub readonly start: Size = 0,
+  pub readonly used: Size = 0,
   // Room in the current half that's set aside for survivors whose copy hasn't begun.
-  reserved: Size = 0,
+  pub readonly reserved: Size = 0,
 }
   claim @entries.size == 2 * @capacity and (@start == 0 or @start == @capacity)
   // A new spine never takes the room that a survivor will need.
@@ -80,9 +80,13 @@ pub fn SpineArea.continue_copy(
       and every position in 0..size { @piece(result, position) == (old self).piece(from, position) }
   }
 
-  // Nothing outside the new spine changes.
+  // Nothing changes but the entries that were asked for.
   claim @entries.size == old @entries.size
-  claim every at in 0..@entries.size { to <= at < to + size or @entries[at] == old @entries[at] }
+  claim every at in 0..@entries.size {
+    to + done <= at < to + end or @entries[at] == old @entries[at]
+  }
+
+  claim result == if end == size { to } else { from }
 
   @entries.copy_items(from + done, to + done, end - done)
   if end == size { to } else { from }
@@ -90,4 +94,14 @@ pub fn SpineArea.continue_copy(
 
 pub spec fn SpineArea.spines_agree(self, a: u32, b: u32, size: Int) -> Bool {
   every position in 0..size { @entries[a + position] == @entries[b + position] }
+}
+
+// Whether a spine lies in the filled part of the current half, where no new one will be put.
+pub spec fn SpineArea.is_placed(self, spine: Int, size: Int) -> Bool {
+  @start <= spine and spine + size <= @start + @used
+}
+
+// Whether a spine lies in the old half, which nothing writes to until the next swap.
+pub spec fn SpineArea.is_left_behind(self, spine: Int, size: Int) -> Bool {
+  @capacity - @start <= spine and spine + size <= 2 * @capacity - @start
 }

@@ -1,0 +1,63 @@
+// A proof's picture of who has which pieces. A layout has a list of pieces for each owner.
+
+import ./free_map { with_range }
+
+// No piece has two owners, or is listed twice, and none that has an owner is free.
+pub spec fn are_apart(layout: [List<Int>], is_free: [Bool]) -> Bool {
+  opaque
+  (every a in 0..layout.size {
+    every i in 0..layout[a].size {
+      0 <= layout[a][i] < is_free.size and not is_free[layout[a][i]]
+    }
+  })
+    and (every a in 0..layout.size {
+      every i in 0..layout[a].size {
+        every b in 0..layout.size {
+          every j in 0..layout[b].size {
+            if layout[a][i] == layout[b][j] { a == b and i == j }
+          }
+        }
+      }
+    })
+}
+
+pub proof fn takes(
+  layout: [List<Int>],
+  owner: Int,
+  pieces: List<Int>,
+  before: [Bool],
+  after: [Bool],
+) {
+  require are_apart(layout, before), 0 <= owner < layout.size, after.size == before.size
+  require every piece in pieces {
+    0 <= piece < before.size and before[piece] and not after[piece]
+  }
+
+  require every j in 0..pieces.size {
+    every i in 0..j { pieces[i] != pieces[j] }
+  }
+
+  require every piece in 0..before.size { before[piece] or not after[piece] }
+  claim are_apart(layout.with_item_at(owner, pieces), after)
+}
+
+pub proof fn hands_over(layout: [List<Int>], from: Int, to: Int, is_free: [Bool]) {
+  require are_apart(layout, is_free), 0 <= from < to < layout.size
+  claim are_apart(layout.with_item_at(from, []).with_item_at(to, layout[from]), is_free)
+}
+
+// An owner gives back its first few pieces, which lie side by side.
+pub proof fn gives_back(layout: [List<Int>], owner: Int, start: Int, size: Int, is_free: [Bool]) {
+  require are_apart(layout, is_free), 0 <= owner < layout.size, 1 <= size <= layout[owner].size
+  require every i in 0..size { layout[owner][i] == start + i }
+  claim 0 <= start
+    and start + size <= is_free.size
+    and every piece in start..start + size { not is_free[piece] }
+  claim are_apart(
+    layout.with_item_at(owner, layout[owner][size..]),
+    with_range(is_free, start, start + size, true),
+  )
+
+  prove layout[owner][0] == start and layout[owner][size - 1] == start + size - 1
+  prove every piece in start..start + size { layout[owner][piece - start] == piece }
+}
