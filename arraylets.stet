@@ -73,12 +73,23 @@ pub type Heap {
   claim @layout.size == @headers.size + 1 and @free_pieces.is_free.size == @headers.size
   // Arrays never share a piece, and none of their pieces is free.
   claim are_apart(@layout, @free_pieces.is_free)
-  // Every piece is either free or someone's.
-  claim @free_pieces.count + @layout.sum(pieces => pieces.size) == @capacity.pieces
+  // Every piece is free, or an array's, or being freed.
+  claim @free_pieces.count + pieces_in(@headers) + @layout[@headers.size].size == @capacity.pieces
   // Headers and spines lead to those pieces, even while a spine is half copied.
   claim headers_lead_to_pieces(@headers, @spines.entries, @layout)
   claim spines_are_safe(@headers, @spines, @collector)
   claim job_is_sound(@headers, @spines, @collector, @layout)
+  // The spine space that isn't free is exactly what the living arrays' spines need.
+  claim @spines.capacity == @capacity.spine_entries
+  claim @collector.marked_spine_entries == marked_spines_in(@headers, @collector.mark)
+  claim @spines.used + @spines.reserved
+    == if @collector.phase == :marking {
+      spines_in(@headers)
+    } else {
+      @collector.marked_spine_entries
+    }
+  claim @spines.reserved + @collector.job.copy_size()
+    == spines_to_copy(@headers, @collector.mark, @spines.start, @spines.capacity)
 
 // The space that an array of this length takes. If this much is free, allocating it succeeds. An
 // array that turns out contiguous takes the same pieces, and no spine entries.

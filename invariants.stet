@@ -136,3 +136,28 @@ spec fn copy_is_sound(headers: [Header], spines: SpineArea, job: Job, to: u32) -
       header.is_contiguous or header.spine + size_of(header) <= to or to + job.size <= header.spine
     }
 }
+
+spec fn pieces_in(headers: [Header]) -> Int { headers.sum(header => size_of(header)) }
+
+spec fn spines_in(headers: [Header]) -> Int { headers.sum(header => spine_size(header)) }
+
+spec fn marked_spine_size(header: Header, mark: Bool) -> Int {
+  if header.mark == mark { spine_size(header) } else { 0 }
+}
+
+spec fn marked_spines_in(headers: [Header], mark: Bool) -> Int {
+  headers.sum(header => marked_spine_size(header, mark))
+}
+
+spec fn size_to_copy(header: Header, mark: Bool, start: Int, size: Int) -> Int {
+  if start <= header.spine < start + size { 0 } else { marked_spine_size(header, mark) }
+}
+
+// The total size of the marked arrays' spines that are outside the half at `start`.
+spec fn spines_to_copy(headers: [Header], mark: Bool, start: Int, size: Int) -> Int {
+  headers.sum(header => size_to_copy(header, mark, start, size))
+}
+
+spec fn Job.copy_size(self) -> Int {
+  if @is_copying(@first) { @size } else { 0 }
+}
