@@ -6,7 +6,7 @@ part collector, invariants
 
 import ./heap/bits { is_set, next_set_bit, set_bit, word_bits }
 import ./heap/free_map { FreeMap }
-import ./heap/layout { are_apart }
+import ./heap/layout { are_apart, place_of }
 import ./heap/space { pieces_for }
 import ./heap/spines { SpineArea }
 
@@ -22,6 +22,7 @@ pub type Capacity = space.Capacity
 // Refers to an array, but doesn't keep it alive. Nothing ties it to one heap, so use it only with
 // the heap that it came from.
 pub type Array { piece: u32, serial: Int }
+  claim @serial >= 1
 
 Array is Equal
 
@@ -63,6 +64,8 @@ pub type Heap {
   // The pieces of the array that starts at each piece. One more list has those that a dead array
   // has yet to give back.
   layout: ProofOnly<List<List<Int>>>,
+  // The links of the array that starts at each piece, or that last did, as their targets' pieces.
+  links: ProofOnly<List<List<u32?>>>,
 }
   claim @headers.size == @capacity.pieces <= space.max_capacity
   claim @words.size == @headers.size * piece_length
@@ -90,6 +93,12 @@ pub type Heap {
     }
   claim @spines.reserved + @collector.job.copy_size()
     == spines_to_copy(@headers, @collector.mark, @spines.start, @spines.capacity)
+  claim @links.size == @headers.size and @collector.unscanned.size == @headers.size
+  claim links_are_stored(@headers, @layout, @words, @links)
+  // A living array never links to a dead one, since marking follows every link of a marked one.
+  claim links_lead_to_the_living(@headers, @links, @collector.phase, @collector.mark)
+  claim marking_misses_no_link(@headers, @links, @collector)
+  claim unscanned_are_marked(@headers, @collector)
 
 // The space that an array of this length takes. If this much is free, allocating it succeeds. An
 // array that turns out contiguous takes the same pieces, and no spine entries.
@@ -116,6 +125,7 @@ pub fn Heap.new(pieces: Capacity, spine_entries: Capacity? = none) -> Heap {
     spines: SpineArea.new(entries),
     collector: Collector { unscanned: List.filled(pieces, u32(0)) },
     layout: proof_only(range_list(0, pieces + 1).map(_ => List<Int>())),
+    links: proof_only(range_list(0, pieces).map(_ => List<u32?>())),
   }
 }
 
@@ -167,6 +177,7 @@ fn Heap.allocate_run(edit self, length: Size, kind: Kind) -> Array? {
   prove not is_array(@headers, first)
   proof layout.takes(@layout, first, pieces, was_free, @free_pieces.is_free)
   @layout = proof_only(@layout.with_item_at(first, pieces))
+  @links = proof_only(@links.with_item_at(first, no_links(if kind == :links { length } else { 0 })))
   clear_pieces(edit @words, first, size)
   header = Header {
     serial: next_serial(edit @last_serial),
@@ -190,7 +201,18 @@ fn Heap.allocate_scattered(edit self, length: Size, kind: Kind) -> Array {
   prove first == pieces[0] and not is_array(@headers, first)
   proof layout.takes(@layout, first, pieces, was_free, @free_pieces.is_free)
   @layout = proof_only(@layout.with_item_at(first, pieces))
-  for position in 0..size { clear_pieces(edit @words, @spines.piece(spine, position), 1) }
+  @links = proof_only(@links.with_item_at(first, no_links(if kind == :links { length } else { 0 })))
+  for position in 0..size {
+    invariant @words.size == old @words.size
+    invariant every at in 0..@words.size {
+      was_free[at / piece_length] or @words[at] == (old @words)[at]
+    }
+
+    invariant every index in 0..position * piece_length { @words[place_of(pieces, index)] == 0 }
+
+    prove @spines.piece(spine, position) == pieces[position]
+    clear_pieces(edit @words, @spines.piece(spine, position), 1)
+  }
 
   // A new array is born marked.
   @collector.marked_spine_entries += size
@@ -218,7 +240,7 @@ fn add_array(
   first: u32,
   header: Header,
 ) -> Array {
-  proved require headers.size <= first_pieces.size * word_bits
+  proved require header.serial >= 1 and headers.size <= first_pieces.size * word_bits
 
   headers[first] = header
   set_bit(edit first_pieces, first, true)
@@ -226,6 +248,10 @@ fn add_array(
 }
 
 fn clear_pieces(edit words: [Int], first: Size, count: Size) {
+  claim every at in 0..words.size {
+    words[at] == if first <= at / piece_length < first + count { 0 } else { (old words)[at] }
+  }
+
   words[first * piece_length..][..count * piece_length].fill(0)
 }
 
@@ -295,7 +321,8 @@ pub fn Heap.as_slice(self, array: Array) -> edit [Int]? {
   require @has(array), @kind(array) == :numbers
 
   if not @is_contiguous(array) { return none }
-  @words[@address(array.piece, 0)..][..@length(array)]
+  (start, size) = @side_by_side(array, 0)
+  @words[start..][..size]
 }
 
 // The elements from `index` to the end of its piece, or to the end of the array if it's contiguous.
@@ -303,9 +330,52 @@ pub fn Heap.as_slice(self, array: Array) -> edit [Int]? {
 pub fn Heap.slice_from(self, array: Array, index: Int) -> edit [Int] {
   require @has(array), @kind(array) == :numbers, 0 <= index < @length(array)
 
+  (start, size) = @side_by_side(array, index)
+  @words[start..][..size]
+}
+
+// Where an element is in `words`, and how many lie side by side from there.
+fn Heap.side_by_side(self, array: Array, index: Size) -> (Int, Int) {
+  proved require @has(array) and @kind(array) == :numbers
+  proved require index < @length(array) or index == 0
+  spec start = result.0
+  spec size = result.1
+  spec pieces = @layout[array.piece]
+
+  // A slice has this array's elements in order, and nothing else.
+  claim 0 <= size <= @length(array) - index and 0 <= start <= @words.size - size
+  claim every at in start..start + size { place_of(pieces, index + at - start) == at }
+  claim size == @length(array) - index
+    or not @is_contiguous(array) and size > 0 and (index + size) % piece_length == 0
+  claim every first in 0..@headers.size {
+    every other in 0..@layout[first].size * piece_length {
+      if start <= place_of(@layout[first], other) < start + size { first == array.piece }
+    }
+  }
+
   rest = @length(array) - index
-  size = if @is_contiguous(array) { rest } else { min(rest, piece_length - index % piece_length) }
-  @words[@address(array.piece, index)..][..size]
+  from = @address(array.piece, index)
+  count = if @is_contiguous(array) { rest } else { min(rest, piece_length - index % piece_length) }
+  prove every at in from..from + count { place_of(pieces, index + at - from) == at }
+  prove every first in 0..@headers.size {
+    every other in 0..@layout[first].size * piece_length {
+      if from <= place_of(@layout[first], other) < from + count { first == array.piece }
+    }
+  } by {
+    at = place_of(@layout[first], other)
+    if from <= at < from + count {
+      layout.places_differ(
+        @layout,
+        @free_pieces.is_free,
+        first,
+        other,
+        array.piece,
+        index + at - from,
+      )
+    }
+  }
+
+  (from, count)
 }
 
 pub fn Heap.get_link(self, array: Array, index: Int) -> Array? {
@@ -324,6 +394,9 @@ pub fn Heap.set_link(edit self, array: Array, index: Int, link: Array?) {
 
   if link is some(target) { @keep(target.piece) }
   @words[@address(array.piece, index)] = encode_link(link?.piece)
+  @links = proof_only(
+    @links.with_item_at(array.piece, @links[array.piece].with_item_at(index, link?.piece))
+  )
 }
 
 // A link is stored as its target's first piece plus one, so that a cleared word is none.
@@ -340,6 +413,9 @@ fn decode_link(word: Int) -> u32? {
 // Where an element is in `words`, for the array that starts at the piece `first`. Every access
 // comes through here, so it mustn't loop or do any of the collector's work.
 fn Heap.address(self, first: u32, index: Size) -> Int {
+  proved require is_array(@headers, first) and (index == 0 or index < @headers[first].length)
+  claim result == place_of(@layout[first], index)
+
   header = @headers[first]
   if header.is_contiguous { return Int(first) * piece_length + index }
   Int(@spines.piece(header.spine, index / piece_length)) * piece_length + index % piece_length

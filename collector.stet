@@ -91,6 +91,10 @@ fn Heap.start_marking(edit self) {
 
 // Makes sure that an array outlives the marking that's under way, if any is.
 fn Heap.keep(edit self, first: u32) {
+  proved require @is_alive(first)
+  claim if @collector.phase == :marking { is_marked(@headers, first, @collector.mark) }
+  claim @has_only_marked(old self, first)
+
   if @collector.phase != :marking { return }
   edit header = @headers[first]
   if header.mark == @collector.mark { return }
@@ -101,6 +105,18 @@ fn Heap.keep(edit self, first: u32) {
     @collector.unscanned[@collector.unscanned_count] = first
     @collector.unscanned_count += 1
   }
+}
+
+spec fn Heap.has_only_marked(self, before: Heap, first: u32) -> Bool {
+  first < before.headers.size == @headers.size
+    and @headers == before.headers.with_item_at(first, Header {
+      ..before.headers[first],
+      mark: @headers[first].mark,
+    })
+    and @collector.phase == before.collector.phase
+    and @collector.mark == before.collector.mark
+    and (@headers[first].mark == before.headers[first].mark
+      or @collector.phase == :marking and @headers[first].mark == @collector.mark)
 }
 
 fn Heap.mark_next(edit self) {
@@ -125,7 +141,7 @@ fn Heap.mark_next(edit self) {
 
 fn Heap.start_sweeping(edit self) {
   proved require @collector.phase == :marking and @collector.cursor >= @capacity.pieces
-  proved require not @collector.job.is_under_way()
+  proved require not @collector.job.is_under_way() and @collector.unscanned_count == 0
 
   @spines.swap_halves(@collector.marked_spine_entries)
   @collector.phase = :sweeping
@@ -179,6 +195,9 @@ fn Heap.scan_links(edit self, units: Size) {
   job = @collector.job
   for index in job.done..job.done + units {
     invariant @collector.job == job
+    invariant every at in job.done..index {
+      if @links[job.first][at] is some(target) { is_marked(@headers, target, @collector.mark) }
+    }
 
     if decode_link(@words[@address(job.first, index)]) is some(target) { @keep(target) }
   }

@@ -23,8 +23,7 @@ spec fn arrays_are_listed(headers: [Header], first_pieces: [u64]) -> Bool {
 spec fn serials_are_spent(headers: [Header], last_serial: Int) -> Bool {
   opaque
   every header in headers {
-    0 <= header.serial <= last_serial
-      and if header.serial == 0 { header.length == 0 and header.is_contiguous }
+    0 <= header.serial <= last_serial and if header.serial == 0 { header == Header {} }
   }
 }
 
@@ -109,7 +108,10 @@ spec fn job_is_sound(
   if not job.is_under_way() { return dying.size == 0 }
 
   match job.task {
-    :scan_links => dying.size == 0 and collector.phase == :marking
+    :scan_links => dying.size == 0
+      and collector.phase == :marking
+      and is_marked(headers, job.first, collector.mark)
+      and link_count(headers[job.first]) == job.size
     :free_pieces => collector.phase == :sweeping
       and dying.size == job.size - job.done
       and finds(job.header, job.first, spines.entries, job.done, dying)
@@ -160,4 +162,102 @@ spec fn spines_to_copy(headers: [Header], mark: Bool, start: Int, size: Int) -> 
 
 spec fn Job.copy_size(self) -> Int {
   if @is_copying(@first) { @size } else { 0 }
+}
+
+spec fn link_count(header: Header) -> Int {
+  if header.kind == :links { header.length } else { 0 }
+}
+
+spec fn no_links(count: Int) -> List<u32?> {
+  claim result.size == max(count, 0) and every link in result { link is none }
+
+  range_list(0, count).map(_ => none)
+}
+
+spec fn is_stored_as(link: u32?, word: Int) -> Bool {
+  word == if link is some(first) { first + 1 } else { 0 }
+}
+
+spec fn links_are_stored(
+  headers: [Header],
+  layout: [List<Int>],
+  words: [Int],
+  links: [List<u32?>],
+) -> Bool {
+  opaque
+  links.size == headers.size < layout.size and every first in 0..headers.size {
+    if is_array(headers, first) {
+      links[first].size == link_count(headers[first]) <= layout[first].size * piece_length
+        and every index in 0..links[first].size {
+          0 <= place_of(layout[first], index) < words.size
+            and is_stored_as(links[first][index], words[place_of(layout[first], index)])
+        }
+    }
+  }
+}
+
+// Whether an array starts here that hasn't been found to be garbage.
+spec fn is_alive(headers: [Header], first: Int, phase: Phase, mark: Bool) -> Bool {
+  is_array(headers, first) and (phase != :sweeping or headers[first].mark == mark)
+}
+
+spec fn links_lead_to_the_living(
+  headers: [Header],
+  links: [List<u32?>],
+  phase: Phase,
+  mark: Bool,
+) -> Bool {
+  opaque
+  every first in 0..links.size {
+    every link in links[first] {
+      if is_alive(headers, first, phase, mark) and link is some(target) {
+        is_alive(headers, target, phase, mark)
+      }
+    }
+  }
+}
+
+spec fn Collector.will_scan(self, first: Int) -> Bool {
+  any at in 0..min(@unscanned_count, @unscanned.size) { @unscanned[at] == first }
+}
+
+spec fn Job.will_follow(self, first: Int, index: Int) -> Bool {
+  @task == :scan_links and @first == first and @done <= index < @size
+}
+
+// Each link of a marked array leads to a marked one, or is still to be followed.
+spec fn marking_misses_no_link(
+  headers: [Header],
+  links: [List<u32?>],
+  collector: Collector,
+) -> Bool {
+  opaque
+  collector.phase != :marking or every first in 0..links.size {
+    if is_marked(headers, first, collector.mark) and not collector.will_scan(first) {
+      every index, link in links[first] {
+        if link is some(target) {
+          is_marked(headers, target, collector.mark) or collector.job.will_follow(first, index)
+        }
+      }
+    }
+  }
+}
+
+spec fn marked_count(headers: [Header], mark: Bool) -> Int {
+  headers.count(header => header.serial != 0 and header.mark == mark)
+}
+
+// The stack has only marked arrays of links, and no more than there are, so it can't overflow.
+spec fn unscanned_are_marked(headers: [Header], collector: Collector) -> Bool {
+  opaque
+  if collector.phase != :marking { return collector.unscanned_count == 0 }
+  collector.unscanned_count <= marked_count(headers, collector.mark) <= collector.unscanned.size
+    and every at in 0..collector.unscanned_count {
+      is_marked(headers, collector.unscanned[at], collector.mark)
+        and headers[collector.unscanned[at]].kind == :links
+    }
+}
+
+spec fn Heap.is_alive(self, first: Int) -> Bool {
+  is_alive(@headers, first, @collector.phase, @collector.mark)
 }

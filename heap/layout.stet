@@ -1,6 +1,14 @@
 // A proof's picture of who has which pieces. A layout has a list of pieces for each owner.
 
 import ./free_map { with_range }
+import ./space { piece_length }
+
+// Where an element is among those of all the pieces, for an array that has these ones.
+pub spec fn place_of(pieces: [Int], index: Int) -> Int {
+  require 0 <= index < pieces.size * piece_length
+
+  pieces[index / piece_length] * piece_length + index % piece_length
+}
 
 // No piece has two owners, or is listed twice, and none that has an owner is free.
 pub spec fn are_apart(layout: [List<Int>], is_free: [Bool]) -> Bool {
@@ -19,6 +27,13 @@ pub spec fn are_apart(layout: [List<Int>], is_free: [Bool]) -> Bool {
         }
       }
     })
+}
+
+// No two elements have the same place.
+pub proof fn places_differ(layout: [List<Int>], is_free: [Bool], a: Int, i: Int, b: Int, j: Int) {
+  require are_apart(layout, is_free), 0 <= a < layout.size, 0 <= b < layout.size
+  require 0 <= i < layout[a].size * piece_length, 0 <= j < layout[b].size * piece_length
+  claim if place_of(layout[a], i) == place_of(layout[b], j) { a == b and i == j }
 }
 
 pub proof fn takes(
