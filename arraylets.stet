@@ -5,7 +5,7 @@ pub module
 part collector, invariants
 
 import ./heap/bits { is_set, next_set_bit, set_bit, word_bits }
-import ./heap/free_map { FreeMap }
+import ./heap/free_map { FreeMap, has_free_run }
 import ./heap/layout { are_apart, place_of }
 import ./heap/space { pieces_for }
 import ./heap/spines { SpineArea }
@@ -114,6 +114,7 @@ pub fn space_needed(length: Size) -> Space {
 // entry for each piece, and then spine space never runs out before the pieces do.
 pub fn Heap.new(pieces: Capacity, spine_entries: Capacity? = none) -> Heap {
   claim result.free_space() == Space { pieces, spine_entries: spine_entries else pieces }
+  claim never panics
 
   entries = spine_entries else pieces
   Heap {
@@ -158,6 +159,8 @@ pub fn Heap.allocate(edit self, length: Size, kind: Kind = :numbers) -> Array fa
   }
 
   claim never allocates
+  claim never panics except [count_one_more]
+  claim terminates
 
   needed = space_needed(length)
   free = @free_space()
@@ -170,6 +173,14 @@ pub fn Heap.allocate(edit self, length: Size, kind: Kind = :numbers) -> Array fa
 }
 
 fn Heap.allocate_run(edit self, length: Size, kind: Kind) -> Array? {
+  claim (result is not none) == has_free_run(old @free_pieces.is_free, pieces_for(length))
+  claim if result is none {
+    identical(self, old self) and (length > piece_length or @free_pieces.count == 0)
+  }
+
+  claim never panics except [count_one_more]
+  claim terminates
+
   size = pieces_for(length)
   spec was_free = @free_pieces.is_free
   first = try @free_pieces.take_run(size)
@@ -180,7 +191,7 @@ fn Heap.allocate_run(edit self, length: Size, kind: Kind) -> Array? {
   @links = proof_only(@links.with_item_at(first, no_links(if kind == :links { length } else { 0 })))
   clear_pieces(edit @words, first, size)
   header = Header {
-    serial: next_serial(edit @last_serial),
+    serial: count_one_more(edit @last_serial),
     length,
     kind,
     holds: 1,
@@ -191,6 +202,10 @@ fn Heap.allocate_run(edit self, length: Size, kind: Kind) -> Array? {
 }
 
 fn Heap.allocate_scattered(edit self, length: Size, kind: Kind) -> Array {
+  proved require pieces_for(length) <= @free_pieces.count and pieces_for(length) <= @spines.free()
+  claim never panics except [count_one_more]
+  claim terminates
+
   size = pieces_for(length)
   spec was_free = @free_pieces.is_free
   spine = @spines.add(size, (edit pieces) => @free_pieces.take_scattered(edit pieces))
@@ -217,7 +232,7 @@ fn Heap.allocate_scattered(edit self, length: Size, kind: Kind) -> Array {
   // A new array is born marked.
   @collector.marked_spine_entries += size
   header = Header {
-    serial: next_serial(edit @last_serial),
+    serial: count_one_more(edit @last_serial),
     length,
     kind,
     holds: 1,
@@ -229,9 +244,10 @@ fn Heap.allocate_scattered(edit self, length: Size, kind: Kind) -> Array {
   add_array(edit @headers, edit @first_pieces, first, header)
 }
 
-fn next_serial(edit last: Size) -> Size {
-  last += 1
-  last
+// A count of allocations or of holds could only overflow after 2^56 calls.
+fn count_one_more(edit count: Size) -> Size {
+  count += 1
+  count
 }
 
 fn add_array(
@@ -258,6 +274,8 @@ fn clear_pieces(edit words: [Int], first: Size, count: Size) {
 // Whether the array is still alive. Once it has been collected this is false for good, even if its
 // pieces are reused.
 pub fn Heap.has(self, array: Array) -> Bool {
+  claim never panics
+
   header = @headers.get(array.piece) else return false
   header.serial == array.serial and not @collector.is_dead(header)
 }
@@ -265,38 +283,44 @@ pub fn Heap.has(self, array: Array) -> Bool {
 // Keeps an array alive, with all that its links lead to, until a matching `release`.
 pub fn Heap.hold(edit self, array: Array) {
   require @has(array)
+  claim never panics except [count_one_more]
 
   @keep(array.piece)
-  @headers[array.piece].holds += 1
+  _ = count_one_more(edit @headers[array.piece].holds)
 }
 
 // Gives up one hold. Any later step may collect an array that no held array leads to.
 pub fn Heap.release(edit self, array: Array) {
   require @has(array), @is_held(array)
+  claim never panics
 
   @headers[array.piece].holds -= 1
 }
 
 pub fn Heap.is_held(self, array: Array) -> Bool {
   require @has(array)
+  claim never panics
 
   @headers[array.piece].holds > 0
 }
 
 pub fn Heap.length(self, array: Array) -> Size {
   require @has(array)
+  claim never panics
 
   @headers[array.piece].length
 }
 
 pub fn Heap.kind(self, array: Array) -> Kind {
   require @has(array)
+  claim never panics
 
   @headers[array.piece].kind
 }
 
 pub fn Heap.is_contiguous(self, array: Array) -> Bool {
   require @has(array)
+  claim never panics
 
   @headers[array.piece].is_contiguous
 }
@@ -304,6 +328,7 @@ pub fn Heap.is_contiguous(self, array: Array) -> Bool {
 pub fn Heap.get(self, array: Array, index: Int) -> Int {
   require @has(array), @kind(array) == :numbers, 0 <= index < @length(array)
   claim never allocates
+  claim never panics
 
   @words[@address(array.piece, index)]
 }
@@ -312,6 +337,7 @@ pub fn Heap.set(edit self, array: Array, index: Int, value: Int) {
   require @has(array), @kind(array) == :numbers, 0 <= index < @length(array)
   claim @get(array, index) == value
   claim never allocates
+  claim never panics
 
   @words[@address(array.piece, index)] = value
 }
@@ -353,6 +379,8 @@ fn Heap.side_by_side(self, array: Array, index: Size) -> (Int, Int) {
     }
   }
 
+  claim never panics
+
   rest = @length(array) - index
   from = @address(array.piece, index)
   count = if @is_contiguous(array) { rest } else { min(rest, piece_length - index % piece_length) }
@@ -381,6 +409,7 @@ fn Heap.side_by_side(self, array: Array, index: Size) -> (Int, Int) {
 pub fn Heap.get_link(self, array: Array, index: Int) -> Array? {
   require @has(array), @kind(array) == :links, 0 <= index < @length(array)
   claim never allocates
+  claim never panics
 
   piece = try decode_link(@words[@address(array.piece, index)])
   Array { piece, serial: @headers[piece].serial }
@@ -391,6 +420,7 @@ pub fn Heap.set_link(edit self, array: Array, index: Int, link: Array?) {
   require if link is some(target) { @has(target) }
   claim @get_link(array, index) == link
   claim never allocates
+  claim never panics
 
   if link is some(target) { @keep(target.piece) }
   @words[@address(array.piece, index)] = encode_link(link?.piece)
@@ -415,6 +445,7 @@ fn decode_link(word: Int) -> u32? {
 fn Heap.address(self, first: u32, index: Size) -> Int {
   proved require is_array(@headers, first) and (index == 0 or index < @headers[first].length)
   claim result == place_of(@layout[first], index)
+  claim never panics
 
   header = @headers[first]
   if header.is_contiguous { return Int(first) * piece_length + index }

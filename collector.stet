@@ -44,6 +44,8 @@ pub fn Heap.step(edit self, budget: Size) -> Bool {
   // The collector never writes to a piece, so it can't move or damage one.
   claim @words == old @words
   claim never allocates
+  claim never panics
+  claim terminates
 
   var left = budget
   while left > 0 {
@@ -94,12 +96,17 @@ fn Heap.keep(edit self, first: u32) {
   proved require @is_alive(first)
   claim if @collector.phase == :marking { is_marked(@headers, first, @collector.mark) }
   claim @has_only_marked(old self, first)
+  claim never panics
 
   if @collector.phase != :marking { return }
   edit header = @headers[first]
   if header.mark == @collector.mark { return }
 
+  spec marked = marked_count(old @headers, @collector.mark)
   header.mark = @collector.mark
+
+  // This array wasn't marked, so the stack has room for it.
+  prove marked_count(@headers, @collector.mark) == marked + 1 <= @headers.size
   if not header.is_contiguous { @collector.marked_spine_entries += pieces_for(header.length) }
   if header.kind == :links {
     @collector.unscanned[@collector.unscanned_count] = first
@@ -121,6 +128,7 @@ spec fn Heap.has_only_marked(self, before: Heap, first: u32) -> Bool {
 
 fn Heap.mark_next(edit self) {
   proved require @collector.phase == :marking and not @collector.job.is_under_way()
+  claim never panics
 
   if @collector.unscanned_count > 0 {
     @collector.unscanned_count -= 1
@@ -142,6 +150,7 @@ fn Heap.mark_next(edit self) {
 fn Heap.start_sweeping(edit self) {
   proved require @collector.phase == :marking and @collector.cursor >= @capacity.pieces
   proved require not @collector.job.is_under_way() and @collector.unscanned_count == 0
+  claim never panics
 
   @spines.swap_halves(@collector.marked_spine_entries)
   @collector.phase = :sweeping
@@ -150,6 +159,7 @@ fn Heap.start_sweeping(edit self) {
 
 fn Heap.sweep_next(edit self) {
   proved require @collector.phase == :sweeping and not @collector.job.is_under_way()
+  claim never panics
 
   if @collector.cursor >= @capacity.pieces {
     @collector.phase = :idle
@@ -173,6 +183,7 @@ fn Heap.sweep_next(edit self) {
 
 fn Heap.continue_job(edit self, units: Size) {
   proved require 1 <= units <= @collector.job.size - @collector.job.done
+  claim never panics
 
   job = @collector.job
   match job.task {
@@ -191,6 +202,7 @@ fn Heap.continue_job(edit self, units: Size) {
 fn Heap.scan_links(edit self, units: Size) {
   proved require @collector.job.task == :scan_links
     and 1 <= units <= @collector.job.size - @collector.job.done
+  claim never panics
 
   job = @collector.job
   for index in job.done..job.done + units {
@@ -210,6 +222,7 @@ fn Heap.free_run(edit self, start: Size, size: Size) {
   proved require @collector.job.task == :free_pieces and 1 <= size <= @layout[@headers.size].size
   proved require every at in 0..size { @layout[@headers.size][at] == start + at }
   claim @collector.job == Job { ..old @collector.job, done: old @collector.job.done + size }
+  claim never panics
 
   proof layout.gives_back(@layout, @headers.size, start, size, @free_pieces.is_free)
   @free_pieces.give_back(start, size)
@@ -220,6 +233,7 @@ fn Heap.free_run(edit self, start: Size, size: Size) {
 fn Heap.copy_spine(edit self, to: u32, units: Size) {
   proved require @collector.job.task == :copy_spine_to(to)
     and 1 <= units <= @collector.job.size - @collector.job.done
+  claim never panics
 
   job = @collector.job
   @collector.job.done += units
