@@ -2,7 +2,7 @@
 
 pub module
 
-part collector, invariants
+part collector, invariants, promises
 
 import ./heap/bits { is_set, next_set_bit, set_bit, word_bits }
 import ./heap/free_map { FreeMap, has_free_run }
@@ -284,6 +284,7 @@ pub fn Heap.has(self, array: Array) -> Bool {
 pub fn Heap.hold(edit self, array: Array) {
   require @has(array)
   claim never panics except [count_one_more]
+  claim @differs_only_in_holds(old self, array, 1)
 
   @keep(array.piece)
   _ = count_one_more(edit @headers[array.piece].holds)
@@ -293,6 +294,7 @@ pub fn Heap.hold(edit self, array: Array) {
 pub fn Heap.release(edit self, array: Array) {
   require @has(array), @is_held(array)
   claim never panics
+  claim @differs_only_in_holds(old self, array, -1)
 
   @headers[array.piece].holds -= 1
 }
@@ -300,6 +302,7 @@ pub fn Heap.release(edit self, array: Array) {
 pub fn Heap.is_held(self, array: Array) -> Bool {
   require @has(array)
   claim never panics
+  claim result == (@holds_on(array) > 0)
 
   @headers[array.piece].holds > 0
 }
@@ -329,6 +332,7 @@ pub fn Heap.get(self, array: Array, index: Int) -> Int {
   require @has(array), @kind(array) == :numbers, 0 <= index < @length(array)
   claim never allocates
   claim never panics
+  claim result == @words[place_of(@layout[array.piece], index)]
 
   @words[@address(array.piece, index)]
 }
@@ -338,6 +342,7 @@ pub fn Heap.set(edit self, array: Array, index: Int, value: Int) {
   claim @get(array, index) == value
   claim never allocates
   claim never panics
+  claim @differs_only_at(old self, array, index)
 
   @words[@address(array.piece, index)] = value
 }
@@ -410,6 +415,10 @@ pub fn Heap.get_link(self, array: Array, index: Int) -> Array? {
   require @has(array), @kind(array) == :links, 0 <= index < @length(array)
   claim never allocates
   claim never panics
+  claim result?.piece == @links[array.piece][index]
+
+  // A link never dangles.
+  claim if result is some(target) { @has(target) }
 
   piece = try decode_link(@words[@address(array.piece, index)])
   Array { piece, serial: @headers[piece].serial }
@@ -421,6 +430,7 @@ pub fn Heap.set_link(edit self, array: Array, index: Int, link: Array?) {
   claim @get_link(array, index) == link
   claim never allocates
   claim never panics
+  claim @differs_only_at(old self, array, index)
 
   if link is some(target) { @keep(target.piece) }
   @words[@address(array.piece, index)] = encode_link(link?.piece)

@@ -1,0 +1,54 @@
+// The words in which the public claims say what a call leaves alone.
+
+part of arraylets
+
+// How many holds an array has.
+pub spec fn Heap.holds_on(self, array: Array) -> Int {
+  if @has(array) { @headers[array.piece].holds } else { 0 }
+}
+
+// Whether both heaps have the array, with the same length, kind and layout, in the same pieces.
+pub spec fn Heap.has_in_place(self, before: Heap, array: Array) -> Bool {
+  @has(array)
+    and before.has(array)
+    and @length(array) == before.length(array)
+    and @kind(array) == before.kind(array)
+    and @is_contiguous(array) == before.is_contiguous(array)
+    and @layout[array.piece] == before.layout[array.piece]
+}
+
+// Whether reading an element gives the answer that it gave before.
+pub spec fn Heap.reads_alike(self, before: Heap, array: Array, index: Int) -> Bool {
+  require @has_in_place(before, array), 0 <= index < @length(array)
+
+  match @kind(array) {
+    :numbers => @get(array, index) == before.get(array, index)
+    :links => @get_link(array, index) == before.get_link(array, index)
+  }
+}
+
+pub spec fn Heap.has_intact(self, before: Heap, array: Array) -> Bool {
+  @has_in_place(before, array)
+    and every index in 0..@length(array) { @reads_alike(before, array, index) }
+}
+
+// Whether an array is just as it was: either intact and with the same holds, or still absent.
+pub spec fn Heap.leaves_alone(self, before: Heap, array: Array) -> Bool {
+  if not before.has(array) { return not @has(array) }
+  @has_intact(before, array) and @holds_on(array) == before.holds_on(array)
+}
+
+// Whether all that has changed, in any array, is this one element.
+pub spec fn Heap.differs_only_at(self, before: Heap, array: Array, index: Int) -> Bool {
+  @has_in_place(before, array)
+    and @holds_on(array) == before.holds_on(array)
+    and (every at in 0..@length(array) { at == index or @reads_alike(before, array, at) })
+    and every other: Array { other == array or @leaves_alone(before, other) }
+}
+
+// Whether all that has changed, in any array, is the number of this one's holds.
+pub spec fn Heap.differs_only_in_holds(self, before: Heap, array: Array, change: Int) -> Bool {
+  @has_intact(before, array)
+    and @holds_on(array) == before.holds_on(array) + change
+    and every other: Array { other == array or @leaves_alone(before, other) }
+}
