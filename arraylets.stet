@@ -148,8 +148,12 @@ pub fn Heap.allocate(edit self, length: Size, kind: Kind = :numbers) -> Array fa
   }
 
   claim if fails { identical(self, old self) }
+  claim if succeeds { @has_only_added(old self, result, length, kind) }
+
+  // If a long enough run is free, the array is contiguous, and needs no spine space.
+  claim if (old self).has_free_run(wanted.pieces) { succeeds }
   claim if succeeds {
-    @has(result) and @length(result) == length and @kind(result) == kind
+    @is_contiguous(result) == (old self).has_free_run(wanted.pieces)
   }
 
   claim if succeeds { @free_space().pieces == before.pieces - wanted.pieces }
@@ -164,6 +168,7 @@ pub fn Heap.allocate(edit self, length: Size, kind: Kind = :numbers) -> Array fa
 
   needed = space_needed(length)
   free = @free_space()
+  proof free_map.run_is_counted(@free_pieces.is_free, needed.pieces)
   if needed.pieces > free.pieces { fail OutOfSpace { needed, free } }
 
   if @allocate_run(length, kind) is some(array) { return array }
@@ -180,6 +185,12 @@ fn Heap.allocate_run(edit self, length: Size, kind: Kind) -> Array? {
 
   claim never panics except [count_one_more]
   claim terminates
+  claim if result is some(array) {
+    @has_only_added(old self, array, length, kind)
+      and @is_contiguous(array)
+      and @free_pieces.count == old @free_pieces.count - pieces_for(length)
+      and @spines.free() == (old @spines).free()
+  }
 
   size = pieces_for(length)
   spec was_free = @free_pieces.is_free
@@ -205,6 +216,9 @@ fn Heap.allocate_scattered(edit self, length: Size, kind: Kind) -> Array {
   proved require pieces_for(length) <= @free_pieces.count and pieces_for(length) <= @spines.free()
   claim never panics except [count_one_more]
   claim terminates
+  claim @has_only_added(old self, result, length, kind) and not @is_contiguous(result)
+  claim @free_pieces.count == old @free_pieces.count - pieces_for(length)
+  claim @spines.free() == (old @spines).free() - pieces_for(length)
 
   size = pieces_for(length)
   spec was_free = @free_pieces.is_free

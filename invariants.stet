@@ -251,7 +251,7 @@ spec fn marked_count(headers: [Header], mark: Bool) -> Int {
 spec fn unscanned_are_marked(headers: [Header], collector: Collector) -> Bool {
   opaque
   if collector.phase != :marking { return collector.unscanned_count == 0 }
-  collector.unscanned_count <= marked_count(headers, collector.mark) <= collector.unscanned.size
+  collector.unscanned_count <= min(marked_count(headers, collector.mark), collector.unscanned.size)
     and every at in 0..collector.unscanned_count {
       is_marked(headers, collector.unscanned[at], collector.mark)
         and headers[collector.unscanned[at]].kind == :links

@@ -52,3 +52,24 @@ pub spec fn Heap.differs_only_in_holds(self, before: Heap, array: Array, change:
     and @holds_on(array) == before.holds_on(array) + change
     and every other: Array { other == array or @leaves_alone(before, other) }
 }
+
+// Whether all that has changed, in any array, is that this one has been added. It has one hold, its
+// elements are zeros or none, and no earlier array had its serial number.
+pub spec fn Heap.has_only_added(self, before: Heap, array: Array, length: Int, kind: Kind) -> Bool {
+  @has(array)
+    and @length(array) == length
+    and @kind(array) == kind
+    and @holds_on(array) == 1
+    and array.serial == @last_serial > before.last_serial
+    and not before.has(array)
+    and (every index in 0..length {
+      match kind {
+        :numbers => @get(array, index) == 0
+        :links => @get_link(array, index) is none
+      }
+    })
+    and every other: Array { other == array or @leaves_alone(before, other) }
+}
+
+// Whether this many pieces in a row belong to no array, and aren't waiting to be swept.
+pub spec fn Heap.has_free_run(self, size: Int) -> Bool { has_free_run(@free_pieces.is_free, size) }

@@ -61,6 +61,17 @@ pub spec fn with_range(flags: [Bool], start: Int, end: Int, flag: Bool) -> List<
   }
 }
 
+pub proof fn run_is_counted(is_free: [Bool], size: Int) {
+  require size >= 0
+  claim if has_free_run(is_free, size) { size <= is_free.count(free => free) }
+
+  prove every start in 0..is_free.size {
+    if is_free_run(is_free, start, size) { size <= is_free.count(free => free) }
+  } by {
+    prove with_range(is_free, start, start + size, false).count(free => free) >= 0
+  }
+}
+
 pub fn FreeMap.new(pieces: Capacity) -> FreeMap {
   claim result.count == pieces
     and result.is_free.size == pieces
