@@ -41,14 +41,20 @@ pub fn Heap.phase(self) -> Phase { @collector.phase }
 // under way, it starts one. A unit visits one array, passes up to 64 pieces that start none,
 // follows one link, frees one piece or copies one spine entry.
 pub fn Heap.step(edit self, budget: Size) -> Bool {
+  // Every array reads as it did, or else it couldn't be reached and is gone.
+  claim @has_lost_only_garbage(old self) by { collecting_takes_only_garbage(self, old self) }
+
   // The collector never writes to a piece, so it can't move or damage one.
   claim @words == old @words
   claim never allocates
   claim never panics
   claim terminates
+  claim @has_only_collected(old self)
 
   var left = budget
   while left > 0 {
+    invariant @has_only_collected(old self)
+
     units = min(left, @collector.job.size - @collector.job.done)
     if units > 0 {
       @continue_job(units)
@@ -71,19 +77,27 @@ pub fn Heap.step(edit self, budget: Size) -> Bool {
 
 // Reclaims every array that can't be reached, in one pause.
 pub fn Heap.collect(edit self) {
+  claim @has_lost_only_garbage(old self) by { collecting_takes_only_garbage(self, old self) }
+  claim never panics
+
   // A cycle that's under way may have marked arrays that have been dropped since.
   if @collector.phase != :idle { @finish_cycle() }
   @finish_cycle()
 }
 
 fn Heap.finish_cycle(edit self) {
-  while not @step(1 << 56) {}
+  claim @has_only_collected(old self)
+
+  while not @step(1 << 56) {
+    invariant @has_only_collected(old self)
+  }
 }
 
 fn Collector.is_dead(self, header: Header) -> Bool { @phase == :sweeping and header.mark != @mark }
 
 fn Heap.start_marking(edit self) {
   proved require @collector.phase == :idle
+  claim @has_only_collected(old self)
 
   @collector.phase = :marking
   @collector.mark = not @collector.mark
@@ -129,6 +143,7 @@ spec fn Heap.has_only_marked(self, before: Heap, first: u32) -> Bool {
 fn Heap.mark_next(edit self) {
   proved require @collector.phase == :marking and not @collector.job.is_under_way()
   claim never panics
+  claim @has_only_collected(old self)
 
   if @collector.unscanned_count > 0 {
     @collector.unscanned_count -= 1
@@ -151,6 +166,7 @@ fn Heap.start_sweeping(edit self) {
   proved require @collector.phase == :marking and @collector.cursor >= @capacity.pieces
   proved require not @collector.job.is_under_way() and @collector.unscanned_count == 0
   claim never panics
+  claim @has_only_collected(old self)
 
   @spines.swap_halves(@collector.marked_spine_entries)
   @collector.phase = :sweeping
@@ -160,6 +176,7 @@ fn Heap.start_sweeping(edit self) {
 fn Heap.sweep_next(edit self) {
   proved require @collector.phase == :sweeping and not @collector.job.is_under_way()
   claim never panics
+  claim @has_only_collected(old self)
 
   if @collector.cursor >= @capacity.pieces {
     @collector.phase = :idle
@@ -184,13 +201,14 @@ fn Heap.sweep_next(edit self) {
 fn Heap.continue_job(edit self, units: Size) {
   proved require 1 <= units <= @collector.job.size - @collector.job.done
   claim never panics
+  claim @has_only_collected(old self)
 
   job = @collector.job
   match job.task {
     :scan_links => @scan_links(units)
     :free_pieces if job.header.is_contiguous => @free_run(job.first + job.done, units)
     :free_pieces => for position in job.done..job.done + units {
-      invariant @collector.job == Job { ..job, done: position }
+      invariant @collector.job == Job { ..job, done: position } and @has_only_collected(old self)
 
       prove @layout[@headers.size][0] == @spines.piece(job.header.spine, position)
       @free_run(@spines.piece(job.header.spine, position), 1)
@@ -203,10 +221,11 @@ fn Heap.scan_links(edit self, units: Size) {
   proved require @collector.job.task == :scan_links
     and 1 <= units <= @collector.job.size - @collector.job.done
   claim never panics
+  claim @has_only_collected(old self)
 
   job = @collector.job
   for index in job.done..job.done + units {
-    invariant @collector.job == job
+    invariant @collector.job == job and @has_only_collected(old self)
     invariant every at in job.done..index {
       if @links[job.first][at] is some(target) { is_marked(@headers, target, @collector.mark) }
     }
@@ -223,6 +242,7 @@ fn Heap.free_run(edit self, start: Size, size: Size) {
   proved require every at in 0..size { @layout[@headers.size][at] == start + at }
   claim @collector.job == Job { ..old @collector.job, done: old @collector.job.done + size }
   claim never panics
+  claim @has_only_collected(old self)
 
   proof layout.gives_back(@layout, @headers.size, start, size, @free_pieces.is_free)
   @free_pieces.give_back(start, size)
@@ -234,6 +254,7 @@ fn Heap.copy_spine(edit self, to: u32, units: Size) {
   proved require @collector.job.task == :copy_spine_to(to)
     and 1 <= units <= @collector.job.size - @collector.job.done
   claim never panics
+  claim @has_only_collected(old self)
 
   job = @collector.job
   @collector.job.done += units

@@ -261,3 +261,27 @@ spec fn unscanned_are_marked(headers: [Header], collector: Collector) -> Bool {
 spec fn Heap.is_alive(self, first: Int) -> Bool {
   is_alive(@headers, first, @collector.phase, @collector.mark)
 }
+
+// Whether all that has changed is the collector's own state, the places of spines, and that some
+// arrays have died.
+spec fn Heap.has_only_collected(self, before: Heap) -> Bool {
+  @words == before.words
+    and @links == before.links
+    and @capacity == before.capacity
+    and @last_serial == before.last_serial
+    and every first in 0..@headers.size {
+      @headers[first].holds == before.headers[first].holds
+        and if @is_alive(first) {
+          before.is_alive(first)
+            and @layout[first] == before.layout[first]
+            and is_same_array(@headers[first], before.headers[first])
+        }
+    }
+}
+
+spec fn is_same_array(a: Header, b: Header) -> Bool {
+  a.serial == b.serial
+    and a.length == b.length
+    and a.kind == b.kind
+    and a.is_contiguous == b.is_contiguous
+}

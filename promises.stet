@@ -73,3 +73,38 @@ pub spec fn Heap.has_only_added(self, before: Heap, array: Array, length: Int, k
 
 // Whether this many pieces in a row belong to no array, and aren't waiting to be swept.
 pub spec fn Heap.has_free_run(self, size: Int) -> Bool { has_free_run(@free_pieces.is_free, size) }
+
+// Whether at most this many links lead from one array to another.
+spec fn leads_to(links: [List<u32?>], from: Int, to: Int, steps: Int) -> Bool {
+  decreases steps
+
+  from == to
+    or steps > 0 and any via in 0..links.size {
+      links_to(links[via], to) and leads_to(links, from, via, steps - 1)
+    }
+}
+
+spec fn links_to(links: [u32?], to: Int) -> Bool {
+  any link in links { link is some(target) and target == to }
+}
+
+spec data Steps { count: Int }
+
+spec fn has_path(links: [List<u32?>], from: Int, to: Int) -> Bool {
+  opaque
+  any steps: Steps { leads_to(links, from, to, steps.count) }
+}
+
+spec fn Heap.reaches(self, first: Int) -> Bool {
+  any root in 0..@headers.size { @headers[root].holds > 0 and has_path(@links, root, first) }
+}
+
+// Whether an array is held, or any chain of links leads to it from one that is.
+pub spec fn Heap.can_reach(self, array: Array) -> Bool { @has(array) and @reaches(array.piece) }
+
+// Whether every array is just as it was, apart from some that couldn't be reached and are gone.
+pub spec fn Heap.has_lost_only_garbage(self, before: Heap) -> Bool {
+  every array: Array {
+    @leaves_alone(before, array) or not @has(array) and not before.can_reach(array)
+  }
+}
