@@ -50,10 +50,24 @@ pub fn Heap.step(edit self, budget: Size) -> Bool {
   claim never panics
   claim terminates
   claim @has_only_collected(old self)
+  claim if budget > 0 {
+    result == (@phase() == :idle)
+  } else {
+    not result and identical(self, old self)
+  }
+
+  claim if result { @wastes_no_space() }
+  claim if (old self).marks_no_garbage() or (old self).phase() == :idle and budget > 0 {
+    @marks_no_garbage()
+  }
 
   var left = budget
   while left > 0 {
-    invariant @has_only_collected(old self)
+    invariant @has_only_collected(old self) and 0 <= left <= budget
+    invariant if left == budget { identical(self, old self) } else { @collector.phase != :idle }
+    invariant if (old self).marks_no_garbage() or (old self).phase() == :idle and left < budget {
+      @marks_no_garbage()
+    }
 
     units = min(left, @collector.job.size - @collector.job.done)
     if units > 0 {
@@ -79,6 +93,8 @@ pub fn Heap.step(edit self, budget: Size) -> Bool {
 pub fn Heap.collect(edit self) {
   claim @has_lost_only_garbage(old self) by { collecting_takes_only_garbage(self, old self) }
   claim never panics
+  claim every array: Array { @has(array) == (old self).can_reach(array) }
+  claim @wastes_no_space()
 
   // A cycle that's under way may have marked arrays that have been dropped since.
   if @collector.phase != :idle { @finish_cycle() }
@@ -87,9 +103,12 @@ pub fn Heap.collect(edit self) {
 
 fn Heap.finish_cycle(edit self) {
   claim @has_only_collected(old self)
+  claim @wastes_no_space()
+  claim if (old self).phase() == :idle { @marks_no_garbage() }
 
   while not @step(1 << 56) {
     invariant @has_only_collected(old self)
+    invariant if (old self).phase() == :idle { @phase() == :idle or @marks_no_garbage() }
   }
 }
 
@@ -98,6 +117,7 @@ fn Collector.is_dead(self, header: Header) -> Bool { @phase == :sweeping and hea
 fn Heap.start_marking(edit self) {
   proved require @collector.phase == :idle
   claim @has_only_collected(old self)
+  claim @marks_no_garbage()
 
   @collector.phase = :marking
   @collector.mark = not @collector.mark
@@ -144,6 +164,7 @@ fn Heap.mark_next(edit self) {
   proved require @collector.phase == :marking and not @collector.job.is_under_way()
   claim never panics
   claim @has_only_collected(old self)
+  claim if (old self).marks_no_garbage() { @marks_no_garbage() }
 
   if @collector.unscanned_count > 0 {
     @collector.unscanned_count -= 1
@@ -155,6 +176,7 @@ fn Heap.mark_next(edit self) {
   } else {
     var cursor = @collector.cursor
     if next_set_bit(@first_pieces, edit cursor) is some(first) and @headers[first].holds > 0 {
+      proof held_is_reached(self, first)
       @keep(u32(first))
     }
 
@@ -167,6 +189,7 @@ fn Heap.start_sweeping(edit self) {
   proved require not @collector.job.is_under_way() and @collector.unscanned_count == 0
   claim never panics
   claim @has_only_collected(old self)
+  claim if (old self).marks_no_garbage() { @marks_no_garbage() }
 
   @spines.swap_halves(@collector.marked_spine_entries)
   @collector.phase = :sweeping
@@ -177,6 +200,7 @@ fn Heap.sweep_next(edit self) {
   proved require @collector.phase == :sweeping and not @collector.job.is_under_way()
   claim never panics
   claim @has_only_collected(old self)
+  claim if (old self).marks_no_garbage() { @marks_no_garbage() }
 
   if @collector.cursor >= @capacity.pieces {
     @collector.phase = :idle
@@ -202,6 +226,8 @@ fn Heap.continue_job(edit self, units: Size) {
   proved require 1 <= units <= @collector.job.size - @collector.job.done
   claim never panics
   claim @has_only_collected(old self)
+  claim if (old self).marks_no_garbage() { @marks_no_garbage() }
+  claim @collector.phase == old @collector.phase
 
   job = @collector.job
   match job.task {
@@ -209,6 +235,7 @@ fn Heap.continue_job(edit self, units: Size) {
     :free_pieces if job.header.is_contiguous => @free_run(job.first + job.done, units)
     :free_pieces => for position in job.done..job.done + units {
       invariant @collector.job == Job { ..job, done: position } and @has_only_collected(old self)
+      invariant if (old self).marks_no_garbage() { @marks_no_garbage() }
 
       prove @layout[@headers.size][0] == @spines.piece(job.header.spine, position)
       @free_run(@spines.piece(job.header.spine, position), 1)
@@ -222,15 +249,21 @@ fn Heap.scan_links(edit self, units: Size) {
     and 1 <= units <= @collector.job.size - @collector.job.done
   claim never panics
   claim @has_only_collected(old self)
+  claim if (old self).marks_no_garbage() { @marks_no_garbage() }
 
   job = @collector.job
   for index in job.done..job.done + units {
     invariant @collector.job == job and @has_only_collected(old self)
+    invariant if (old self).marks_no_garbage() { @marks_no_garbage() }
     invariant every at in job.done..index {
       if @links[job.first][at] is some(target) { is_marked(@headers, target, @collector.mark) }
     }
 
-    if decode_link(@words[@address(job.first, index)]) is some(target) { @keep(target) }
+    if decode_link(@words[@address(job.first, index)]) is some(target) {
+      prove @links[job.first][index] == target
+      proof if @reaches(job.first) { target_is_reached(self, job.first, target) }
+      @keep(target)
+    }
   }
 
   @collector.job.done += units
@@ -243,6 +276,7 @@ fn Heap.free_run(edit self, start: Size, size: Size) {
   claim @collector.job == Job { ..old @collector.job, done: old @collector.job.done + size }
   claim never panics
   claim @has_only_collected(old self)
+  claim if (old self).marks_no_garbage() { @marks_no_garbage() }
 
   proof layout.gives_back(@layout, @headers.size, start, size, @free_pieces.is_free)
   @free_pieces.give_back(start, size)
@@ -255,6 +289,7 @@ fn Heap.copy_spine(edit self, to: u32, units: Size) {
     and 1 <= units <= @collector.job.size - @collector.job.done
   claim never panics
   claim @has_only_collected(old self)
+  claim if (old self).marks_no_garbage() { @marks_no_garbage() }
 
   job = @collector.job
   @collector.job.done += units

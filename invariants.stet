@@ -285,3 +285,10 @@ spec fn is_same_array(a: Header, b: Header) -> Bool {
     and a.kind == b.kind
     and a.is_contiguous == b.is_contiguous
 }
+
+// Whether marking has kept no garbage. That holds all through a cycle if the program stands still.
+spec fn Heap.marks_no_garbage(self) -> Bool {
+  every first in 0..@headers.size {
+    if is_marked(@headers, first, @collector.mark) { @reaches(first) }
+  }
+}

@@ -108,3 +108,10 @@ pub spec fn Heap.has_lost_only_garbage(self, before: Heap) -> Bool {
     @leaves_alone(before, array) or not @has(array) and not before.can_reach(array)
   }
 }
+
+// Whether all the space is free, apart from what the arrays that the heap has are using.
+pub spec fn Heap.wastes_no_space(self) -> Bool {
+  @phase() == :idle
+    and @free_space().pieces == @capacity.pieces - pieces_in(@headers)
+    and @free_space().spine_entries == @capacity.spine_entries - spines_in(@headers)
+}

@@ -34,6 +34,36 @@ proof fn reached_are_alive(heap: Heap) {
   }
 }
 
+proof fn held_is_reached(heap: Heap, first: Int) {
+  require 0 <= first < heap.headers.size, heap.headers[first].holds > 0
+  claim heap.reaches(first)
+
+  prove leads_to(heap.links, first, first, Steps { count: 0 }.count)
+  prove has_path(heap.links, first, first)
+}
+
+proof fn target_is_reached(heap: Heap, first: Int, target: Int) {
+  require 0 <= first < heap.links.size, heap.reaches(first), links_to(heap.links[first], target)
+  claim heap.reaches(target)
+
+  prove every root in 0..heap.headers.size {
+    every steps: Steps {
+      if leads_to(heap.links, root, first, steps.count) { has_path(heap.links, root, target) }
+    }
+  } by {
+    one_link_more(heap.links, root, first, target, steps)
+  }
+}
+
+proof fn one_link_more(links: [List<u32?>], from: Int, via: Int, to: Int, steps: Steps) {
+  require 0 <= via < links.size, links_to(links[via], to), leads_to(links, from, via, steps.count)
+  claim has_path(links, from, to)
+
+  more = Steps { count: max(steps.count, 0) + 1 }
+  prove leads_to(links, from, via, more.count - 1)
+  prove leads_to(links, from, to, more.count)
+}
+
 proof fn collecting_takes_only_garbage(after: Heap, before: Heap) {
   require after.has_only_collected(before)
   claim after.has_lost_only_garbage(before)
