@@ -2,7 +2,7 @@
 
 pub module
 
-part collector, invariants, promises, proofs/reaching
+part collector, invariants, promises, work, proofs/reaching
 
 import ./heap/bits { is_set, next_set_bit, set_bit, word_bits }
 import ./heap/free_map { FreeMap, has_free_run }
@@ -165,6 +165,7 @@ pub fn Heap.allocate(edit self, length: Size, kind: Kind = :numbers) -> Array fa
   claim never allocates
   claim never panics except [count_one_more]
   claim terminates
+  claim @has_added_no_work(old self)
 
   needed = space_needed(length)
   free = @free_space()
@@ -192,6 +193,8 @@ fn Heap.allocate_run(edit self, length: Size, kind: Kind) -> Array? {
       and @spines.free() == (old @spines).free()
   }
 
+  claim @has_added_no_work(old self)
+
   size = pieces_for(length)
   spec was_free = @free_pieces.is_free
   first = try @free_pieces.take_run(size)
@@ -200,6 +203,13 @@ fn Heap.allocate_run(edit self, length: Size, kind: Kind) -> Array? {
   proof layout.takes(@layout, first, pieces, was_free, @free_pieces.is_free)
   @layout = proof_only(@layout.with_item_at(first, pieces))
   @links = proof_only(@links.with_item_at(first, no_links(if kind == :links { length } else { 0 })))
+  proof same_stack_work(
+    @collector.unscanned,
+    @collector.unscanned,
+    @collector.unscanned_count,
+    @links,
+    old @links,
+  )
   clear_pieces(edit @words, first, size)
   header = Header {
     serial: count_one_more(edit @last_serial),
@@ -219,6 +229,7 @@ fn Heap.allocate_scattered(edit self, length: Size, kind: Kind) -> Array {
   claim @has_only_added(old self, result, length, kind) and not @is_contiguous(result)
   claim @free_pieces.count == old @free_pieces.count - pieces_for(length)
   claim @spines.free() == (old @spines).free() - pieces_for(length)
+  claim @has_added_no_work(old self)
 
   size = pieces_for(length)
   spec was_free = @free_pieces.is_free
@@ -231,6 +242,13 @@ fn Heap.allocate_scattered(edit self, length: Size, kind: Kind) -> Array {
   proof layout.takes(@layout, first, pieces, was_free, @free_pieces.is_free)
   @layout = proof_only(@layout.with_item_at(first, pieces))
   @links = proof_only(@links.with_item_at(first, no_links(if kind == :links { length } else { 0 })))
+  proof same_stack_work(
+    @collector.unscanned,
+    @collector.unscanned,
+    @collector.unscanned_count,
+    @links,
+    old @links,
+  )
   for position in 0..size {
     invariant @words.size == old @words.size
     invariant every at in 0..@words.size {
@@ -299,6 +317,7 @@ pub fn Heap.hold(edit self, array: Array) {
   require @has(array)
   claim never panics except [count_one_more]
   claim @differs_only_in_holds(old self, array, 1)
+  claim @has_added_no_work(old self)
 
   @keep(array.piece)
   _ = count_one_more(edit @headers[array.piece].holds)
@@ -309,6 +328,7 @@ pub fn Heap.release(edit self, array: Array) {
   require @has(array), @is_held(array)
   claim never panics
   claim @differs_only_in_holds(old self, array, -1)
+  claim @has_added_no_work(old self)
 
   @headers[array.piece].holds -= 1
 }
@@ -357,6 +377,7 @@ pub fn Heap.set(edit self, array: Array, index: Int, value: Int) {
   claim never allocates
   claim never panics
   claim @differs_only_at(old self, array, index)
+  claim @has_added_no_work(old self)
 
   @words[@address(array.piece, index)] = value
 }
@@ -445,11 +466,19 @@ pub fn Heap.set_link(edit self, array: Array, index: Int, link: Array?) {
   claim never allocates
   claim never panics
   claim @differs_only_at(old self, array, index)
+  claim @has_added_no_work(old self)
 
   if link is some(target) { @keep(target.piece) }
   @words[@address(array.piece, index)] = encode_link(link?.piece)
   @links = proof_only(
     @links.with_item_at(array.piece, @links[array.piece].with_item_at(index, link?.piece))
+  )
+  proof same_stack_work(
+    @collector.unscanned,
+    @collector.unscanned,
+    @collector.unscanned_count,
+    @links,
+    old @links,
   )
 }
 

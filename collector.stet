@@ -61,9 +61,16 @@ pub fn Heap.step(edit self, budget: Size) -> Bool {
     @marks_no_garbage()
   }
 
+  // A cycle ends by the time that the budgets add up to `work_left`.
+  claim result or 0 < @work_left() <= (old self).work_left() - budget
+  claim if (old self).phase() == :idle {
+    (old self).work_left() == 4 * @capacity.pieces + 3 + (old self).link_elements()
+  }
+
   var left = budget
   while left > 0 {
     invariant @has_only_collected(old self) and 0 <= left <= budget
+    invariant @work_left() <= (old self).work_left() - (budget - left)
     invariant if left == budget { identical(self, old self) } else { @collector.phase != :idle }
     invariant if (old self).marks_no_garbage() or (old self).phase() == :idle and left < budget {
       @marks_no_garbage()
@@ -95,6 +102,7 @@ pub fn Heap.collect(edit self) {
   claim never panics
   claim every array: Array { @has(array) == (old self).can_reach(array) }
   claim @wastes_no_space()
+  claim terminates
 
   // A cycle that's under way may have marked arrays that have been dropped since.
   if @collector.phase != :idle { @finish_cycle() }
@@ -105,10 +113,12 @@ fn Heap.finish_cycle(edit self) {
   claim @has_only_collected(old self)
   claim @wastes_no_space()
   claim if (old self).phase() == :idle { @marks_no_garbage() }
+  claim terminates
 
   while not @step(1 << 56) {
     invariant @has_only_collected(old self)
     invariant if (old self).phase() == :idle { @phase() == :idle or @marks_no_garbage() }
+    decreases @work_left()
   }
 }
 
@@ -118,9 +128,11 @@ fn Heap.start_marking(edit self) {
   proved require @collector.phase == :idle
   claim @has_only_collected(old self)
   claim @marks_no_garbage()
+  claim @work_left() < (old self).work_left()
 
   @collector.phase = :marking
   @collector.mark = not @collector.mark
+  proof whole_marking_is_bounded(@headers, @collector.mark)
   @collector.marked_spine_entries = 0
   @collector.cursor = 0
 }
@@ -131,6 +143,7 @@ fn Heap.keep(edit self, first: u32) {
   claim if @collector.phase == :marking { is_marked(@headers, first, @collector.mark) }
   claim @has_only_marked(old self, first)
   claim never panics
+  claim @has_added_no_work(old self)
 
   if @collector.phase != :marking { return }
   edit header = @headers[first]
@@ -144,6 +157,13 @@ fn Heap.keep(edit self, first: u32) {
   if not header.is_contiguous { @collector.marked_spine_entries += pieces_for(header.length) }
   if header.kind == :links {
     @collector.unscanned[@collector.unscanned_count] = first
+    proof same_stack_work(
+      @collector.unscanned,
+      old @collector.unscanned,
+      @collector.unscanned_count,
+      @links,
+      @links,
+    )
     @collector.unscanned_count += 1
   }
 }
@@ -165,6 +185,7 @@ fn Heap.mark_next(edit self) {
   claim never panics
   claim @has_only_collected(old self)
   claim if (old self).marks_no_garbage() { @marks_no_garbage() }
+  claim @work_left() < (old self).work_left()
 
   if @collector.unscanned_count > 0 {
     @collector.unscanned_count -= 1
@@ -190,7 +211,9 @@ fn Heap.start_sweeping(edit self) {
   claim never panics
   claim @has_only_collected(old self)
   claim if (old self).marks_no_garbage() { @marks_no_garbage() }
+  claim @work_left() < (old self).work_left()
 
+  proof whole_sweep_is_bounded(@headers, @collector.mark)
   @spines.swap_halves(@collector.marked_spine_entries)
   @collector.phase = :sweeping
   @collector.cursor = 0
@@ -201,6 +224,7 @@ fn Heap.sweep_next(edit self) {
   claim never panics
   claim @has_only_collected(old self)
   claim if (old self).marks_no_garbage() { @marks_no_garbage() }
+  claim @phase() == :idle or @work_left() < (old self).work_left()
 
   if @collector.cursor >= @capacity.pieces {
     @collector.phase = :idle
@@ -228,6 +252,7 @@ fn Heap.continue_job(edit self, units: Size) {
   claim @has_only_collected(old self)
   claim if (old self).marks_no_garbage() { @marks_no_garbage() }
   claim @collector.phase == old @collector.phase
+  claim @work_left() <= (old self).work_left() - units
 
   job = @collector.job
   match job.task {
@@ -235,6 +260,7 @@ fn Heap.continue_job(edit self, units: Size) {
     :free_pieces if job.header.is_contiguous => @free_run(job.first + job.done, units)
     :free_pieces => for position in job.done..job.done + units {
       invariant @collector.job == Job { ..job, done: position } and @has_only_collected(old self)
+      invariant @work_left() <= (old self).work_left() - (position - job.done)
       invariant if (old self).marks_no_garbage() { @marks_no_garbage() }
 
       prove @layout[@headers.size][0] == @spines.piece(job.header.spine, position)
@@ -250,10 +276,13 @@ fn Heap.scan_links(edit self, units: Size) {
   claim never panics
   claim @has_only_collected(old self)
   claim if (old self).marks_no_garbage() { @marks_no_garbage() }
+  claim @work_left() <= (old self).work_left() - units
 
   job = @collector.job
   for index in job.done..job.done + units {
-    invariant @collector.job == job and @has_only_collected(old self)
+    invariant @collector.job == job
+      and @has_only_collected(old self)
+      and @has_added_no_work(old self)
     invariant if (old self).marks_no_garbage() { @marks_no_garbage() }
     invariant every at in job.done..index {
       if @links[job.first][at] is some(target) { is_marked(@headers, target, @collector.mark) }
@@ -277,6 +306,7 @@ fn Heap.free_run(edit self, start: Size, size: Size) {
   claim never panics
   claim @has_only_collected(old self)
   claim if (old self).marks_no_garbage() { @marks_no_garbage() }
+  claim @work_left() <= (old self).work_left() - size
 
   proof layout.gives_back(@layout, @headers.size, start, size, @free_pieces.is_free)
   @free_pieces.give_back(start, size)
@@ -290,6 +320,7 @@ fn Heap.copy_spine(edit self, to: u32, units: Size) {
   claim never panics
   claim @has_only_collected(old self)
   claim if (old self).marks_no_garbage() { @marks_no_garbage() }
+  claim @work_left() <= (old self).work_left() - units
 
   job = @collector.job
   @collector.job.done += units

@@ -1,0 +1,80 @@
+// How much work a cycle has left. Each unit lowers it, and the program can't raise it, so a cycle
+// always ends.
+
+part of arraylets
+
+// The most units that the cycle under way may still take, or else the next one.
+pub spec fn Heap.work_left(self) -> Int {
+  pieces = @headers.size
+  walk = max(pieces - @collector.cursor, 0) + 1
+  job = @collector.job.size - @collector.job.done
+
+  // The sweep walks over every piece, and frees it or copies its spine entry at most once.
+  whole_sweep = 2 * pieces + 1
+  match @collector.phase {
+    :idle => 1 + (pieces + 1) + (pieces + @link_elements()) + whole_sweep
+    :marking => job
+      + walk
+      + unmarked_work(@headers, @collector.mark)
+      + stack_work(@collector.unscanned, @collector.unscanned_count, @links)
+      + whole_sweep
+    :sweeping => job + walk + dead_pieces_in(@headers, @collector.mark) + @spines.reserved
+  }
+}
+
+// The total length of the arrays of links.
+pub spec fn Heap.link_elements(self) -> Int { @headers.sum(header => link_count(header)) }
+
+spec fn scan_work(header: Header, mark: Bool) -> Int {
+  if header.kind == :links and header.mark != mark { 1 + header.length } else { 0 }
+}
+
+spec fn unmarked_work(headers: [Header], mark: Bool) -> Int {
+  claim result >= 0
+
+  headers.sum(header => scan_work(header, mark))
+}
+
+spec fn stack_work(stack: [u32], count: Int, links: [List<u32?>]) -> Int {
+  decreases count
+  claim result >= 0
+
+  if count <= 0 or count > stack.size { return 0 }
+  top = stack[count - 1]
+  stack_work(stack, count - 1, links) + 1 + if top < links.size { links[top].size } else { 0 }
+}
+
+spec fn dead_size(header: Header, mark: Bool) -> Int {
+  if header.mark != mark { size_of(header) } else { 0 }
+}
+
+spec fn dead_pieces_in(headers: [Header], mark: Bool) -> Int {
+  claim result >= 0
+
+  headers.sum(header => dead_size(header, mark))
+}
+
+// Whether a cycle that was under way is no further from its end.
+pub spec fn Heap.has_added_no_work(self, before: Heap) -> Bool {
+  @phase() == before.phase() and (@phase() == :idle or @work_left() <= before.work_left())
+}
+
+proof fn same_stack_work(a: [u32], b: [u32], count: Int, links: [List<u32?>], other: [List<u32?>]) {
+  require 0 <= count <= a.size == b.size, links.size == other.size
+  require every at in 0..count {
+    a[at] == b[at] and a[at] < links.size and links[a[at]].size == other[a[at]].size
+  }
+
+  decreases count
+  claim stack_work(a, count, links) == stack_work(b, count, other)
+
+  if count > 0 { same_stack_work(a, b, count - 1, links, other) }
+}
+
+proof fn whole_marking_is_bounded(headers: [Header], mark: Bool) {
+  claim unmarked_work(headers, mark) <= headers.size + headers.sum(header => link_count(header))
+}
+
+proof fn whole_sweep_is_bounded(headers: [Header], mark: Bool) {
+  claim dead_pieces_in(headers, mark) + marked_spines_in(headers, mark) <= pieces_in(headers)
+}
