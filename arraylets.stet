@@ -367,6 +367,7 @@ pub fn Heap.get(self, array: Array, index: Int) -> Int {
   claim never allocates
   claim never panics
   claim result == @words[place_of(@layout[array.piece], index)]
+  claim SpineArea.piece.calls.size <= 1
 
   @words[@address(array.piece, index)]
 }
@@ -378,6 +379,7 @@ pub fn Heap.set(edit self, array: Array, index: Int, value: Int) {
   claim never panics
   claim @differs_only_at(old self, array, index)
   claim @has_added_no_work(old self)
+  claim SpineArea.piece.calls.size <= 1
 
   @words[@address(array.piece, index)] = value
 }
@@ -454,6 +456,7 @@ pub fn Heap.get_link(self, array: Array, index: Int) -> Array? {
 
   // A link never dangles.
   claim if result is some(target) { @has(target) }
+  claim SpineArea.piece.calls.size <= 1
 
   piece = try decode_link(@words[@address(array.piece, index)])
   Array { piece, serial: @headers[piece].serial }
@@ -467,6 +470,7 @@ pub fn Heap.set_link(edit self, array: Array, index: Int, link: Array?) {
   claim never panics
   claim @differs_only_at(old self, array, index)
   claim @has_added_no_work(old self)
+  claim SpineArea.piece.calls.size <= 1
 
   if link is some(target) { @keep(target.piece) }
   @words[@address(array.piece, index)] = encode_link(link?.piece)

@@ -67,10 +67,13 @@ pub fn Heap.step(edit self, budget: Size) -> Bool {
     (old self).work_left() == 4 * @capacity.pieces + 3 + (old self).link_elements()
   }
 
+  claim @free_space().pieces <= (old self).free_space().pieces + budget
+
   var left = budget
   while left > 0 {
     invariant @has_only_collected(old self) and 0 <= left <= budget
     invariant @work_left() <= (old self).work_left() - (budget - left)
+    invariant @free_pieces.count <= old @free_pieces.count + (budget - left)
     invariant if left == budget { identical(self, old self) } else { @collector.phase != :idle }
     invariant if (old self).marks_no_garbage() or (old self).phase() == :idle and left < budget {
       @marks_no_garbage()
@@ -253,6 +256,7 @@ fn Heap.continue_job(edit self, units: Size) {
   claim if (old self).marks_no_garbage() { @marks_no_garbage() }
   claim @collector.phase == old @collector.phase
   claim @work_left() <= (old self).work_left() - units
+  claim @free_pieces.count <= old @free_pieces.count + units
 
   job = @collector.job
   match job.task {
@@ -261,6 +265,7 @@ fn Heap.continue_job(edit self, units: Size) {
     :free_pieces => for position in job.done..job.done + units {
       invariant @collector.job == Job { ..job, done: position } and @has_only_collected(old self)
       invariant @work_left() <= (old self).work_left() - (position - job.done)
+      invariant @free_pieces.count == old @free_pieces.count + (position - job.done)
       invariant if (old self).marks_no_garbage() { @marks_no_garbage() }
 
       prove @layout[@headers.size][0] == @spines.piece(job.header.spine, position)
@@ -277,6 +282,9 @@ fn Heap.scan_links(edit self, units: Size) {
   claim @has_only_collected(old self)
   claim if (old self).marks_no_garbage() { @marks_no_garbage() }
   claim @work_left() <= (old self).work_left() - units
+
+  // It really reads no more links than the units that it's given.
+  claim Heap.address.calls.size <= units
 
   job = @collector.job
   for index in job.done..job.done + units {
@@ -321,6 +329,10 @@ fn Heap.copy_spine(edit self, to: u32, units: Size) {
   claim @has_only_collected(old self)
   claim if (old self).marks_no_garbage() { @marks_no_garbage() }
   claim @work_left() <= (old self).work_left() - units
+
+  // It really copies no more entries than the units that it's given.
+  claim SpineArea.continue_copy.calls.size <= 1
+  claim before SpineArea.continue_copy(_, _, _, _, done, end) { end - done <= units }
 
   job = @collector.job
   @collector.job.done += units
