@@ -99,6 +99,18 @@ pub type Heap {
   claim links_lead_to_the_living(@headers, @links, @collector.phase, @collector.mark)
   claim marking_misses_no_link(@headers, @links, @collector)
   claim unscanned_are_marked(@headers, @collector)
+  // No call takes away or moves an array that can be reached.
+  claim every pub method except [as_slice, slice_from] {
+    every array: Array {
+      if (old self).can_reach(array) { @has_in_place(old self, array) }
+    }
+  }
+  // No call brings back an array that has been collected.
+  claim every pub method except [as_slice, slice_from] {
+    every array: Array {
+      if (old self).has_collected(array) { @has_collected(array) }
+    }
+  }
 
 // The space that an array of this length takes. If this much is free, allocating it succeeds. An
 // array that turns out contiguous takes the same pieces, and no spine entries.
@@ -115,6 +127,7 @@ pub fn space_needed(length: Size) -> Space {
 pub fn Heap.new(pieces: Capacity, spine_entries: Capacity? = none) -> Heap {
   claim result.free_space() == Space { pieces, spine_entries: spine_entries else pieces }
   claim never panics
+  claim result.capacity == result.free_space() and every array: Array { not result.has(array) }
 
   entries = spine_entries else pieces
   Heap {

@@ -115,3 +115,8 @@ pub spec fn Heap.wastes_no_space(self) -> Bool {
     and @free_space().pieces == @capacity.pieces - pieces_in(@headers)
     and @free_space().spine_entries == @capacity.spine_entries - spines_in(@headers)
 }
+
+// Whether an array is gone, and its serial number has been used up.
+pub spec fn Heap.has_collected(self, array: Array) -> Bool {
+  array.serial <= @last_serial and not @has(array)
+}
