@@ -19,10 +19,14 @@ data World {
   alive: List<Int> = [],
   // The most work that the cycle under way may still take.
   units_left: Int = 0,
+  // The arrays that were garbage when that cycle began, and that the program hasn't taken back.
+  doomed: Set<Int> = Set(),
 }
 
-fn World.reachable(self) -> Set<Int> {
-  var pending = @alive.filter(id => @arrays[id].holds > 0), found = Set<Int>()
+fn World.reachable(self) -> Set<Int> { @reachable_from(@alive.filter(id => @arrays[id].holds > 0)) }
+
+fn World.reachable_from(self, roots: [Int]) -> Set<Int> {
+  var pending = copy roots, found = Set<Int>()
   while pending.pop() is some(id) {
     if found.has(id) { continue }
     found.add(id)
@@ -34,6 +38,11 @@ fn World.reachable(self) -> Set<Int> {
   }
 
   found
+}
+
+// Holding a dropped array, or linking to it, spares it and all that it leads to.
+fn World.take_back(edit self, id: Int) {
+  if @doomed.has(id) { @doomed = @doomed.difference(@reachable_from([id])) }
 }
 
 fn World.allocate(edit self) {
@@ -74,12 +83,18 @@ fn World.overwrite(edit self, id: Int) {
   @expect_element(id, index)
   if @arrays[id].kind == :numbers {
     value = @rng.below(2000) - 1000
-    @heap.set(handle, index, value)
+    if @rng.below(2) == 0 {
+      @heap.set(handle, index, value)
+    } else {
+      @heap.slice_from(handle, index)[0] = value
+    }
+
     @arrays[id].elements[index] = value
   } else {
     link = if @rng.below(3) == 0 { 0 } else { @alive[@rng.below(@alive.size)] + 1 }
     @heap.set_link(handle, index, @arrays.get(link - 1)?.handle)
     @arrays[id].elements[index] = link
+    if link != 0 { @take_back(link - 1) }
   }
 }
 
@@ -93,6 +108,7 @@ fn World.step(edit self, budget: Size) {
   if @heap.phase() == :idle {
     links = @alive.sum(id => if @arrays[id].kind == :links { @arrays[id].elements.size } else { 0 })
     @units_left = 4 * @heap.capacity.pieces + links + 3
+    @doomed = Set.of(@alive).difference(@reachable())
   }
 
   before = @heap.free_space().pieces
@@ -100,6 +116,7 @@ fn World.step(edit self, budget: Size) {
   @units_left -= budget
   expect has_ended or @units_left > 0
   expect before <= @heap.free_space().pieces <= before + budget
+  if has_ended { expect not @doomed.any(id => @heap.has(@arrays[id].handle)) }
   @note_deaths()
 }
 
@@ -112,6 +129,7 @@ fn World.act(edit self, budget: Size) {
     8 => {
       @heap.hold(@arrays[id].handle)
       @arrays[id].holds += 1
+      @take_back(id)
     }
     9..=14 => if @arrays[id].holds > 0 {
       @heap.release(@arrays[id].handle)
