@@ -439,7 +439,6 @@ fn Heap.side_by_side(self, array: Array, index: Size) -> (Int, Int) {
   rest = @length(array) - index
   from = @address(array.piece, index)
   count = if @is_contiguous(array) { rest } else { min(rest, piece_length - index % piece_length) }
-  prove every at in from..from + count { place_of(pieces, index + at - from) == at }
   prove every first in 0..@headers.size {
     every other in 0..@layout[first].size * piece_length {
       if from <= place_of(@layout[first], other) < from + count { first == array.piece }

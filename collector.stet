@@ -119,8 +119,6 @@ fn Heap.finish_cycle(edit self) {
   claim terminates
 
   while not @step(1 << 56) {
-    invariant @has_only_collected(old self)
-    invariant if (old self).phase() == :idle { @phase() == :idle or @marks_no_garbage() }
     decreases @work_left()
   }
 }
@@ -264,9 +262,6 @@ fn Heap.continue_job(edit self, units: Size) {
     :free_pieces if job.header.is_contiguous => @free_run(job.first + job.done, units)
     :free_pieces => for position in job.done..job.done + units {
       invariant @collector.job == Job { ..job, done: position } and @has_only_collected(old self)
-      invariant @work_left() <= (old self).work_left() - (position - job.done)
-      invariant @free_pieces.count == old @free_pieces.count + (position - job.done)
-      invariant if (old self).marks_no_garbage() { @marks_no_garbage() }
 
       prove @layout[@headers.size][0] == @spines.piece(job.header.spine, position)
       @free_run(@spines.piece(job.header.spine, position), 1)

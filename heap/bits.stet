@@ -31,16 +31,13 @@ pub fn find_ones(word: u64, count: Int) -> Int? {
   // A bit stays set if `covered` ones start there, and each pass doubles that at most.
   var starts = word, covered = 1
   while covered < count {
-    invariant 1 <= covered <= count
     invariant every bit in 0..64 { has_bit(starts, bit) == has_ones(word, bit, covered) }
 
     shift = min(covered, count - covered)
-    proof overlaps_itself(starts, shift)
     starts &= starts >> shift
     covered += shift
   }
 
-  proof lowest_one(starts)
   if starts == 0 { none } else { starts.trailing_zeros() }
 }
 
@@ -74,22 +71,10 @@ pub fn longest_ones(word: u64) -> Int {
       shifts_down(rest, gap)
     }
 
-    prove every bit in passed..passed + gap { not has_bit(word, bit) } by {
-      prove not has_bit(rest, bit - passed)
-    }
-
     rest >>= rest.trailing_zeros()
     spec passed += gap
     prove every bit in 0..64 { has_bit(rest, bit) == has_bit(word, passed + bit) }
     run = (~rest).trailing_zeros()
-    proof {
-      ones_at_ends(rest)
-      shifts_down(rest, run)
-    }
-
-    prove every bit in passed..passed + run { has_bit(word, bit) } by {
-      prove has_bit(rest, bit - passed)
-    }
 
     prove run >= 1 and has_bit(word, passed + run - 1) and not has_bit(word, passed + run)
     spec best = if run > longest { passed } else { best }
@@ -98,9 +83,7 @@ pub fn longest_ones(word: u64) -> Int {
     spec passed += run
   }
 
-  prove every bit in passed..word_bits { not has_bit(word, bit) } by {
-    prove not has_bit(rest, bit - passed)
-  }
+  prove every bit in passed..word_bits { not has_bit(word, bit) }
 
   longest
 }
@@ -128,13 +111,6 @@ proof fn shifts_down(word: u64, shift: Int) {
   require 0 <= shift < word_bits
   claim every bit in 0..64 { has_bit(word >> shift, bit) == has_bit(word, bit + shift) } by bits
   claim if word != u64.max_value() { word >> shift != u64.max_value() } by bits
-}
-
-proof fn overlaps_itself(word: u64, shift: Int) {
-  require 0 <= shift < word_bits
-  claim every bit in 0..64 {
-    has_bit(word & (word >> shift), bit) == (has_bit(word, bit) and has_bit(word, bit + shift))
-  } by bits
 }
 
 // Whether a bit of a whole bitmap is set. Those beyond its ends aren't.
@@ -168,25 +144,10 @@ pub inline fn set_bit(edit words: [u64], bit: Size, to: Bool) {
 
   spec before = words
   mask = u64(1) << (bit % word_bits)
-  proof sets_one_bit(words[bit / word_bits], bit % word_bits)
   if to { words[bit / word_bits] |= mask } else { words[bit / word_bits] &= ~mask }
   prove every other in 0..words.size * word_bits {
     is_set(words, other) == if other == bit { to } else { is_set(before, other) }
-  } by {
-    unfold is_set(words, other)
-    unfold is_set(before, other)
   }
-}
-
-proof fn sets_one_bit(word: u64, at: Int) {
-  require 0 <= at < word_bits
-  claim every bit in 0..64 {
-    has_bit(word | (u64(1) <<% at), bit) == (bit == at or has_bit(word, bit))
-  } by bits
-
-  claim every bit in 0..64 {
-    has_bit(word & ~(u64(1) <<% at), bit) == (bit != at and has_bit(word, bit))
-  } by bits
 }
 
 // Moves the cursor past the next set bit and returns that, or else moves it to the next word.
@@ -198,15 +159,7 @@ pub inline fn next_set_bit(words: [u64], edit cursor: Size) -> Size? {
   claim never panics
 
   ahead = words[cursor / word_bits] >> (cursor % word_bits)
-  proof {
-    shifts_down(words[cursor / word_bits], cursor % word_bits)
-    lowest_one(ahead)
-    bits_of_word(words, cursor / word_bits)
-  }
-
-  prove every bit in cursor..(cursor / word_bits + 1) * word_bits {
-    is_set(words, bit) == has_bit(ahead, bit - cursor)
-  }
+  proof { shifts_down(words[cursor / word_bits], cursor % word_bits) }
 
   if ahead == 0 {
     cursor = (cursor / word_bits + 1) * word_bits

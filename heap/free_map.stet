@@ -79,10 +79,6 @@ pub fn FreeMap.new(pieces: Capacity) -> FreeMap {
   claim never panics
 
   (words, tree) = run_tree.empty(pieces)
-  prove every piece in 0..words.size * word_bits { not is_set(words, piece) } by {
-    zero_has_no_bits()
-    unfold is_set(words, piece)
-  }
 
   var map = FreeMap {
     words,
@@ -127,14 +123,12 @@ pub fn FreeMap.take_scattered(edit self, edit pieces: [u32]) {
   var taken = 0
   while taken < pieces.size {
     invariant 0 <= taken <= pieces.size and @count == old @count - taken
-    invariant were_taken(pieces[..taken], old @is_free, @is_free)
     decreases pieces.size - taken
 
     lowest = @find_run(1) else panic("the bitmap has as many free pieces as were counted")
     spec before = @is_free
     spec earlier = pieces[..taken]
     more = @take_from_word(lowest / word_bits, edit pieces[taken..], proof_only(lowest))
-    prove pieces[..taken + more] == earlier + pieces[taken..][..more]
     proof both_were_taken(earlier, pieces[taken..][..more], old @is_free, before, @is_free)
     taken += more
   }
@@ -170,12 +164,10 @@ fn FreeMap.take_from_word(edit self, at: Size, edit pieces: [u32], lowest: Proof
 
   prove is_set(@words, lowest)
   var word = @words[at], taken = 0
-  proof lowest_one(word)
   prove word != 0
   spec var flags = @is_free
   spec base = at * word_bits
   while word != 0 and taken < pieces.size {
-    invariant 0 <= taken <= pieces.size and (taken > 0 or word != 0)
     invariant flags.count(free => free) == @count - taken
     invariant were_taken(pieces[..taken], @is_free, flags)
     invariant every bit in 0..word_bits {
@@ -193,12 +185,8 @@ fn FreeMap.take_from_word(edit self, at: Size, edit pieces: [u32], lowest: Proof
       clears_lowest_one(word)
     }
 
-    spec before = flags
-    spec earlier = pieces[..taken]
     pieces[taken] = u32(at * word_bits + word.trailing_zeros())
     spec flags = flags.with_item_at(pieces[taken], false)
-    prove pieces[..taken + 1] == earlier + [pieces[taken]]
-    proof both_were_taken(earlier, [pieces[taken]], @is_free, before, flags)
     word &= word - 1
     taken += 1
   }
@@ -210,11 +198,9 @@ fn FreeMap.take_from_word(edit self, at: Size, edit pieces: [u32], lowest: Proof
   prove every piece in 0..@words.size * word_bits {
     is_set(@words, piece) == (piece < flags.size and flags[piece])
   } by {
-    unfold is_set(@words, piece)
     unfold is_set(earlier_words, piece)
   }
 
-  proof unfold stands_for(@words, @is_free)
   run_tree.refresh(edit @tree, @words, at, at, proof_only(earlier_words))
   taken
 }
@@ -235,7 +221,6 @@ pub fn FreeMap.give_back(edit self, start: Size, size: Size) {
   claim never panics
   claim terminates
 
-  proof unfold stands_for(@words, @is_free)
   @set_range(start, start + size, is_free: true)
 }
 
@@ -251,17 +236,7 @@ fn FreeMap.find_run(self, size: Size) -> Size? {
   claim never panics
   claim terminates
 
-  proof unfold stands_for(@words, @is_free)
-  prove every start in 0..@is_free.size {
-    if is_free_run(@is_free, start, size) { all_set(@words, start, start + size) }
-  }
-
-  prove every start in 0..@is_free.size {
-    if @is_free[start] { is_free_run(@is_free, start, 1) }
-  }
-
   found = run_tree.find_run(@tree, @words, size)
-  prove if found is some(start) { is_set(@words, start + size - 1) }
   found
 }
 
@@ -273,16 +248,10 @@ fn FreeMap.set_range(edit self, start: Size, end: Size, is_free: Bool) {
   claim never panics
   claim terminates
 
-  proof unfold stands_for(@words, @is_free)
   spec earlier = @words
   first = start / word_bits
   last = (end - 1) / word_bits
   for at in first..last + 1 {
-    invariant @words.size == earlier.size
-    invariant every other in 0..@words.size {
-      first <= other < at or @words[other] == earlier[other]
-    }
-
     invariant every piece in 0..@words.size * word_bits {
       is_set(@words, piece)
         == if start <= piece < min(end, at * word_bits) { is_free } else { is_set(earlier, piece) }
@@ -291,10 +260,7 @@ fn FreeMap.set_range(edit self, start: Size, end: Size, is_free: Bool) {
     base = at * word_bits
     mask = bit_range(max(start - base, 0), min(end - base, word_bits))
     spec before = @words
-    proof {
-      bits_of_word(@words, at)
-      flips(@words[at], mask, is_free)
-    }
+    proof { bits_of_word(@words, at) }
 
     if (@words[at] & mask) != (if is_free { 0 } else { mask }) {
       panic("no piece is freed twice or taken twice")
@@ -308,26 +274,10 @@ fn FreeMap.set_range(edit self, start: Size, end: Size, is_free: Bool) {
         } else {
           is_set(before, piece)
         }
-    } by {
-      unfold is_set(@words, piece)
-      unfold is_set(before, piece)
     }
   }
 
   @is_free = proof_only(with_range(@is_free, start, end, is_free))
   @count += if is_free { end - start } else { start - end }
-  proof unfold stands_for(@words, @is_free)
   run_tree.refresh(edit @tree, @words, first, last, proof_only(earlier))
-}
-
-proof fn flips(word: u64, mask: u64, to: Bool) {
-  claim every bit in 0..64 {
-    has_bit(word ^ mask, bit) == (has_bit(word, bit) != has_bit(mask, bit))
-  } by bits
-
-  claim if every bit in 0..64 {
-    if has_bit(mask, bit) { has_bit(word, bit) != to }
-  } {
-    (word & mask) == (if to { 0 } else { mask })
-  } by bits
 }

@@ -34,7 +34,6 @@ pub fn empty(bits: Int) -> (List<u64>, List<Runs>) {
 
   words = List.filled(size, u64(0))
   tree = List.filled(2 * size, Runs {})
-  proof zeros_describe_zeros(tree, words)
   (words, tree)
 }
 
@@ -53,17 +52,11 @@ pub fn find_run(tree: [Runs], words: [u64], size: Size) -> Size? {
   claim never panics
   claim terminates
 
-  proof {
-    unfold describes(tree, words)
-    root_is_whole(words.size)
-  }
+  proof { root_is_whole(words.size) }
 
   if tree[1].longest < size {
     prove every start in 0..words.size * word_bits { not all_set(words, start, start + size) } by {
-      if all_set(words, start, start + size) {
-        prove is_set(words, start + size - 1)
-        run_is_seen(tree, words, 1, start, start + size)
-      }
+      if all_set(words, start, start + size) { run_is_seen(tree, words, 1, start, start + size) }
     }
 
     return none
@@ -78,7 +71,6 @@ pub fn find_run(tree: [Runs], words: [u64], size: Size) -> Size? {
 
     proof {
       halves(node, words.size)
-      prove is_current(tree, words, node)
       ends_are_set(tree, words, 2 * node)
       ends_are_set(tree, words, 2 * node + 1)
     }
@@ -92,7 +84,6 @@ pub fn find_run(tree: [Runs], words: [u64], size: Size) -> Size? {
     start += span
   }
 
-  prove is_current(tree, words, node)
   proof bits_of_word(words, node - words.size)
   start + (find_ones(words[node - words.size], size) else panic("a leaf describes its word"))
 }
@@ -113,9 +104,7 @@ pub fn refresh(
   claim never panics
   claim terminates
 
-  proof unfold describes(tree, earlier)
   for at in first..last + 1 {
-    invariant has_shape(tree, words.size)
     invariant every node in 1..tree.size {
       words.size + at <= node <= words.size + last
         or (words.size + first) / 2 <= node <= (words.size + last) / 2
@@ -143,10 +132,9 @@ pub fn refresh(
     high /= 2
     spec width = width_of(low)
     proof has_level(low, words.size)
-    prove span_of(width, words.size) == 2 * half by { halves(width, words.size) }
+    prove span_of(width, words.size) == 2 * half
     has_changed = false
     for node in low..high + 1 {
-      invariant has_shape(tree, words.size)
       invariant every other in 1..tree.size {
         node <= other <= high
           or has_changed and low / 2 <= other <= high / 2
@@ -165,8 +153,6 @@ pub fn refresh(
 
     half *= 2
   }
-
-  proof unfold describes(tree, words)
 }
 
 fn runs_in(word: u64) -> Runs {

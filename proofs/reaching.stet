@@ -39,7 +39,6 @@ proof fn held_is_reached(heap: Heap, first: Int) {
   claim heap.reaches(first)
 
   prove leads_to(heap.links, first, first, Steps { count: 0 }.count)
-  prove has_path(heap.links, first, first)
 }
 
 proof fn target_is_reached(heap: Heap, first: Int, target: Int) {

@@ -101,7 +101,6 @@ proof fn same_level(width: Int, node: Int, leaves: Int) {
   }
 
   if width < leaves {
-    prove is_level(2 * width, leaves) and 2 * width <= leaves
     same_level(2 * width, 2 * node, leaves)
     same_level(2 * width, 2 * node + 1, leaves)
   }
@@ -125,19 +124,8 @@ proof fn halves(node: Int, leaves: Int) {
   claim start_of(2 * node + 1, leaves) == start_of(node, leaves) + half
 
   has_level(node, leaves)
-  same_level(width_of(node), node, leaves)
   same_level(2 * width_of(node), 2 * node, leaves)
   same_level(2 * width_of(node), 2 * node + 1, leaves)
-}
-
-proof fn zeros_describe_zeros(tree: [Runs], words: [u64]) {
-  require is_full_tree(words.size), tree.size == 2 * words.size
-  require every runs in tree { runs == Runs {} }, every word in words { word == 0 }
-  claim describes(tree, words)
-
-  zero_has_no_bits()
-  prove has_ones(0, 0, 0)
-  prove describes_word(Runs {}, 0)
 }
 
 // The runs that a node has at its ends are real.
@@ -150,15 +138,10 @@ proof fn ends_are_set(tree: [Runs], words: [u64], node: Int) {
   claim all_set(words, start, start + tree[node].at_start)
   claim all_set(words, end - tree[node].at_end, end)
 
-  unfold describes(tree, words)
-  prove is_current(tree, words, node)
   if node < words.size {
     halves(node, words.size)
     ends_are_set(tree, words, 2 * node)
     ends_are_set(tree, words, 2 * node + 1)
-  } else {
-    unfold describes_word(tree[node], words[node - words.size])
-    bits_of_word(words, node - words.size)
   }
 }
 
@@ -176,8 +159,6 @@ proof fn run_is_seen(tree: [Runs], words: [u64], node: Int, from: Int, to: Int) 
   claim if from == start { tree[node].at_start >= to - from }
   claim if to == end { tree[node].at_end >= to - from }
 
-  unfold describes(tree, words)
-  prove is_current(tree, words, node)
   if node < words.size {
     halves(node, words.size)
     middle = start_of(2 * node + 1, words.size)
@@ -187,9 +168,6 @@ proof fn run_is_seen(tree: [Runs], words: [u64], node: Int, from: Int, to: Int) 
     }
   } else {
     word = words[node - words.size]
-    unfold describes_word(tree[node], word)
-    bits_of_word(words, node - words.size)
     prove has_ones(word, from - start, to - from)
-    prove if tree[node].longest < to - from { has_ones(word, from - start, tree[node].longest + 1) }
   }
 }
