@@ -2,7 +2,7 @@
 
 pub module
 
-part collector, invariants, promises, work, proofs/reaching
+part allocation, collector, invariants, promises, work, proofs/reaching
 
 import ./heap/bits { is_set, next_set_bit, set_bit, word_bits }
 import ./heap/free_map { FreeMap, has_free_run }
@@ -67,13 +67,16 @@ pub type Heap {
   // The links of the array that starts at each piece, or that last did, as their targets' pieces.
   links: ProofOnly<List<List<u32?>>>,
 }
+  // The lists' sizes follow from the capacity. invariants.stet has the words for the other claims.
   claim @headers.size == @capacity.pieces <= space.max_capacity
   claim @words.size == @headers.size * piece_length
   claim @first_pieces.size == (@headers.size + word_bits - 1) / word_bits
+  claim @layout.size == @headers.size + 1 and @free_pieces.is_free.size == @headers.size
+  claim @links.size == @headers.size and @collector.unscanned.size == @headers.size
+  // The collector finds every array, and never leaves a held one unmarked.
   claim arrays_are_listed(@headers, @first_pieces)
   claim serials_are_spent(@headers, @last_serial)
   claim marks_follow_cursor(@headers, @collector.phase, @collector.mark, @collector.cursor)
-  claim @layout.size == @headers.size + 1 and @free_pieces.is_free.size == @headers.size
   // Arrays never share a piece, and none of their pieces is free.
   claim are_apart(@layout, @free_pieces.is_free)
   // Every piece is free, or an array's, or being freed.
@@ -93,9 +96,8 @@ pub type Heap {
     }
   claim @spines.reserved + @collector.job.copy_size()
     == spines_to_copy(@headers, @collector.mark, @spines.start, @spines.capacity)
-  claim @links.size == @headers.size and @collector.unscanned.size == @headers.size
-  claim links_are_stored(@headers, @layout, @words, @links)
   // A living array never links to a dead one, since marking follows every link of a marked one.
+  claim links_are_stored(@headers, @layout, @words, @links)
   claim links_lead_to_the_living(@headers, @links, @collector.phase, @collector.mark)
   claim marking_misses_no_link(@headers, @links, @collector)
   claim unscanned_are_marked(@headers, @collector)
@@ -126,8 +128,8 @@ pub fn space_needed(length: Size) -> Space {
 // entry for each piece, and then spine space never runs out before the pieces do.
 pub fn Heap.new(pieces: Capacity, spine_entries: Capacity? = none) -> Heap {
   claim result.free_space() == Space { pieces, spine_entries: spine_entries else pieces }
-  claim never panics
   claim result.capacity == result.free_space() and every array: Array { not result.has(array) }
+  claim never panics
 
   entries = spine_entries else pieces
   Heap {
@@ -175,10 +177,10 @@ pub fn Heap.allocate(edit self, length: Size, kind: Kind = :numbers) -> Array fa
       == before.spine_entries - if @is_contiguous(result) { 0 } else { wanted.spine_entries }
   }
 
+  claim @has_added_no_work(old self)
   claim never allocates
   claim never panics except [count_one_more]
   claim terminates
-  claim @has_added_no_work(old self)
 
   needed = space_needed(length)
   free = @free_space()
@@ -189,131 +191,6 @@ pub fn Heap.allocate(edit self, length: Size, kind: Kind = :numbers) -> Array fa
   if needed.pieces == 1 { panic("any free piece is a run of one") }
   if needed.spine_entries > free.spine_entries { fail OutOfSpace { needed, free } }
   @allocate_scattered(length, kind)
-}
-
-fn Heap.allocate_run(edit self, length: Size, kind: Kind) -> Array? {
-  claim (result is not none) == has_free_run(old @free_pieces.is_free, pieces_for(length))
-  claim if result is none {
-    identical(self, old self) and (length > piece_length or @free_pieces.count == 0)
-  }
-
-  claim never panics except [count_one_more]
-  claim terminates
-  claim if result is some(array) {
-    @has_only_added(old self, array, length, kind)
-      and @is_contiguous(array)
-      and @free_pieces.count == old @free_pieces.count - pieces_for(length)
-      and @spines.free() == (old @spines).free()
-  }
-
-  claim @has_added_no_work(old self)
-
-  size = pieces_for(length)
-  spec was_free = @free_pieces.is_free
-  first = try @free_pieces.take_run(size)
-  spec pieces = range_list(first, first + size)
-  prove not is_array(@headers, first)
-  proof layout.takes(@layout, first, pieces, was_free, @free_pieces.is_free)
-  @layout = proof_only(@layout.with_item_at(first, pieces))
-  @links = proof_only(@links.with_item_at(first, no_links(if kind == :links { length } else { 0 })))
-  proof same_stack_work(
-    @collector.unscanned,
-    @collector.unscanned,
-    @collector.unscanned_count,
-    @links,
-    old @links,
-  )
-  clear_pieces(edit @words, first, size)
-  header = Header {
-    serial: count_one_more(edit @last_serial),
-    length,
-    kind,
-    holds: 1,
-    mark: @collector.mark,
-  }
-
-  add_array(edit @headers, edit @first_pieces, u32(first), header)
-}
-
-fn Heap.allocate_scattered(edit self, length: Size, kind: Kind) -> Array {
-  proved require pieces_for(length) <= @free_pieces.count and pieces_for(length) <= @spines.free()
-  claim never panics except [count_one_more]
-  claim terminates
-  claim @has_only_added(old self, result, length, kind) and not @is_contiguous(result)
-  claim @free_pieces.count == old @free_pieces.count - pieces_for(length)
-  claim @spines.free() == (old @spines).free() - pieces_for(length)
-  claim @has_added_no_work(old self)
-
-  size = pieces_for(length)
-  spec was_free = @free_pieces.is_free
-  spine = @spines.add(size, (edit pieces) => @free_pieces.take_scattered(edit pieces))
-  spec taken = @spines.entries[spine..spine + size]
-  prove free_map.were_taken(taken, was_free, @free_pieces.is_free)
-  spec pieces = taken.map(piece => Int(piece))
-  first = @spines.piece(spine, 0)
-  prove first == pieces[0] and not is_array(@headers, first)
-  proof layout.takes(@layout, first, pieces, was_free, @free_pieces.is_free)
-  @layout = proof_only(@layout.with_item_at(first, pieces))
-  @links = proof_only(@links.with_item_at(first, no_links(if kind == :links { length } else { 0 })))
-  proof same_stack_work(
-    @collector.unscanned,
-    @collector.unscanned,
-    @collector.unscanned_count,
-    @links,
-    old @links,
-  )
-  for position in 0..size {
-    invariant @words.size == old @words.size
-    invariant every at in 0..@words.size {
-      was_free[at / piece_length] or @words[at] == (old @words)[at]
-    }
-
-    invariant every index in 0..position * piece_length { @words[place_of(pieces, index)] == 0 }
-
-    prove @spines.piece(spine, position) == pieces[position]
-    clear_pieces(edit @words, @spines.piece(spine, position), 1)
-  }
-
-  // A new array is born marked.
-  @collector.marked_spine_entries += size
-  header = Header {
-    serial: count_one_more(edit @last_serial),
-    length,
-    kind,
-    holds: 1,
-    mark: @collector.mark,
-    is_contiguous: false,
-    spine,
-  }
-
-  add_array(edit @headers, edit @first_pieces, first, header)
-}
-
-// A count of allocations or of holds could only overflow after 2^56 calls.
-fn count_one_more(edit count: Size) -> Size {
-  count += 1
-  count
-}
-
-fn add_array(
-  edit headers: [Header],
-  edit first_pieces: [u64],
-  first: u32,
-  header: Header,
-) -> Array {
-  proved require header.serial >= 1 and headers.size <= first_pieces.size * word_bits
-
-  headers[first] = header
-  set_bit(edit first_pieces, first, true)
-  Array { piece: first, serial: header.serial }
-}
-
-fn clear_pieces(edit words: [Int], first: Size, count: Size) {
-  claim every at in 0..words.size {
-    words[at] == if first <= at / piece_length < first + count { 0 } else { (old words)[at] }
-  }
-
-  words[first * piece_length..][..count * piece_length].fill(0)
 }
 
 // Whether the array is still alive. Once it has been collected this is false for good, even if its
@@ -328,9 +205,9 @@ pub fn Heap.has(self, array: Array) -> Bool {
 // Keeps an array alive, with all that its links lead to, until a matching `release`.
 pub fn Heap.hold(edit self, array: Array) {
   require @has(array)
-  claim never panics except [count_one_more]
   claim @differs_only_in_holds(old self, array, 1)
   claim @has_added_no_work(old self)
+  claim never panics except [count_one_more]
 
   @keep(array.piece)
   _ = count_one_more(edit @headers[array.piece].holds)
@@ -339,17 +216,17 @@ pub fn Heap.hold(edit self, array: Array) {
 // Gives up one hold. Any later step may collect an array that no held array leads to.
 pub fn Heap.release(edit self, array: Array) {
   require @has(array), @is_held(array)
-  claim never panics
   claim @differs_only_in_holds(old self, array, -1)
   claim @has_added_no_work(old self)
+  claim never panics
 
   @headers[array.piece].holds -= 1
 }
 
 pub fn Heap.is_held(self, array: Array) -> Bool {
   require @has(array)
-  claim never panics
   claim result == (@holds_on(array) > 0)
+  claim never panics
 
   @headers[array.piece].holds > 0
 }
@@ -377,9 +254,9 @@ pub fn Heap.is_contiguous(self, array: Array) -> Bool {
 
 pub fn Heap.get(self, array: Array, index: Int) -> Int {
   require @has(array), @kind(array) == :numbers, 0 <= index < @length(array)
+  claim result == @words[place_of(@layout[array.piece], index)]
   claim never allocates
   claim never panics
-  claim result == @words[place_of(@layout[array.piece], index)]
   claim SpineArea.piece.calls.size <= 1
 
   @words[@address(array.piece, index)]
@@ -388,10 +265,10 @@ pub fn Heap.get(self, array: Array, index: Int) -> Int {
 pub fn Heap.set(edit self, array: Array, index: Int, value: Int) {
   require @has(array), @kind(array) == :numbers, 0 <= index < @length(array)
   claim @get(array, index) == value
-  claim never allocates
-  claim never panics
   claim @differs_only_at(old self, array, index)
   claim @has_added_no_work(old self)
+  claim never allocates
+  claim never panics
   claim SpineArea.piece.calls.size <= 1
 
   @words[@address(array.piece, index)] = value
@@ -462,12 +339,10 @@ fn Heap.side_by_side(self, array: Array, index: Size) -> (Int, Int) {
 
 pub fn Heap.get_link(self, array: Array, index: Int) -> Array? {
   require @has(array), @kind(array) == :links, 0 <= index < @length(array)
+  claim result?.piece == @links[array.piece][index]
+  claim if result is some(target) { @has(target) }
   claim never allocates
   claim never panics
-  claim result?.piece == @links[array.piece][index]
-
-  // A link never dangles.
-  claim if result is some(target) { @has(target) }
   claim SpineArea.piece.calls.size <= 1
 
   piece = try decode_link(@words[@address(array.piece, index)])
@@ -478,10 +353,10 @@ pub fn Heap.set_link(edit self, array: Array, index: Int, link: Array?) {
   require @has(array), @kind(array) == :links, 0 <= index < @length(array)
   require if link is some(target) { @has(target) }
   claim @get_link(array, index) == link
-  claim never allocates
-  claim never panics
   claim @differs_only_at(old self, array, index)
   claim @has_added_no_work(old self)
+  claim never allocates
+  claim never panics
   claim SpineArea.piece.calls.size <= 1
 
   if link is some(target) { @keep(target.piece) }
@@ -489,13 +364,7 @@ pub fn Heap.set_link(edit self, array: Array, index: Int, link: Array?) {
   @links = proof_only(
     @links.with_item_at(array.piece, @links[array.piece].with_item_at(index, link?.piece))
   )
-  proof same_stack_work(
-    @collector.unscanned,
-    @collector.unscanned,
-    @collector.unscanned_count,
-    @links,
-    old @links,
-  )
+  proof relinking_adds_no_work(@collector, @links, old @links)
 }
 
 // A link is stored as its target's first piece plus one, so that a cleared word is none.

@@ -46,10 +46,9 @@ pub fn Heap.step(edit self, budget: Size) -> Bool {
 
   // The collector never writes to a piece, so it can't move or damage one.
   claim @words == old @words
-  claim never allocates
-  claim never panics
-  claim terminates
-  claim @has_only_collected(old self)
+  claim @free_space().pieces <= (old self).free_space().pieces + budget
+
+  // The result says whether a cycle ended, and then no space is still on its way back.
   claim if budget > 0 {
     result == (@phase() == :idle)
   } else {
@@ -57,9 +56,6 @@ pub fn Heap.step(edit self, budget: Size) -> Bool {
   }
 
   claim if result { @wastes_no_space() }
-  claim if (old self).marks_no_garbage() or (old self).phase() == :idle and budget > 0 {
-    @marks_no_garbage()
-  }
 
   // A cycle ends by the time that the budgets add up to `work_left`.
   claim result or 0 < @work_left() <= (old self).work_left() - budget
@@ -67,7 +63,15 @@ pub fn Heap.step(edit self, budget: Size) -> Bool {
     (old self).work_left() == 4 * @capacity.pieces + 3 + (old self).link_elements()
   }
 
-  claim @free_space().pieces <= (old self).free_space().pieces + budget
+  claim never allocates
+  claim never panics
+  claim terminates
+
+  // These two are for the proof of `collect`.
+  claim @has_only_collected(old self)
+  claim if (old self).marks_no_garbage() or (old self).phase() == :idle and budget > 0 {
+    @marks_no_garbage()
+  }
 
   var left = budget
   while left > 0 {
@@ -102,9 +106,9 @@ pub fn Heap.step(edit self, budget: Size) -> Bool {
 // Reclaims every array that can't be reached, in one pause.
 pub fn Heap.collect(edit self) {
   claim @has_lost_only_garbage(old self) by { collecting_takes_only_garbage(self, old self) }
-  claim never panics
   claim every array: Array { @has(array) == (old self).can_reach(array) }
   claim @wastes_no_space()
+  claim never panics
   claim terminates
 
   // A cycle that's under way may have marked arrays that have been dropped since.
@@ -167,18 +171,6 @@ fn Heap.keep(edit self, first: u32) {
     )
     @collector.unscanned_count += 1
   }
-}
-
-spec fn Heap.has_only_marked(self, before: Heap, first: u32) -> Bool {
-  first < before.headers.size == @headers.size
-    and @headers == before.headers.with_item_at(first, Header {
-      ..before.headers[first],
-      mark: @headers[first].mark,
-    })
-    and @collector.phase == before.collector.phase
-    and @collector.mark == before.collector.mark
-    and (@headers[first].mark == before.headers[first].mark
-      or @collector.phase == :marking and @headers[first].mark == @collector.mark)
 }
 
 fn Heap.mark_next(edit self) {

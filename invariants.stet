@@ -292,3 +292,16 @@ spec fn Heap.marks_no_garbage(self) -> Bool {
     if is_marked(@headers, first, @collector.mark) { @reaches(first) }
   }
 }
+
+// Whether no header has changed, except that marking may have marked this one.
+spec fn Heap.has_only_marked(self, before: Heap, first: u32) -> Bool {
+  first < before.headers.size == @headers.size
+    and @headers == before.headers.with_item_at(first, Header {
+      ..before.headers[first],
+      mark: @headers[first].mark,
+    })
+    and @collector.phase == before.collector.phase
+    and @collector.mark == before.collector.mark
+    and (@headers[first].mark == before.headers[first].mark
+      or @collector.phase == :marking and @headers[first].mark == @collector.mark)
+}

@@ -71,6 +71,20 @@ proof fn same_stack_work(a: [u32], b: [u32], count: Int, links: [List<u32?>], ot
   if count > 0 { same_stack_work(a, b, count - 1, links, other) }
 }
 
+proof fn relinking_adds_no_work(collector: Collector, links: [List<u32?>], before: [List<u32?>]) {
+  spec stack = collector.unscanned
+  spec count = collector.unscanned_count
+
+  require count <= stack.size, links.size == before.size
+  require every at in 0..count {
+    stack[at] < links.size and links[stack[at]].size == before[stack[at]].size
+  }
+
+  claim stack_work(stack, count, links) == stack_work(stack, count, before)
+
+  same_stack_work(stack, stack, count, links, before)
+}
+
 proof fn whole_marking_is_bounded(headers: [Header], mark: Bool) {
   claim unmarked_work(headers, mark) <= headers.size + headers.sum(header => link_count(header))
 }

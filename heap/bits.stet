@@ -1,4 +1,4 @@
-// Runs of ones in a word of a bitmap.
+// Bitmaps, and runs of ones in their words.
 
 pub const word_bits = 64
 
@@ -56,6 +56,9 @@ pub fn longest_ones(word: u64) -> Int {
   }
 
   var rest = word, longest = 0
+
+  // `rest` is the word without its first `passed` bits, and the longest run so far starts at
+  // `best`.
   spec var passed = 0
   spec var best = 0
   while rest != 0 {

@@ -236,8 +236,7 @@ fn FreeMap.find_run(self, size: Size) -> Size? {
   claim never panics
   claim terminates
 
-  found = run_tree.find_run(@tree, @words, size)
-  found
+  run_tree.find_run(@tree, @words, size)
 }
 
 fn FreeMap.set_range(edit self, start: Size, end: Size, is_free: Bool) {

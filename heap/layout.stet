@@ -36,6 +36,7 @@ pub proof fn places_differ(layout: [List<Int>], is_free: [Bool], a: Int, i: Int,
   claim if place_of(layout[a], i) == place_of(layout[b], j) { a == b and i == j }
 }
 
+// An owner gets pieces that were free.
 pub proof fn takes(
   layout: [List<Int>],
   owner: Int,

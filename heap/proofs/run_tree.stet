@@ -113,6 +113,7 @@ proof fn root_is_whole(leaves: Int) {
   same_level(1, 1, leaves)
 }
 
+// A node's span is its two children's, end to end.
 proof fn halves(node: Int, leaves: Int) {
   require is_full_tree(leaves), 1 <= node < leaves
 

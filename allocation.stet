@@ -1,0 +1,120 @@
+// The two ways to make an array: in one run of pieces, or in any pieces with a spine.
+
+part of arraylets
+
+// Returns none, and changes nothing, if no free run is long enough.
+fn Heap.allocate_run(edit self, length: Size, kind: Kind) -> Array? {
+  claim (result is not none) == (old self).has_free_run(pieces_for(length))
+  claim if result is some(array) {
+    @has_only_added(old self, array, length, kind)
+      and @is_contiguous(array)
+      and @free_pieces.count == old @free_pieces.count - pieces_for(length)
+      and @spines.free() == (old @spines).free()
+  } else {
+    identical(self, old self) and (length > piece_length or @free_pieces.count == 0)
+  }
+
+  claim @has_added_no_work(old self)
+  claim never panics except [count_one_more]
+  claim terminates
+
+  size = pieces_for(length)
+  spec was_free = @free_pieces.is_free
+  first = try @free_pieces.take_run(size)
+
+  spec pieces = range_list(first, first + size)
+  prove not is_array(@headers, first)
+  proof layout.takes(@layout, first, pieces, was_free, @free_pieces.is_free)
+  @layout = proof_only(@layout.with_item_at(first, pieces))
+  @links = proof_only(@links.with_item_at(first, no_links(if kind == :links { length } else { 0 })))
+  proof relinking_adds_no_work(@collector, @links, old @links)
+
+  clear_pieces(edit @words, first, size)
+  header = Header {
+    serial: count_one_more(edit @last_serial),
+    length,
+    kind,
+    holds: 1,
+    mark: @collector.mark,
+  }
+
+  add_array(edit @headers, edit @first_pieces, u32(first), header)
+}
+
+fn Heap.allocate_scattered(edit self, length: Size, kind: Kind) -> Array {
+  proved require pieces_for(length) <= @free_pieces.count and pieces_for(length) <= @spines.free()
+  claim @has_only_added(old self, result, length, kind) and not @is_contiguous(result)
+  claim @free_pieces.count == old @free_pieces.count - pieces_for(length)
+  claim @spines.free() == (old @spines).free() - pieces_for(length)
+  claim @has_added_no_work(old self)
+  claim never panics except [count_one_more]
+  claim terminates
+
+  size = pieces_for(length)
+  spec was_free = @free_pieces.is_free
+  spine = @spines.add(size, (edit pieces) => @free_pieces.take_scattered(edit pieces))
+  first = @spines.piece(spine, 0)
+
+  spec taken = @spines.entries[spine..spine + size]
+  prove free_map.were_taken(taken, was_free, @free_pieces.is_free)
+  spec pieces = taken.map(piece => Int(piece))
+  prove first == pieces[0] and not is_array(@headers, first)
+  proof layout.takes(@layout, first, pieces, was_free, @free_pieces.is_free)
+  @layout = proof_only(@layout.with_item_at(first, pieces))
+  @links = proof_only(@links.with_item_at(first, no_links(if kind == :links { length } else { 0 })))
+  proof relinking_adds_no_work(@collector, @links, old @links)
+
+  for position in 0..size {
+    invariant @words.size == old @words.size
+    invariant every at in 0..@words.size {
+      was_free[at / piece_length] or @words[at] == (old @words)[at]
+    }
+
+    invariant every index in 0..position * piece_length { @words[place_of(pieces, index)] == 0 }
+
+    prove @spines.piece(spine, position) == pieces[position]
+    clear_pieces(edit @words, @spines.piece(spine, position), 1)
+  }
+
+  // A new array is born marked.
+  @collector.marked_spine_entries += size
+  header = Header {
+    serial: count_one_more(edit @last_serial),
+    length,
+    kind,
+    holds: 1,
+    mark: @collector.mark,
+    is_contiguous: false,
+    spine,
+  }
+
+  add_array(edit @headers, edit @first_pieces, first, header)
+}
+
+// A count of allocations or of holds could only overflow after 2^56 calls.
+fn count_one_more(edit count: Size) -> Size {
+  count += 1
+  count
+}
+
+fn add_array(
+  edit headers: [Header],
+  edit first_pieces: [u64],
+  first: u32,
+  header: Header,
+) -> Array {
+  proved require header.serial >= 1 and headers.size <= first_pieces.size * word_bits
+  claim marked_count(headers, header.mark) >= marked_count(old headers, header.mark)
+
+  headers[first] = header
+  set_bit(edit first_pieces, first, true)
+  Array { piece: first, serial: header.serial }
+}
+
+fn clear_pieces(edit words: [Int], first: Size, count: Size) {
+  claim every at in 0..words.size {
+    words[at] == if first <= at / piece_length < first + count { 0 } else { (old words)[at] }
+  }
+
+  words[first * piece_length..][..count * piece_length].fill(0)
+}
