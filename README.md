@@ -64,33 +64,55 @@ step. Use an `Array` only with the heap that made it, which isn't checked.
 - **A unit of collection** visits one array, follows one link, frees one piece or copies one spine
   entry. A cycle takes at most 4 × the heap's pieces + 3 units, and one more for each element of the
   link arrays that the heap had when it began. An array is reclaimed by the end of the first cycle
-  that begins after it was dropped.
+  that begins after it was dropped, unless you hold or link to it, or to one that leads to it, in
+  the meantime.
 
 In bench/main.stet, on a heap of a million pieces, a read or write in a loop over one cached array
 took about 0.7 ns if it was contiguous and 1 ns through a spine, against 0.6 ns for a List. Replacing
 a one-piece array and doing 16 units of collection took 300 to 400 ns.
 
 ## What's proved, and what's tested
-These are proved, for calls that return:
-- An allocation succeeds if `free_space()` covers `space_needed(length)`, and one that fails changes
-  nothing. One that succeeds lowers `free_space()` by exactly the amounts given above.
-- A read just after a write finds what was written, in every state of the collector.
-- A step of the collector never changes what any piece holds.
-- Copying the next part of a spine leaves readers the same pieces, if the earlier parts are intact,
-  and writes nothing outside the new spine. That they stay intact between steps, and that the
-  collector copies the right spines, is only tested.
+These are proved, for a heap of any size and in every state of the collector:
+- **You get your array.** If `free_space()` covers `space_needed(length)`, `allocate` returns one.
+  It's contiguous exactly when a long enough run of pieces is free, and then needs no spine space.
+  An allocation that fails changes nothing.
+- **It takes the space that you worked out.** `free_space()` falls by exactly the amounts given
+  above. The array starts as zeros or as links that are none, and shares no piece with another.
+- **You read what you last wrote.** A write changes that one element, and no other of any array.
+  After an allocation, a hold, a release, a step or `collect`, `get` and `get_link` answer as they
+  did before for every array that's still there, even while its spine is half copied.
+- **An array that you can reach is never collected,** and its pieces never move. A link never leads
+  to a collected array, and `has` never turns true again for one.
+- **All other space comes back.** After `collect`, the heap has exactly the arrays that could be
+  reached. Whenever a cycle ends, all the space that the remaining arrays don't use is free.
+- **A cycle ends** once its steps' budgets add up to the limit above, whatever you do between them.
+- **Correct use never panics** in `Heap.new`, `allocate`, `hold`, `release`, `step`, `collect`, or
+  reading or writing an element. The one exception is after 2^56 allocations, or that many holds on
+  one array. Running out of memory in `Heap.new` isn't covered.
 - `allocate`, `step`, and reading or writing an element never ask the system for memory.
 
-These are only tested, mostly by running random programs beside a plain model:
-- The pieces that are counted as free really are, so arrays never overlap, and an element keeps its
-  value through other writes, allocations and collections.
-- An array that can be reached is never collected, and all other space comes back.
-- An array is contiguous whenever a long enough run is free.
-- A step keeps to its budget, and a cycle to the limit above.
-- Slices have the right elements, and correct use never panics.
+These are proved only in part, and the rest is tested:
+- **The budget.** A step frees no more pieces than its budget, and each stretch of scanning or
+  copying reads no more links, and writes no more spine entries, than the units that it was given.
+  That a step's stretches and visits add up to no more than its budget is only tested.
+- **A fixed few steps for an access.** A read or a write looks up at most one spine entry. That it
+  does nothing else that takes long is only tested.
+- **Slices.** The range that's found for a slice has that array's elements in order, and nobody
+  else's, and no write through a slice can damage a link or the heap's own records. That `as_slice`
+  and `slice_from` lend just that range is only tested, since a function that lends can't have a
+  claim.
 
-Reading or writing an element has no loop: it finds the element by the array's header and at most
-one spine entry. That's how it's built and was timed, but no claim states it.
+It's only tested that an array is reclaimed by the first cycle that begins after it was dropped, if
+the program goes on working between the steps. tests/model.tests checks that, and most of the rules
+above, by running random programs beside a plain model.
+
+test/work.py tests the real work. It counts the instructions in each access and step of an optimized
+build, on arrays of up to 2^17 pieces or links, and allows about twice today's: 100 for an access,
+and 120 for a unit of collection, or 1,500 in a cycle that frees pieces. It needs valgrind, and is
+skipped without it.
 
 These are checked on every call, and panic: an index out of range, an array that has been collected,
 an array of the wrong kind, and a `release` without a hold.
+
+The claims are on `Heap` and its methods, and `stet prove --list-claims` lists them. promises.stet
+and work.stet define the words in the ones that callers rely on, and invariants.stet the rest.
