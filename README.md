@@ -95,8 +95,8 @@ These are proved only in part, and the rest is tested:
 - **The budget.** A step frees no more pieces than its budget, and each stretch of scanning or
   copying reads no more links, and changes no more spine entries, than the units that it was given.
   That a step's stretches and visits add up to no more than its budget is only tested.
-- **A fixed few steps for an access.** A read or a write makes at most one lookup in a spine. That it
-  does nothing else that takes long is only tested.
+- **A fixed few steps for an access.** A read or a write makes at most one lookup in a spine. That
+  it does nothing else that takes long is only tested.
 - **Slices.** The range that's found for a slice has that array's elements in order, and nobody
   else's, and no write through a slice can damage a link or the heap's own records. That `as_slice`
   and `slice_from` lend just that range is only tested, since a function that lends can't have a

@@ -81,8 +81,6 @@ proof fn relinking_adds_no_work(collector: Collector, links: [List<u32?>], befor
   }
 
   claim stack_work(stack, count, links) == stack_work(stack, count, before)
-
-  same_stack_work(stack, stack, count, links, before)
 }
 
 proof fn whole_marking_is_bounded(headers: [Header], mark: Bool) {

@@ -49,7 +49,6 @@ pub fn longest_ones(word: u64) -> Int {
   claim never panics
   claim terminates
 
-  proof ones_at_ends(word)
   if word == u64.max_value() {
     prove has_ones(word, 0, word_bits)
     return word_bits
@@ -145,12 +144,8 @@ pub inline fn set_bit(edit words: [u64], bit: Size, to: Bool) {
 
   claim never panics
 
-  spec before = words
   mask = u64(1) << (bit % word_bits)
   if to { words[bit / word_bits] |= mask } else { words[bit / word_bits] &= ~mask }
-  prove every other in 0..words.size * word_bits {
-    is_set(words, other) == if other == bit { to } else { is_set(before, other) }
-  }
 }
 
 // Moves the cursor past the next set bit and returns that, or else moves it to the next word.

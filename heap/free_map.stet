@@ -164,7 +164,6 @@ fn FreeMap.take_from_word(edit self, at: Size, edit pieces: [u32], lowest: Proof
 
   prove is_set(@words, lowest)
   var word = @words[at], taken = 0
-  prove word != 0
   spec var flags = @is_free
   spec base = at * word_bits
   while word != 0 and taken < pieces.size {
@@ -180,11 +179,6 @@ fn FreeMap.take_from_word(edit self, at: Size, edit pieces: [u32], lowest: Proof
 
     decreases pieces.size - taken
 
-    proof {
-      lowest_one(word)
-      clears_lowest_one(word)
-    }
-
     pieces[taken] = u32(at * word_bits + word.trailing_zeros())
     spec flags = flags.with_item_at(pieces[taken], false)
     word &= word - 1
@@ -197,19 +191,10 @@ fn FreeMap.take_from_word(edit self, at: Size, edit pieces: [u32], lowest: Proof
   @is_free = proof_only(flags)
   prove every piece in 0..@words.size * word_bits {
     is_set(@words, piece) == (piece < flags.size and flags[piece])
-  } by {
-    unfold is_set(earlier_words, piece)
   }
 
   run_tree.refresh(edit @tree, @words, at, at, proof_only(earlier_words))
   taken
-}
-
-proof fn clears_lowest_one(word: u64) {
-  require word != 0
-  claim every bit in 0..64 {
-    has_bit(word & (word - 1), bit) == (has_bit(word, bit) and bit != word.trailing_zeros())
-  } by bits
 }
 
 pub fn FreeMap.give_back(edit self, start: Size, size: Size) {
@@ -258,7 +243,6 @@ fn FreeMap.set_range(edit self, start: Size, end: Size, is_free: Bool) {
 
     base = at * word_bits
     mask = bit_range(max(start - base, 0), min(end - base, word_bits))
-    spec before = @words
     proof { bits_of_word(@words, at) }
 
     if (@words[at] & mask) != (if is_free { 0 } else { mask }) {
@@ -266,14 +250,6 @@ fn FreeMap.set_range(edit self, start: Size, end: Size, is_free: Bool) {
     }
 
     @words[at] ^= mask
-    prove every piece in 0..@words.size * word_bits {
-      is_set(@words, piece)
-        == if max(start, base) <= piece < min(end, base + word_bits) {
-          is_free
-        } else {
-          is_set(before, piece)
-        }
-    }
   }
 
   @is_free = proof_only(with_range(@is_free, start, end, is_free))

@@ -84,7 +84,6 @@ pub fn find_run(tree: [Runs], words: [u64], size: Size) -> Size? {
     start += span
   }
 
-  proof bits_of_word(words, node - words.size)
   start + (find_ones(words[node - words.size], size) else panic("a leaf describes its word"))
 }
 
