@@ -38,6 +38,7 @@ fn Heap.allocate_run(edit self, length: Size, kind: Kind) -> Array? {
     mark: @collector.mark,
   }
 
+  proof adding_keeps_links(old self, first, header, pieces, @words)
   add_array(edit @headers, edit @first_pieces, u32(first), header)
 }
 
@@ -88,6 +89,7 @@ fn Heap.allocate_scattered(edit self, length: Size, kind: Kind) -> Array {
     spine,
   }
 
+  proof adding_keeps_links(old self, first, header, pieces, @words)
   add_array(edit @headers, edit @first_pieces, first, header)
 }
 
@@ -117,4 +119,28 @@ fn clear_pieces(edit words: [Int], first: Size, count: Size) {
   }
 
   words[first * piece_length..][..count * piece_length].fill(0)
+}
+
+// Clearing free pieces for a new array gives it no links, and damages no other array's.
+proof fn adding_keeps_links(
+  heap: Heap,
+  first: Int,
+  header: Header,
+  pieces: List<Int>,
+  words: [Int],
+) {
+  require 0 <= first < heap.headers.size, words.size == heap.words.size
+  require link_count(header) <= pieces.size * piece_length
+  require every piece in pieces { 0 <= piece < heap.headers.size }
+  require every at in 0..words.size {
+    heap.free_pieces.is_free[at / piece_length] or words[at] == heap.words[at]
+  }
+
+  require every index in 0..pieces.size * piece_length { words[place_of(pieces, index)] == 0 }
+  claim links_are_stored(
+    heap.headers.with_item_at(first, header),
+    heap.layout.with_item_at(first, pieces),
+    words,
+    heap.links.with_item_at(first, no_links(link_count(header))),
+  )
 }
