@@ -19,6 +19,7 @@
 5. All the space of an array that I can't reach comes back, so the heap can run for years.
 6. If a long enough run of pieces is free, my array is contiguous.
 7. A read or a write takes a fixed few steps, and the collector does no more work than I allow it.
+8. Once I have my heap, it never needs more of the system's memory.
 
 ## Other rules
 - Holds are counted, so an array needs one `release` for its allocation and one for each `hold`.

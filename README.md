@@ -58,7 +58,8 @@ step. Use an `Array` only with the heap that made it, which isn't checked.
 - **An array** of length n takes ⌈n / 32⌉ pieces, and at least one. If they're scattered, it also
   takes a spine entry for each. `space_needed(n)` gives both numbers.
 - **A heap** takes about 293 bytes for each piece, of which 256 are elements, and 8 for each spine
-  entry. It can have up to 2^31 - 1 of each.
+  entry. It can have up to 2^31 - 1 of each. `Heap.new` takes all of that memory and writes to it,
+  so a heap that's too large for the machine stops the program at the start.
 - **Allocating** takes time to clear the pieces, and never collects. If it fails, garbage may have
   the space, so call `collect` and ask again, as the demo does.
 - **A unit of collection** visits one array, follows one link, frees one piece or copies one spine
@@ -89,7 +90,6 @@ These are proved, for a heap of any size and in every state of the collector:
 - **Correct use never panics** in `Heap.new`, `allocate`, `hold`, `release`, `step`, `collect`, or
   reading or writing an element. The one exception is after 2^56 allocations, or that many holds on
   one array. Running out of memory in `Heap.new` isn't covered.
-- `allocate`, `step`, and reading or writing an element never ask the system for memory.
 
 These are proved only in part, and the rest is tested:
 - **The budget.** A step frees no more pieces than its budget, and each stretch of scanning or
@@ -97,6 +97,9 @@ These are proved only in part, and the rest is tested:
   That a step's stretches and visits add up to no more than its budget is only tested.
 - **A fixed few steps for an access.** A read or a write makes at most one lookup in a spine. That
   it does nothing else that takes long is only tested.
+- **No more memory.** `allocate`, `step`, and reading or writing an element never call the system's
+  allocator. That the process doesn't grow after `Heap.new` is only tested, by test/memory.stet,
+  which is skipped except on Linux.
 - **Slices.** The range that's found for a slice has that array's elements in order, and nobody
   else's, and no write through a slice can damage a link or the heap's own records. That `as_slice`
   and `slice_from` lend just that range is only tested, since a function that lends can't have a

@@ -7,6 +7,7 @@ part allocation, collector, invariants, promises, work, proofs/reaching
 import ./heap/bits { is_set, next_set_bit, set_bit, word_bits }
 import ./heap/free_map { FreeMap, has_free_run }
 import ./heap/layout { are_apart, place_of }
+import ./heap/memory { written_list }
 import ./heap/space { pieces_for }
 import ./heap/spines { SpineArea }
 
@@ -134,12 +135,12 @@ pub fn Heap.new(pieces: Capacity, spine_entries: Capacity? = none) -> Heap {
   entries = spine_entries else pieces
   Heap {
     capacity: Space { pieces, spine_entries: entries },
-    words: List.filled(pieces * piece_length, 0),
-    headers: List.filled(pieces, Header {}),
-    first_pieces: List.filled(pieces.ceil_div(word_bits), u64(0)),
+    words: written_list(pieces * piece_length, 0),
+    headers: written_list(pieces, Header {}),
+    first_pieces: written_list(pieces.ceil_div(word_bits), u64(0)),
     free_pieces: FreeMap.new(pieces),
     spines: SpineArea.new(entries),
-    collector: Collector { unscanned: List.filled(pieces, u32(0)) },
+    collector: Collector { unscanned: written_list(pieces, u32(0)) },
     layout: proof_only(range_list(0, pieces + 1).map(_ => List<Int>())),
     links: proof_only(range_list(0, pieces).map(_ => List<u32?>())),
   }

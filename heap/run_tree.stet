@@ -7,6 +7,7 @@ part proofs/run_tree
 import ./bits {
   all_set, bits_of_word, find_ones, has_ones, is_set, longest_ones, ones_at_ends, word_bits,
 }
+import ./memory { written_list }
 
 // The lengths of three runs in a span of bits: those at its two ends, and the longest.
 pub data Runs { at_start: u32 = 0, at_end: u32 = 0, longest: u32 = 0 }
@@ -32,8 +33,8 @@ pub fn empty(bits: Int) -> (List<u64>, List<Runs>) {
     size *= 2
   }
 
-  words = List.filled(size, u64(0))
-  tree = List.filled(2 * size, Runs {})
+  words = written_list(size, u64(0))
+  tree = written_list(2 * size, Runs {})
   (words, tree)
 }
 

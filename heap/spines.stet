@@ -4,6 +4,7 @@
 // and the surviving spines are copied over and packed together, so the free space is always one
 // run. A copy doesn't disturb its original, which readers go on using until the copy is complete.
 
+import ./memory { written_list }
 import ./space { Capacity }
 
 pub type SpineArea {
@@ -21,7 +22,7 @@ pub type SpineArea {
   claim @used + @reserved <= @capacity
 
 pub fn SpineArea.new(capacity: Capacity) -> SpineArea {
-  SpineArea { capacity, entries: List.filled(2 * capacity, u32(0)) }
+  SpineArea { capacity, entries: written_list(2 * capacity, u32(0)) }
 }
 
 pub fn SpineArea.free(self) -> Size { @capacity - @used - @reserved }
