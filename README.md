@@ -82,14 +82,17 @@ These are proved, for a heap of any size and in every state of the collector:
 - **You read what you last wrote.** A write changes that one element, and no other of any array.
   After an allocation, a hold, a release, a step or `collect`, `get` and `get_link` answer as they
   did before for every array that's still there, even while its spine is half copied.
+- **A slice is the array's own elements,** in order, up to its end, or to the end of a piece if it's
+  scattered. `as_slice` lends one exactly when the array is contiguous. A write through a slice
+  changes that one element, as `set` does.
 - **An array that you can reach is never collected,** and its pieces never move. A link never leads
   to a collected array, and `has` never turns true again for one.
 - **All other space comes back.** After `collect`, the heap has exactly the arrays that could be
   reached. Whenever a cycle ends, all the space that the remaining arrays don't use is free.
 - **A cycle ends** once its steps' budgets add up to the limit above, whatever you do between them.
-- **Correct use never panics** in `Heap.new`, `allocate`, `hold`, `release`, `step`, `collect`, or
-  reading or writing an element. The one exception is after 2^56 allocations, or that many holds on
-  one array. Running out of memory in `Heap.new` isn't covered.
+- **Correct use never panics** in `Heap.new`, `allocate`, `hold`, `release`, `step`, `collect`,
+  reading or writing an element, or lending a slice. The one exception is after 2^56 allocations, or
+  that many holds on one array. Running out of memory in `Heap.new` isn't covered.
 
 These are proved only in part, and the rest is tested:
 - **The budget.** A step frees no more pieces than its budget, and each stretch of scanning or
@@ -100,10 +103,6 @@ These are proved only in part, and the rest is tested:
 - **No more memory.** `allocate`, `step`, and reading or writing an element never call the system's
   allocator. That the process doesn't grow after `Heap.new` is only tested, by test/memory.stet,
   which is skipped except on Linux.
-- **Slices.** The range that's found for a slice has that array's elements in order, and nobody
-  else's, and no write through a slice can damage a link or the heap's own records. That `as_slice`
-  and `slice_from` lend just that range is only tested, since a function that lends can't have a
-  claim.
 
 It's only tested that an array is reclaimed by the first cycle that begins after it was dropped, if
 the program goes on working between the steps. tests/model.tests checks that, and most of the rules
@@ -117,5 +116,6 @@ skipped without it.
 These are checked on every call, and panic: an index out of range, an array that has been collected,
 an array of the wrong kind, and a `release` without a hold.
 
-The claims are on `Heap` and its methods, and `stet prove --list-claims` lists them. promises.stet
-and work.stet define the words in the ones that callers rely on, and invariants.stet the rest.
+The claims are on `Heap` and its methods, and in proved.stet for slices. `stet prove --list-claims`
+lists them. promises.stet and work.stet define the words in the ones that callers rely on, and
+invariants.stet the rest.

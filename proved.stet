@@ -1,0 +1,56 @@
+// Laws about the methods that lend a slice, since such a method can't have claims of its own.
+
+import ./arraylets { Array, Heap }
+
+// A slice has the array's elements from `index`, up to the end of the array or of a piece.
+pub fn read_slice(heap: Heap, array: Array, index: Int) -> List<Int> {
+  require heap.has(array), heap.kind(array) == :numbers, 0 <= index < heap.length(array)
+  claim index + result.size
+    == if heap.is_contiguous(array) {
+      heap.length(array)
+    } else {
+      min(heap.length(array), (index / 32 + 1) * 32)
+    }
+
+  claim every at, element in result { element == heap.get(array, index + at) }
+  claim never panics
+
+  copy heap.slice_from(array, index)
+}
+
+// An array is lent whole if it's contiguous, and otherwise not at all.
+pub fn read_whole(heap: Heap, array: Array) -> List<Int>? {
+  require heap.has(array), heap.kind(array) == :numbers
+  claim (result is not none) == heap.is_contiguous(array)
+  claim if result is some(elements) {
+    elements.size == heap.length(array)
+      and every at, element in elements { element == heap.get(array, at) }
+  }
+
+  claim never panics
+
+  copy try heap.as_slice(array)
+}
+
+// A write anywhere in either slice does just what `set` would.
+pub fn write_in_slice(edit heap: Heap, array: Array, index: Int, at: Size, value: Int) -> Bool {
+  require heap.has(array), heap.kind(array) == :numbers, 0 <= index < heap.length(array)
+  claim result == (at < read_slice(old heap, array, index).size)
+  claim if result {
+    heap.get(array, index + at) == value and heap.differs_only_at(old heap, array, index + at)
+  }
+
+  edit elements = heap.slice_from(array, index)
+  if at >= elements.size { return false }
+  elements[at] = value
+  true
+}
+
+pub fn write_in_whole(edit heap: Heap, array: Array, index: Int, value: Int) {
+  require heap.has(array), heap.kind(array) == :numbers, 0 <= index < heap.length(array)
+  require heap.is_contiguous(array)
+  claim heap.get(array, index) == value
+  claim heap.differs_only_at(old heap, array, index)
+
+  if edit heap.as_slice(array) is some(elements) { elements[index] = value }
+}
