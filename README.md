@@ -95,9 +95,9 @@ These are proved, for a heap of any size and in every state of the collector:
   that many holds on one array. Running out of memory in `Heap.new` isn't covered.
 
 These are proved only in part, and the rest is tested:
-- **The budget.** A step frees no more pieces than its budget, and each stretch of scanning or
-  copying reads no more links, and changes no more spine entries, than the units that it was given.
-  That a step's stretches and visits add up to no more than its budget is only tested.
+- **The budget.** The arrays that a step visits, the links that it reads, the pieces that it frees
+  and the spine entries that it copies add up to no more than its budget. That each of those takes a
+  short time is only tested.
 - **A fixed few steps for an access.** A read or a write makes at most one lookup in a spine. That
   it does nothing else that takes long is only tested.
 - **No more memory.** `allocate`, `step`, and reading or writing an element never call the system's

@@ -48,6 +48,9 @@ pub fn Heap.step(edit self, budget: Size) -> Bool {
   claim @words == old @words
   claim @free_space().pieces <= (old self).free_space().pieces + budget
 
+  // The visits, links, pieces and spine entries add up to no more than the budget.
+  claim @units_since(old self) <= budget
+
   // The result says whether a cycle ended, and then no space is still on its way back.
   claim if budget > 0 {
     result == (@phase() == :idle)
@@ -77,6 +80,11 @@ pub fn Heap.step(edit self, budget: Size) -> Bool {
   while left > 0 {
     invariant @has_only_collected(old self) and 0 <= left <= budget
     invariant @work_left() <= (old self).work_left() - (budget - left)
+    invariant @units_since(old self) <= budget - left
+    invariant if @phase() != :sweeping {
+      @has_spines_of(old self) and (old self).phase() != :sweeping
+    }
+
     invariant @free_pieces.count <= old @free_pieces.count + (budget - left)
     invariant if left == budget { identical(self, old self) } else { @collector.phase != :idle }
     invariant if (old self).marks_no_garbage() or (old self).phase() == :idle and left < budget {
@@ -180,6 +188,17 @@ fn Heap.mark_next(edit self) {
   claim if (old self).marks_no_garbage() { @marks_no_garbage() }
   claim @work_left() < (old self).work_left()
 
+  // It visits one array at most, and leaves any work on it to a job.
+  claim next_set_bit.calls.size
+      + max(old @collector.unscanned_count - @collector.unscanned_count, 0)
+    <= 1
+
+  claim if @phase() == :marking {
+    @has_spines_of(old self)
+  } else {
+    @phase() == :sweeping and @entries_in_place() == 0
+  }
+
   if @collector.unscanned_count > 0 {
     @collector.unscanned_count -= 1
     first = @collector.unscanned[@collector.unscanned_count]
@@ -219,6 +238,10 @@ fn Heap.sweep_next(edit self) {
   claim if (old self).marks_no_garbage() { @marks_no_garbage() }
   claim @phase() == :idle or @work_left() < (old self).work_left()
 
+  // It visits one array at most, and leaves any work on it to a job.
+  claim next_set_bit.calls.size <= 1
+  claim @entries_in_place() == (old self).entries_in_place() and @spines.start == old @spines.start
+
   if @collector.cursor >= @capacity.pieces {
     @collector.phase = :idle
     return
@@ -247,6 +270,7 @@ fn Heap.continue_job(edit self, units: Size) {
   claim @collector.phase == old @collector.phase
   claim @work_left() <= (old self).work_left() - units
   claim @free_pieces.count <= old @free_pieces.count + units
+  claim @units_since(old self) <= units and @has_spines_of(old self)
 
   job = @collector.job
   match job.task {

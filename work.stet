@@ -22,6 +22,28 @@ pub spec fn Heap.work_left(self) -> Int {
   }
 }
 
+// The units that have been done since `before`, within one cycle: the visits, the links that were
+// read, the pieces that were freed and the spine entries that were copied.
+spec fn Heap.units_since(self, before: Heap) -> Int {
+  has_swapped = before.phase() != :sweeping and @spines.start != before.spines.start
+
+  Heap.mark_next.calls.size
+    + Heap.sweep_next.calls.size
+    + Heap.address.calls.size
+    + (@free_pieces.count - before.free_pieces.count)
+    + (@entries_in_place() - if has_swapped { 0 } else { before.entries_in_place() })
+}
+
+spec fn Heap.has_spines_of(self, before: Heap) -> Bool {
+  @spines.start == before.spines.start and @spines.used == before.spines.used
+}
+
+// The entries that have been written to the current half of the spine area.
+spec fn Heap.entries_in_place(self) -> Int {
+  job = @collector.job
+  @spines.used - if job.is_copying(job.first) { job.size - job.done } else { 0 }
+}
+
 // The total length of the arrays of links.
 pub spec fn Heap.link_elements(self) -> Int { @headers.sum(header => link_count(header)) }
 
