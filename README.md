@@ -77,6 +77,9 @@ These are proved, for a heap of any size and in every state of the collector:
 - **You get your array.** If `free_space()` covers `space_needed(length)`, `allocate` returns one.
   It's contiguous exactly when a long enough run of pieces is free, and then needs no spine space.
   An allocation that fails changes nothing.
+- **No free space is hidden.** At any point in a cycle, `free_space()` is all that the arrays don't
+  use, less the pieces that are waiting to be swept. With the default `spine_entries`, it never has
+  fewer of those than pieces. `OutOfSpace` has the true numbers.
 - **It takes the space that you worked out.** `free_space()` falls by exactly the amounts given
   above. The array starts as zeros or as links that are none, and shares no piece with another.
 - **You read what you last wrote.** A write changes that one element, and no other of any array.

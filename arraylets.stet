@@ -147,6 +147,13 @@ pub fn Heap.new(pieces: Capacity, spine_entries: Capacity? = none) -> Heap {
 }
 
 pub fn Heap.free_space(self) -> Space {
+  // No free space is hidden, at any point in a cycle.
+  claim result.pieces == @capacity.pieces - @pieces_in_use()
+  claim result.spine_entries == @capacity.spine_entries - @spine_entries_in_use()
+
+  // With an entry for each piece, the pieces always run out first.
+  claim if @capacity.spine_entries >= @capacity.pieces { result.spine_entries >= result.pieces }
+
   Space { pieces: @free_pieces.count, spine_entries: @spines.free() }
 }
 
@@ -164,6 +171,7 @@ pub fn Heap.allocate(edit self, length: Size, kind: Kind = :numbers) -> Array fa
   }
 
   claim if fails { identical(self, old self) }
+  claim if fails OutOfSpace { needed, free } { needed == wanted and free == before }
   claim if succeeds { @has_only_added(old self, result, length, kind) }
 
   // If a long enough run is free, the array is contiguous, and needs no spine space.

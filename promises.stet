@@ -109,6 +109,18 @@ pub spec fn Heap.has_lost_only_garbage(self, before: Heap) -> Bool {
   }
 }
 
+// The pieces of the living arrays, and those of dead ones that the sweep has yet to free.
+pub spec fn Heap.pieces_in_use(self) -> Int { pieces_in(@headers) + @layout[@headers.size].size }
+
+// The spine entries of the living arrays. A dead one's are free as soon as marking ends.
+pub spec fn Heap.spine_entries_in_use(self) -> Int {
+  if @phase() == :sweeping {
+    marked_spines_in(@headers, @collector.mark)
+  } else {
+    spines_in(@headers)
+  }
+}
+
 // Whether all the space is free, apart from what the arrays that the heap has are using.
 pub spec fn Heap.wastes_no_space(self) -> Bool {
   @phase() == :idle
