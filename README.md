@@ -92,6 +92,9 @@ These are proved, for a heap of any size and in every state of the collector:
   to a collected array, and `has` never turns true again for one.
 - **All other space comes back.** After `collect`, the heap has exactly the arrays that could be
   reached. Whenever a cycle ends, all the space that the remaining arrays don't use is free.
+- **Steps alone reclaim garbage.** An array that can't be reached when a cycle begins is gone when
+  it ends, whatever you do between the steps, unless you hold or link to it, or to one that leads to
+  it.
 - **A cycle ends** once its steps' budgets add up to the limit above, whatever you do between them.
 - **Correct use never panics** in `Heap.new`, `allocate`, `hold`, `release`, `step`, `collect`,
   reading or writing an element, or lending a slice. The one exception is after 2^56 allocations, or
@@ -107,9 +110,7 @@ These are proved only in part, and the rest is tested:
   allocator. That the process doesn't grow after `Heap.new` is only tested, by test/memory.stet,
   which is skipped except on Linux.
 
-It's only tested that an array is reclaimed by the first cycle that begins after it was dropped, if
-the program goes on working between the steps. tests/model.tests checks that, and most of the rules
-above, by running random programs beside a plain model.
+tests/model.tests also checks most of these rules, by running random programs beside a plain model.
 
 test/work.py tests the real work. It counts the instructions in each access and step of an optimized
 build, on arrays of up to 2^17 pieces or links, and allows about twice today's: 100 for an access,
@@ -119,6 +120,6 @@ skipped without it.
 These are checked on every call, and panic: an index out of range, an array that has been collected,
 an array of the wrong kind, and a `release` without a hold.
 
-The claims are on `Heap` and its methods, and in proved.stet for slices. `stet prove --list-claims`
+The claims are on `Heap` and its methods, and in proved.stet. `stet prove --list-claims`
 lists them. promises.stet and work.stet define the words in the ones that callers rely on, and
 invariants.stet the rest.

@@ -7,6 +7,7 @@ fn Heap.allocate_run(edit self, length: Size, kind: Kind) -> Array? {
   claim (result is not none) == (old self).has_free_run(pieces_for(length))
   claim if result is some(array) {
     @has_only_added(old self, array, length, kind)
+      and @differs_only_in_new(old self, array.piece)
       and @is_contiguous(array)
       and @free_pieces.count == old @free_pieces.count - pieces_for(length)
       and @spines.free() == (old @spines).free()
@@ -45,6 +46,7 @@ fn Heap.allocate_run(edit self, length: Size, kind: Kind) -> Array? {
 fn Heap.allocate_scattered(edit self, length: Size, kind: Kind) -> Array {
   proved require pieces_for(length) <= @free_pieces.count and pieces_for(length) <= @spines.free()
   claim @has_only_added(old self, result, length, kind) and not @is_contiguous(result)
+  claim @differs_only_in_new(old self, result.piece)
   claim @free_pieces.count == old @free_pieces.count - pieces_for(length)
   claim @spines.free() == (old @spines).free() - pieces_for(length)
   claim @has_added_no_work(old self)

@@ -108,6 +108,10 @@ pub type Heap {
       if (old self).can_reach(array) { @has_in_place(old self, array) }
     }
   }
+  // Only holding a doomed array or linking to it, or to one that leads to it, can spare it.
+  claim every pub method except [as_slice, slice_from, hold, set_link] {
+    @spares_only(old self, none)
+  }
   // No call brings back an array that has been collected.
   claim every pub method except [as_slice, slice_from] {
     every array: Array {
@@ -186,6 +190,10 @@ pub fn Heap.allocate(edit self, length: Size, kind: Kind = :numbers) -> Array fa
       == before.spine_entries - if @is_contiguous(result) { 0 } else { wanted.spine_entries }
   }
 
+  claim if succeeds { @spares_only(old self, none) } by {
+    adding_spares_nothing(self, old self, result.piece)
+  }
+
   claim @has_added_no_work(old self)
   claim never allocates
   claim never panics except [count_one_more]
@@ -215,6 +223,7 @@ pub fn Heap.has(self, array: Array) -> Bool {
 pub fn Heap.hold(edit self, array: Array) {
   require @has(array)
   claim @differs_only_in_holds(old self, array, 1)
+  claim @spares_only(old self, array)
   claim @has_added_no_work(old self)
   claim never panics except [count_one_more]
 
@@ -363,6 +372,7 @@ pub fn Heap.set_link(edit self, array: Array, index: Int, link: Array?) {
   require if link is some(target) { @has(target) }
   claim @get_link(array, index) == link
   claim @differs_only_at(old self, array, index)
+  claim @spares_only(old self, link) by { relinking_adds_no_path(@links, old @links, link?.piece) }
   claim @has_added_no_work(old self)
   claim never allocates
   claim never panics

@@ -60,6 +60,11 @@ pub fn Heap.step(edit self, budget: Size) -> Bool {
 
   claim if result { @wastes_no_space() }
 
+  // No doomed array outlasts the cycle.
+  claim every array: Array {
+    if result and (old self).is_doomed(array) { not @has(array) }
+  }
+
   // A cycle ends by the time that the budgets add up to `work_left`.
   claim result or 0 < @work_left() <= (old self).work_left() - budget
   claim if (old self).phase() == :idle {
@@ -70,11 +75,9 @@ pub fn Heap.step(edit self, budget: Size) -> Bool {
   claim never panics
   claim terminates
 
-  // These two are for the proof of `collect`.
-  claim @has_only_collected(old self)
-  claim if (old self).marks_no_garbage() or (old self).phase() == :idle and budget > 0 {
-    @marks_no_garbage()
-  }
+  // These are for the proof of `collect`.
+  claim @has_only_collected(old self) and @keeps_no_more(old self)
+  claim if result { @has_only_kept(old self) }
 
   var left = budget
   while left > 0 {
@@ -87,9 +90,7 @@ pub fn Heap.step(edit self, budget: Size) -> Bool {
 
     invariant @free_pieces.count <= old @free_pieces.count + (budget - left)
     invariant if left == budget { identical(self, old self) } else { @collector.phase != :idle }
-    invariant if (old self).marks_no_garbage() or (old self).phase() == :idle and left < budget {
-      @marks_no_garbage()
-    }
+    invariant @keeps_no_more(old self)
 
     units = min(left, @collector.job.size - @collector.job.done)
     if units > 0 {
@@ -127,10 +128,11 @@ pub fn Heap.collect(edit self) {
 fn Heap.finish_cycle(edit self) {
   claim @has_only_collected(old self)
   claim @wastes_no_space()
-  claim if (old self).phase() == :idle { @marks_no_garbage() }
+  claim @has_only_kept(old self)
   claim terminates
 
   while not @step(1 << 56) {
+    invariant @keeps_no_more(old self)
     decreases @work_left()
   }
 }
@@ -140,7 +142,7 @@ fn Collector.is_dead(self, header: Header) -> Bool { @phase == :sweeping and hea
 fn Heap.start_marking(edit self) {
   proved require @collector.phase == :idle
   claim @has_only_collected(old self)
-  claim @marks_no_garbage()
+  claim @keeps_no_more(old self)
   claim @work_left() < (old self).work_left()
 
   @collector.phase = :marking
@@ -185,7 +187,7 @@ fn Heap.mark_next(edit self) {
   proved require @collector.phase == :marking and not @collector.job.is_under_way()
   claim never panics
   claim @has_only_collected(old self)
-  claim if (old self).marks_no_garbage() { @marks_no_garbage() }
+  claim @keeps_no_more(old self)
   claim @work_left() < (old self).work_left()
 
   // It visits one array at most, and leaves any work on it to a job.
@@ -209,7 +211,6 @@ fn Heap.mark_next(edit self) {
   } else {
     var cursor = @collector.cursor
     if next_set_bit(@first_pieces, edit cursor) is some(first) and @headers[first].holds > 0 {
-      proof held_is_reached(self, first)
       @keep(u32(first))
     }
 
@@ -222,7 +223,7 @@ fn Heap.start_sweeping(edit self) {
   proved require not @collector.job.is_under_way() and @collector.unscanned_count == 0
   claim never panics
   claim @has_only_collected(old self)
-  claim if (old self).marks_no_garbage() { @marks_no_garbage() }
+  claim @keeps_no_more(old self)
   claim @work_left() < (old self).work_left()
 
   proof whole_sweep_is_bounded(@headers, @collector.mark)
@@ -235,8 +236,9 @@ fn Heap.sweep_next(edit self) {
   proved require @collector.phase == :sweeping and not @collector.job.is_under_way()
   claim never panics
   claim @has_only_collected(old self)
-  claim if (old self).marks_no_garbage() { @marks_no_garbage() }
+  claim @keeps_no_more(old self)
   claim @phase() == :idle or @work_left() < (old self).work_left()
+  claim @has_only_kept(old self) by { survivors_are_kept(old self) }
 
   // It visits one array at most, and leaves any work on it to a job.
   claim next_set_bit.calls.size <= 1
@@ -266,7 +268,7 @@ fn Heap.continue_job(edit self, units: Size) {
   proved require 1 <= units <= @collector.job.size - @collector.job.done
   claim never panics
   claim @has_only_collected(old self)
-  claim if (old self).marks_no_garbage() { @marks_no_garbage() }
+  claim @keeps_no_more(old self)
   claim @collector.phase == old @collector.phase
   claim @work_left() <= (old self).work_left() - units
   claim @free_pieces.count <= old @free_pieces.count + units
@@ -291,7 +293,7 @@ fn Heap.scan_links(edit self, units: Size) {
     and 1 <= units <= @collector.job.size - @collector.job.done
   claim never panics
   claim @has_only_collected(old self)
-  claim if (old self).marks_no_garbage() { @marks_no_garbage() }
+  claim @keeps_no_more(old self)
   claim @work_left() <= (old self).work_left() - units
 
   // It really reads no more links than the units that it's given.
@@ -302,14 +304,14 @@ fn Heap.scan_links(edit self, units: Size) {
     invariant @collector.job == job
       and @has_only_collected(old self)
       and @has_added_no_work(old self)
-    invariant if (old self).marks_no_garbage() { @marks_no_garbage() }
+    invariant @keeps_no_more(old self)
     invariant every at in job.done..index {
       if @links[job.first][at] is some(target) { is_marked(@headers, target, @collector.mark) }
     }
 
     if decode_link(@words[@address(job.first, index)]) is some(target) {
       prove @links[job.first][index] == target
-      proof if @reaches(job.first) { target_is_reached(self, job.first, target) }
+      proof paths_go_on(@links, job.first, target)
       @keep(target)
     }
   }
@@ -324,7 +326,7 @@ fn Heap.free_run(edit self, start: Size, size: Size) {
   claim @collector.job == Job { ..old @collector.job, done: old @collector.job.done + size }
   claim never panics
   claim @has_only_collected(old self)
-  claim if (old self).marks_no_garbage() { @marks_no_garbage() }
+  claim @keeps_no_more(old self)
   claim @work_left() <= (old self).work_left() - size
 
   proof layout.gives_back(@layout, @headers.size, start, size, @free_pieces.is_free)
@@ -338,7 +340,7 @@ fn Heap.copy_spine(edit self, to: u32, units: Size) {
     and 1 <= units <= @collector.job.size - @collector.job.done
   claim never panics
   claim @has_only_collected(old self)
-  claim if (old self).marks_no_garbage() { @marks_no_garbage() }
+  claim @keeps_no_more(old self)
   claim @work_left() <= (old self).work_left() - units
 
   // It really copies no more entries than the units that it's given.

@@ -286,11 +286,28 @@ spec fn is_same_array(a: Header, b: Header) -> Bool {
     and a.is_contiguous == b.is_contiguous
 }
 
-// Whether marking has kept no garbage. That holds all through a cycle if the program stands still.
-spec fn Heap.marks_no_garbage(self) -> Bool {
+// Whether the cycle under way, or else the next one, is set to keep no array that it wasn't before.
+spec fn Heap.keeps_no_more(self, before: Heap) -> Bool {
   every first in 0..@headers.size {
-    if is_marked(@headers, first, @collector.mark) { @reaches(first) }
+    if @may_keep(first) { before.may_keep(first) }
   }
+}
+
+// Whether every array that's left is one that the collector was set to keep.
+spec fn Heap.has_only_kept(self, before: Heap) -> Bool {
+  every first in 0..@headers.size {
+    if @is_alive(first) { before.may_keep(first) }
+  }
+}
+
+// Whether the collector sees no change but a new array here, which has no links yet.
+spec fn Heap.differs_only_in_new(self, before: Heap, first: u32) -> Bool {
+  first < before.headers.size == @headers.size
+    and not is_array(before.headers, first)
+    and @headers == before.headers.with_item_at(first, @headers[first])
+    and @links == before.links.with_item_at(first, no_links(link_count(@headers[first])))
+    and @collector.phase == before.collector.phase
+    and @collector.mark == before.collector.mark
 }
 
 // Whether no header has changed, except that marking may have marked this one.

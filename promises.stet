@@ -102,6 +102,31 @@ spec fn Heap.reaches(self, first: Int) -> Bool {
 // Whether an array is held, or any chain of links leads to it from one that is.
 pub spec fn Heap.can_reach(self, array: Array) -> Bool { @has(array) and @reaches(array.piece) }
 
+spec fn Heap.is_root(self, first: Int) -> Bool {
+  require 0 <= first < @headers.size
+
+  @headers[first].holds > 0 or @phase() != :idle and is_marked(@headers, first, @collector.mark)
+}
+
+spec fn Heap.may_keep(self, first: Int) -> Bool {
+  any root in 0..@headers.size { @is_root(root) and has_path(@links, root, first) }
+}
+
+// Whether an array is due to go in the cycle under way, or else the next, since nothing that's held
+// or marked leads to it.
+pub spec fn Heap.is_doomed(self, array: Array) -> Bool {
+  @has(array) and not @may_keep(array.piece)
+}
+
+// Whether each doomed array still is, or is gone, unless `wanted` is that array or leads to it.
+pub spec fn Heap.spares_only(self, before: Heap, wanted: Array?) -> Bool {
+  every array: Array {
+    if before.is_doomed(array) and @has(array) and not @is_doomed(array) {
+      wanted is some(from) and has_path(before.links, from.piece, array.piece)
+    }
+  }
+}
+
 // Whether every array is just as it was, apart from some that couldn't be reached and are gone.
 pub spec fn Heap.has_lost_only_garbage(self, before: Heap) -> Bool {
   every array: Array {

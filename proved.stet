@@ -1,6 +1,12 @@
-// Laws about the methods that lend a slice, since such a method can't have claims of its own.
+// Laws that fit on no method. Most are about those that lend a slice, which can't have claims.
 
 import ./arraylets { Array, Heap }
+
+// Between cycles, the doomed arrays are just those that can't be reached.
+pub proof fn garbage_is_doomed(heap: Heap, array: Array) {
+  require heap.phase() == :idle, heap.has(array)
+  claim heap.is_doomed(array) == not heap.can_reach(array)
+}
 
 // A slice has the array's elements from `index`, up to the end of the array or of a piece.
 pub fn read_slice(heap: Heap, array: Array, index: Int) -> List<Int> {
@@ -40,6 +46,8 @@ pub fn write_in_slice(edit heap: Heap, array: Array, index: Int, at: Size, value
     heap.get(array, index + at) == value and heap.differs_only_at(old heap, array, index + at)
   }
 
+  claim heap.spares_only(old heap, none) and heap.has_added_no_work(old heap)
+
   edit elements = heap.slice_from(array, index)
   if at >= elements.size { return false }
   elements[at] = value
@@ -51,6 +59,7 @@ pub fn write_in_whole(edit heap: Heap, array: Array, index: Int, value: Int) {
   require heap.is_contiguous(array)
   claim heap.get(array, index) == value
   claim heap.differs_only_at(old heap, array, index)
+  claim heap.spares_only(old heap, none) and heap.has_added_no_work(old heap)
 
   if edit heap.as_slice(array) is some(elements) { elements[index] = value }
 }

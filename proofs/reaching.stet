@@ -34,33 +34,135 @@ proof fn reached_are_alive(heap: Heap) {
   }
 }
 
-proof fn held_is_reached(heap: Heap, first: Int) {
-  require 0 <= first < heap.headers.size, heap.headers[first].holds > 0
-  claim heap.reaches(first)
+proof fn survivors_are_kept(heap: Heap) {
+  require heap.phase() == :sweeping
+  claim heap.has_only_kept(heap)
 
-  prove leads_to(heap.links, first, first, Steps { count: 0 }.count)
-}
-
-proof fn target_is_reached(heap: Heap, first: Int, target: Int) {
-  require 0 <= first < heap.links.size, heap.reaches(first), links_to(heap.links[first], target)
-  claim heap.reaches(target)
-
-  prove every root in 0..heap.headers.size {
-    every steps: Steps {
-      if leads_to(heap.links, root, first, steps.count) { has_path(heap.links, root, target) }
-    }
-  } by {
-    one_link_more(heap.links, root, first, target, steps)
+  prove every first in 0..heap.headers.size { has_path(heap.links, first, first) } by {
+    prove leads_to(heap.links, first, first, Steps { count: 0 }.count)
   }
 }
 
-proof fn one_link_more(links: [List<u32?>], from: Int, via: Int, to: Int, steps: Steps) {
-  require 0 <= via < links.size, links_to(links[via], to), leads_to(links, from, via, steps.count)
-  claim has_path(links, from, to)
+// An array leads to all that one of its links does.
+proof fn paths_go_on(links: [List<u32?>], from: Int, target: Int) {
+  require 0 <= from < links.size, links_to(links[from], target)
+  claim every to in 0..links.size {
+    if has_path(links, target, to) { has_path(links, from, to) }
+  }
 
-  more = Steps { count: max(steps.count, 0) + 1 }
-  prove leads_to(links, from, via, more.count - 1)
-  prove leads_to(links, from, to, more.count)
+  prove every to in 0..links.size {
+    every steps: Steps {
+      if leads_to(links, target, to, steps.count) { has_path(links, from, to) }
+    }
+  } by {
+    one_link_before(links, from, target, to, steps.count)
+    prove leads_to(links, from, to, Steps { count: max(steps.count, 0) + 1 }.count)
+  }
+}
+
+proof fn one_link_before(links: [List<u32?>], from: Int, target: Int, to: Int, steps: Int) {
+  require 0 <= from < links.size, links_to(links[from], target)
+  decreases steps
+  claim if leads_to(links, target, to, steps) { leads_to(links, from, to, max(steps, 0) + 1) }
+
+  prove leads_to(links, from, from, max(steps, 0))
+
+  if steps > 0 {
+    prove every via in 0..links.size {
+      if leads_to(links, target, via, steps - 1) { leads_to(links, from, via, steps) }
+    } by {
+      one_link_before(links, from, target, via, steps - 1)
+    }
+  }
+}
+
+// Whether each link was there before, or else is to `target`.
+spec fn adds_only(links: [List<u32?>], before: [List<u32?>], target: u32?) -> Bool {
+  links.size == before.size and every from in 0..links.size {
+    every link in links[from] {
+      if link is some(to) { link == target or links_to(before[from], to) }
+    }
+  }
+}
+
+proof fn relinking_adds_no_path(links: [List<u32?>], before: [List<u32?>], target: u32?) {
+  require adds_only(links, before, target)
+  claim every from in 0..links.size {
+    every to in 0..links.size {
+      if has_path(links, from, to) {
+        has_path(before, from, to) or target is some(first) and has_path(before, first, to)
+      }
+    }
+  }
+
+  prove every from in 0..links.size {
+    every to in 0..links.size {
+      every steps: Steps {
+        if leads_to(links, from, to, steps.count) {
+          leads_to(before, from, to, steps.count)
+            or target is some(first) and leads_to(before, first, to, steps.count)
+        }
+      }
+    }
+  } by {
+    path_was_there(links, before, target, from, to, steps.count)
+  }
+}
+
+proof fn path_was_there(
+  links: [List<u32?>],
+  before: [List<u32?>],
+  target: u32?,
+  from: Int,
+  to: Int,
+  steps: Int,
+) {
+  require adds_only(links, before, target)
+  decreases steps
+  claim if leads_to(links, from, to, steps) {
+    leads_to(before, from, to, steps)
+      or target is some(first) and leads_to(before, first, to, steps)
+  }
+
+  if steps > 0 {
+    prove every via in 0..links.size {
+      if leads_to(links, from, via, steps - 1) {
+        leads_to(before, from, via, steps - 1)
+          or target is some(first) and leads_to(before, first, via, steps - 1)
+      }
+    } by {
+      path_was_there(links, before, target, from, via, steps - 1)
+    }
+  }
+}
+
+proof fn path_stays_put(links: [List<u32?>], from: Int, to: Int, steps: Int) {
+  require 0 <= from < links.size, every link in links[from] { link is none }
+  decreases steps
+  claim if leads_to(links, from, to, steps) { from == to }
+
+  if steps > 0 {
+    prove every via in 0..links.size {
+      if leads_to(links, from, via, steps - 1) { from == via }
+    } by {
+      path_stays_put(links, from, via, steps - 1)
+    }
+  }
+}
+
+// A new array has no links, so it leads to no other.
+proof fn adding_spares_nothing(after: Heap, before: Heap, first: u32) {
+  require after.differs_only_in_new(before, first)
+  claim after.spares_only(before, none)
+
+  relinking_adds_no_path(after.links, before.links, none)
+  prove every to in 0..after.links.size {
+    every steps: Steps {
+      if leads_to(after.links, first, to, steps.count) { first == to }
+    }
+  } by {
+    path_stays_put(after.links, first, to, steps.count)
+  }
 }
 
 proof fn collecting_takes_only_garbage(after: Heap, before: Heap) {
