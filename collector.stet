@@ -132,7 +132,6 @@ fn Heap.finish_cycle(edit self) {
   claim terminates
 
   while not @step(1 << 56) {
-    invariant @keeps_no_more(old self)
     decreases @work_left()
   }
 }

@@ -56,7 +56,6 @@ proof fn paths_go_on(links: [List<u32?>], from: Int, target: Int) {
     }
   } by {
     one_link_before(links, from, target, to, steps.count)
-    prove leads_to(links, from, to, Steps { count: max(steps.count, 0) + 1 }.count)
   }
 }
 
@@ -64,8 +63,6 @@ proof fn one_link_before(links: [List<u32?>], from: Int, target: Int, to: Int, s
   require 0 <= from < links.size, links_to(links[from], target)
   decreases steps
   claim if leads_to(links, target, to, steps) { leads_to(links, from, to, max(steps, 0) + 1) }
-
-  prove leads_to(links, from, from, max(steps, 0))
 
   if steps > 0 {
     prove every via in 0..links.size {
