@@ -113,7 +113,7 @@ These are proved only in part, and the rest is tested:
 tests/model.tests also checks most of these rules, by running random programs beside a plain model.
 
 test/work.py tests the real work. It counts the instructions in each access and step of an optimized
-build, on arrays of up to 2^17 pieces or links, and allows about twice today's: 100 for an access,
+build, on arrays of up to 2^17 pieces or links, and allows up to twice today's: 100 for an access,
 and 120 for a unit of collection, or 1,500 in a cycle that frees pieces. It needs valgrind, and is
 skipped without it.
 

@@ -90,6 +90,22 @@ fn measure_chain(size: Size) {
   }
 }
 
+// Links to a long array that marking hasn't reached, which is the only access that has to mark.
+fn measure_marking_link(size: Size) {
+  var heap = heap_for(size / piece_length + 1, is_contiguous: false)
+  target = allocate(edit heap, size / piece_length, :links)
+  source = allocate(edit heap, 1, :links)
+  _ = heap.step(1)
+  measure("access: set_link that marks", size, () => {
+    heap.set_link(source, 0, target)
+    0
+  })
+
+  // This keeps the write from being optimized away.
+  heap.collect()
+  if heap.get_link(source, 0) != target { panic("the link was stored") }
+}
+
 fn main() {
   for _ in 0..2 { measure("nothing", 0, () => 0) }
   for size in [1 << 12, 1 << 17] {
@@ -98,5 +114,6 @@ fn main() {
     }
 
     measure_chain(size / 16)
+    measure_marking_link(size)
   }
 }

@@ -10,7 +10,7 @@ import tempfile
 
 BUDGET = 64  # As in bench/work.stet.
 
-# About twice what the slowest of each takes today. Freeing a piece also updates the tree of runs.
+# Up to twice what the slowest of each takes today. Freeing a piece also updates the tree of runs.
 LIMITS = {"access": 100, "keep": 120 * BUDGET, "free": 1500 * BUDGET}
 
 
