@@ -1,6 +1,14 @@
 # Notes
 
 ## Open questions
+- **Should a heap refuse another heap's array?** SPEC.md doesn't say, and here it can't tell. The
+  first arrays of two new heaps are equal, so a write with one, through the other heap, silently
+  changes that heap's array. To refuse it, each heap needs an id. Either the caller passes one to
+  `Heap.new`, or the package gets a source of random numbers, which every user would have to grant.
+- **May a heap be copied?** Here it may, like any Stet value, which allows snapshots. But a program
+  that stores its heap in a record and goes on using the variable gets two heaps without a warning.
+  That takes twice the memory, and a write to one isn't seen in the other. Making `Heap` a
+  `unique type` would have the compiler refuse that, and snapshots with it.
 - **Does a contiguous array use spine space?** SPEC.md says that the space follows exactly from the
   length, and also that an array may be contiguous. Here the pieces are the same either way, and a
   contiguous array has no spine. So it can be allocated even when the spine area is full.

@@ -52,7 +52,8 @@ demo/main.stet fragments a heap, and then fits a long array into it. Build it wi
 | `free_space()`, `capacity`, `phase()` | Describe the heap. |
 
 **An `Array` in a variable of yours doesn't keep it alive.** Hold it, or link to it, before the next
-step. Use an `Array` only with the heap that made it, which isn't checked.
+step. Use an `Array` only with the heap that made it, which isn't checked. Pass the heap with
+`edit`, since storing it while you still use the original makes a second heap.
 
 ## Planning space and time
 - **An array** of length n takes ⌈n / 32⌉ pieces, and at least one. If they're scattered, it also
