@@ -1,6 +1,6 @@
 #!/usr/bin/env python3
-# Checks that a program that would copy a heap doesn't build. Each program imports the package, and
-# would build if it weren't for its copy.
+# Checks that a program that would copy a heap, or anything that holds one, doesn't build. Each
+# program imports the package, and would build if it weren't for its copy.
 
 import os
 import re
@@ -12,6 +12,12 @@ DECLARATIONS = """
 import arraylets { Heap }
 
 data Controller { heap: Heap }
+data Holder<T> { value: T }
+type Kiln = off | running(Heap)
+
+fn look<T>(_value: T) {}
+fn keep<T>(take value: T) -> T { value }
+fn duplicate<T: Copy>(value: T) -> T { copy value }
 """
 
 # Each is the error that refuses a program, and the lines of its main.
@@ -24,6 +30,32 @@ SLIPS = [
     ]),
     ("unmet-trait", ["heap = Heap.new(8)", "_ = copy heap"]),
     ("unmet-trait", ["controller = Controller { heap: Heap.new(8) }", "_ = copy controller"]),
+]
+
+HOLDERS = [
+    "Heap.new(8)",
+    "Controller { heap: Heap.new(8) }",
+    "Kiln.running(Heap.new(8))",
+    "(1, Heap.new(8))",
+    "Box.of(Heap.new(8))",
+    "List.filled_by(2, _ => Heap.new(8))",
+    "List.filled_by(2, _ => Heap.new(8)).pop()",
+    "Map.of([1, 2], key => (key, Heap.new(8)))",
+]
+
+# Ways to get a `second` value while `first` is still in use. The last stands for all generic code.
+COPIES = [
+    ("use-after-move", "var second = first"),
+    ("use-after-move", "second = Holder { value: first }"),
+    ("use-after-move", "second = keep(first)"),
+    ("unmet-trait", "second = copy first"),
+    ("unmet-trait", "second = duplicate(first)"),
+]
+
+PROGRAMS = SLIPS + [
+    (error, [f"first = {holder}", copy, "look(second)", "look(first)"])
+    for holder in HOLDERS
+    for error, copy in COPIES
 ]
 
 
@@ -41,13 +73,13 @@ def build(lines):
 def main():
     os.makedirs("tmp", exist_ok=True)
     failures = 0
-    for error, lines in SLIPS:
+    for error, lines in PROGRAMS:
         was_built, errors = build(lines)
         if was_built or errors != [error]:
             print(f"expected {error}, but {'it built' if was_built else f'got {errors}'}:")
             print(f"  {'; '.join(lines)}")
             failures += 1
-    print(f"{len(SLIPS) - failures} of {len(SLIPS)} copies were refused")
+    print(f"{len(PROGRAMS) - failures} of {len(PROGRAMS)} copies were refused")
     sys.exit(failures > 0)
 
 
