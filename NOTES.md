@@ -5,10 +5,6 @@
   first arrays of two new heaps are equal, so a write with one, through the other heap, silently
   changes that heap's array. To refuse it, each heap needs an id. Either the caller passes one to
   `Heap.new`, or the package gets a source of random numbers, which every user would have to grant.
-- **May a heap be copied?** Here it may, like any Stet value, which allows snapshots. But a program
-  that stores its heap in a record and goes on using the variable gets two heaps without a warning.
-  That takes twice the memory, and a write to one isn't seen in the other. Making `Heap` a
-  `unique type` would have the compiler refuse that, and snapshots with it.
 - **Does a contiguous array use spine space?** SPEC.md says that the space follows exactly from the
   length, and also that an array may be contiguous. Here the pieces are the same either way, and a
   contiguous array has no spine. So it can be allocated even when the spine area is full.
@@ -28,6 +24,7 @@
 6. If a long enough run of pieces is free, my array is contiguous.
 7. A read or a write takes a fixed few steps, and the collector does no more work than I allow it.
 8. Once I have my heap, it never needs more of the system's memory.
+9. There's only ever one of each heap that I make, so a write can't go to a copy.
 
 ## Other rules
 - Holds are counted, so an array needs one `release` for its allocation and one for each `hold`.

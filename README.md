@@ -52,8 +52,11 @@ demo/main.stet fragments a heap, and then fits a long array into it. Build it wi
 | `free_space()`, `capacity`, `phase()` | Describe the heap. |
 
 **An `Array` in a variable of yours doesn't keep it alive.** Hold it, or link to it, before the next
-step. Use an `Array` only with the heap that made it, which isn't checked. Pass the heap with
-`edit`, since storing it while you still use the original makes a second heap.
+step. Use an `Array` only with the heap that made it, which isn't checked.
+
+**A heap is never copied.** You can lend it, return it, move it into a record or replace it with a
+new one. A program that would copy it, or anything that holds it, doesn't build. Stet makes one
+exception, for a test that says `copy`. An `Array` can be copied and compared.
 
 ## Planning space and time
 - **An array** of length n takes ⌈n / 32⌉ pieces, and at least one. If they're scattered, it also
@@ -117,6 +120,9 @@ test/work.py tests the real work. It counts the instructions in each access and 
 build, on arrays of up to 2^17 pieces or links, and allows up to twice today's: 100 for an access,
 and 120 for a unit of collection, or 1,500 in a cycle that frees pieces. It needs valgrind, and is
 skipped without it.
+
+The compiler refuses a copy of a heap, since `Heap` is a `unique type`. test/copies.py checks that
+programs that try it don't build.
 
 These are checked on every call, and panic: an index out of range, an array that has been collected,
 an array of the wrong kind, and a `release` without a hold.

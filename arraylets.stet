@@ -50,7 +50,9 @@ data Header {
   spine: u32 = 0,
 }
 
-pub type Heap {
+// A heap can be lent or moved but never copied, since a copy would take all its memory again, and
+// miss every later write.
+pub unique type Heap {
   pub readonly capacity: Space,
   // The elements of all the pieces, end to end.
   words: List<Int>,
