@@ -1,18 +1,7 @@
 # Notes
 
 ## Open questions
-- **Should a heap refuse another heap's array?** SPEC.md doesn't say, and here it can't tell. The
-  first arrays of two new heaps are equal, so a write with one, through the other heap, silently
-  changes that heap's array. To refuse it, each heap needs an id. Either the caller passes one to
-  `Heap.new`, or the package gets a source of random numbers, which every user would have to grant.
-- **Does a contiguous array use spine space?** SPEC.md says that the space follows exactly from the
-  length, and also that an array may be contiguous. Here the pieces are the same either way, and a
-  contiguous array has no spine. So it can be allocated even when the spine area is full.
-- **Should an allocation collect when it finds no room?** Here it never does, since that would be a
-  long pause at a time that the controller didn't choose. It fails, and the caller may collect and
-  ask again. So garbage isn't "free" until the collector has reclaimed it.
-- **What is an element, and how large is a piece?** SPEC.md doesn't say. Here an array holds either
-  64-bit integers or links to other arrays, and a piece holds 32 elements.
+None.
 
 ## Rules that must always hold
 1. If enough pieces and spine space are free, I get my array, however scattered the pieces are. If
@@ -25,8 +14,12 @@
 7. A read or a write takes a fixed few steps, and the collector does no more work than I allow it.
 8. Once I have my heap, it never needs more of the system's memory.
 9. There's only ever one of each heap that I make, so a write can't go to a copy.
+10. An array from a heap with another id never reads, changes or keeps alive anything in this one.
 
 ## Other rules
+- An array holds 64-bit integers or links, 32 to a piece.
+- A contiguous array uses no spine space, so it can be allocated even when the spine area is full.
+- An allocation never collects, so garbage isn't free space until the collector has reclaimed it.
 - Holds are counted, so an array needs one `release` for its allocation and one for each `hold`.
 - A dropped array can still be used, held or linked to while `has` is true of it, and then all that
   it links to is alive too.
