@@ -40,7 +40,7 @@ demo/main.stet fragments a heap, and then fits a long array into it. Build it wi
 
 | Call | What it does |
 |-|-|
-| `Heap.new(pieces, spine_entries)` | Makes a heap. Leave out `spine_entries`, and they never run out before the pieces do. |
+| `Heap.new(pieces, spine_entries, id)` | Makes a heap. Leave out `spine_entries`, and they never run out before the pieces do. `id` is from 0 (the default) to 2^32 - 1. |
 | `allocate(length, kind)` | Makes a held array of `:numbers` (Ints, the default) or `:links`, or fails with `OutOfSpace`. |
 | `get`, `set`, `get_link`, `set_link` | Read or write one element. Numbers start as 0, and links as none. |
 | `as_slice(array)` | Lends all its numbers, if it's contiguous. |
@@ -49,7 +49,7 @@ demo/main.stet fragments a heap, and then fits a long array into it. Build it wi
 | `step(budget)` | Does at most that many units of collection, and returns true if a cycle ended. |
 | `collect()` | Reclaims all garbage, in one pause. |
 | `has`, `length`, `kind`, `is_contiguous`, `is_held` | Describe an array. |
-| `free_space()`, `capacity`, `phase()` | Describe the heap. |
+| `free_space()`, `capacity`, `id`, `phase()` | Describe the heap. |
 
 **An `Array` in a variable of yours doesn't keep it alive.** Hold it, or link to it, before the next
 step. Use an `Array` only with the heap that made it, which isn't checked.

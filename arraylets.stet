@@ -20,6 +20,9 @@ pub type Space = space.Space
 // How many pieces or spine entries a heap can have, which is up to 2^31 - 1.
 pub type Capacity = space.Capacity
 
+// Tells a heap from the others in its program. It's from 0 to 2^32 - 1.
+pub type HeapId = Int where 0 <= it < 1 << 32
+
 // Refers to an array, but doesn't keep it alive. Nothing ties it to one heap, so use it only with
 // the heap that it came from.
 pub type Array { piece: u32, serial: Int }
@@ -53,6 +56,7 @@ data Header {
 // A heap can be lent or moved but never copied, since a copy would take all its memory again, and
 // miss every later write.
 pub unique type Heap {
+  pub readonly id: HeapId,
   pub readonly capacity: Space,
   // The elements of all the pieces, end to end.
   words: List<Int>,
@@ -133,13 +137,14 @@ pub fn space_needed(length: Size) -> Space {
 
 // Makes an empty heap, and takes all the memory that it will ever use. By default it has a spine
 // entry for each piece, and then spine space never runs out before the pieces do.
-pub fn Heap.new(pieces: Capacity, spine_entries: Capacity? = none) -> Heap {
+pub fn Heap.new(pieces: Capacity, spine_entries: Capacity? = none, id: HeapId = 0) -> Heap {
   claim result.free_space() == Space { pieces, spine_entries: spine_entries else pieces }
   claim result.capacity == result.free_space() and every array: Array { not result.has(array) }
   claim never panics
 
   entries = spine_entries else pieces
   Heap {
+    id,
     capacity: Space { pieces, spine_entries: entries },
     words: written_list(pieces * piece_length, 0),
     headers: written_list(pieces, Header {}),

@@ -28,7 +28,7 @@ fn Heap.expect_same_as(self, other: Heap) {
   expect @capacity == other.capacity and @words == other.words and @headers == other.headers
   expect @first_pieces == other.first_pieces and @free_pieces == other.free_pieces
   expect @spines == other.spines and @collector == other.collector
-  expect @last_serial == other.last_serial
+  expect @id == other.id and @last_serial == other.last_serial
 }
 
 test "neighboring arrays keep their own elements" {
