@@ -52,7 +52,12 @@ demo/main.stet fragments a heap, and then fits a long array into it. Build it wi
 | `free_space()`, `capacity`, `id`, `phase()` | Describe the heap. |
 
 **An `Array` in a variable of yours doesn't keep it alive.** Hold it, or link to it, before the next
-step. Use an `Array` only with the heap that made it, which isn't checked.
+step.
+
+**Give each heap in a program its own id,** including one that replaces another, as in
+`Heap.new(4096, id: 2)`. `has` is false for an array that was made by a heap with another id, and
+every other call panics if it's given one. Arrays from heaps with different ids are never equal.
+Heaps with the same id can't be told apart, so one may take the other's array for its own.
 
 **A heap is never copied.** You can lend it, return it, move it into a record or replace it with a
 new one. A program that would copy it, or anything that holds it, doesn't build. Stet makes one
@@ -125,7 +130,7 @@ The compiler refuses a copy of a heap, since `Heap` is a `unique type`. test/cop
 programs that try it don't build.
 
 These are checked on every call, and panic: an index out of range, an array that has been collected,
-an array of the wrong kind, and a `release` without a hold.
+an array from a heap with another id, an array of the wrong kind, and a `release` without a hold.
 
 The claims are on `Heap` and its methods, and in proved.stet. `stet prove --list-claims`
 lists them. promises.stet and work.stet define the words in the ones that callers rely on, and

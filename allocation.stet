@@ -40,7 +40,7 @@ fn Heap.allocate_run(edit self, length: Size, kind: Kind) -> Array? {
   }
 
   proof adding_keeps_links(old self, first, header, pieces, @words)
-  add_array(edit @headers, edit @first_pieces, u32(first), header)
+  add_array(edit @headers, edit @first_pieces, @id, u32(first), header)
 }
 
 fn Heap.allocate_scattered(edit self, length: Size, kind: Kind) -> Array {
@@ -92,7 +92,7 @@ fn Heap.allocate_scattered(edit self, length: Size, kind: Kind) -> Array {
   }
 
   proof adding_keeps_links(old self, first, header, pieces, @words)
-  add_array(edit @headers, edit @first_pieces, first, header)
+  add_array(edit @headers, edit @first_pieces, @id, first, header)
 }
 
 // A count of allocations or of holds could only overflow after 2^56 calls.
@@ -104,6 +104,7 @@ fn count_one_more(edit count: Size) -> Size {
 fn add_array(
   edit headers: [Header],
   edit first_pieces: [u64],
+  heap_id: HeapId,
   first: u32,
   header: Header,
 ) -> Array {
@@ -112,7 +113,7 @@ fn add_array(
 
   headers[first] = header
   set_bit(edit first_pieces, first, true)
-  Array { piece: first, serial: header.serial }
+  Array { heap_id: u32(heap_id), piece: first, serial: header.serial }
 }
 
 fn clear_pieces(edit words: [Int], first: Size, count: Size) {

@@ -23,9 +23,9 @@ pub type Capacity = space.Capacity
 // Tells a heap from the others in its program. It's from 0 to 2^32 - 1.
 pub type HeapId = Int where 0 <= it < 1 << 32
 
-// Refers to an array, but doesn't keep it alive. Nothing ties it to one heap, so use it only with
-// the heap that it came from.
-pub type Array { piece: u32, serial: Int }
+// Refers to an array, but doesn't keep it alive. It has the id of the heap that made it, and a heap
+// with another id refuses it.
+pub type Array { heap_id: u32, piece: u32, serial: Int }
   claim @serial >= 1
 
 Array is Equal
@@ -42,7 +42,7 @@ OutOfSpace is Shown {
 
 // Describes the array that starts at a piece.
 data Header {
-  // No two arrays ever share a serial number. It's 0 if no array starts here.
+  // No two of a heap's arrays ever share a serial number. It's 0 if no array starts here.
   serial: Int = 0,
   length: Size = 0,
   holds: Size = 0,
@@ -137,6 +137,9 @@ pub fn space_needed(length: Size) -> Space {
 
 // Makes an empty heap, and takes all the memory that it will ever use. By default it has a spine
 // entry for each piece, and then spine space never runs out before the pieces do.
+//
+// Give each heap in a program its own `id`, including one that replaces another. Heaps with the
+// same id can't tell their arrays apart.
 pub fn Heap.new(pieces: Capacity, spine_entries: Capacity? = none, id: HeapId = 0) -> Heap {
   claim result.free_space() == Space { pieces, spine_entries: spine_entries else pieces }
   claim result.capacity == result.free_space() and every array: Array { not result.has(array) }
@@ -217,13 +220,13 @@ pub fn Heap.allocate(edit self, length: Size, kind: Kind = :numbers) -> Array fa
   @allocate_scattered(length, kind)
 }
 
-// Whether the array is still alive. Once it has been collected this is false for good, even if its
-// pieces are reused.
+// Whether the array was made by a heap with this id, and is still alive. Once it has been collected
+// this is false for good, even if its pieces are reused.
 pub fn Heap.has(self, array: Array) -> Bool {
   claim never panics
 
   header = @headers.get(array.piece) else return false
-  header.serial == array.serial and not @collector.is_dead(header)
+  array.heap_id == @id and header.serial == array.serial and not @collector.is_dead(header)
 }
 
 // Keeps an array alive, with all that its links lead to, until a matching `release`.
@@ -371,7 +374,7 @@ pub fn Heap.get_link(self, array: Array, index: Int) -> Array? {
   claim SpineArea.piece.calls.size <= 1
 
   piece = try decode_link(@words[@address(array.piece, index)])
-  Array { piece, serial: @headers[piece].serial }
+  Array { heap_id: u32(@id), piece, serial: @headers[piece].serial }
 }
 
 pub fn Heap.set_link(edit self, array: Array, index: Int, link: Array?) {

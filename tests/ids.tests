@@ -1,6 +1,6 @@
 // Programs with more than one heap.
 
-import arraylets { Heap }
+import arraylets { Array, Heap }
 import sim
 import tasks
 
@@ -17,4 +17,83 @@ test "an id that's out of range panics" {
   sim.allow_panics(1)
   id = each(-1, 4_294_967_296)
   expect tasks.isolated(() => Heap.new(8, id: id).id) fails tasks.StopReport { .. }
+}
+
+test "each heap has its own array, and not the other's" {
+  (x_id, y_id) = each((1, 2), (4_294_967_295, 0), (1 << 31, 0))
+  var x = Heap.new(8, id: x_id), y = Heap.new(8, id: y_id)
+  a = x.allocate(4)
+  b = y.allocate(4)
+  expect a != b
+  expect x.has(a) and y.has(b)
+  expect not y.has(a) and not x.has(b)
+}
+
+test "a heap doesn't have the arrays of the one that it replaced" {
+  var heap = Heap.new(8, id: 1)
+  a = heap.allocate(4)
+  heap = Heap.new(8, id: 2)
+  _ = heap.allocate(4)
+  expect not heap.has(a)
+}
+
+test "a link leads to an array of its own heap" {
+  var x = Heap.new(8, id: 1), y = Heap.new(8, id: 2)
+  _ = x.allocate(4)
+  b = y.allocate(4)
+  t = y.allocate(2, :links)
+  y.set_link(t, 0, b)
+  link = y.get_link(t, 0) else panic("it was linked to")
+  expect link == b and y.has(link) and not x.has(link)
+}
+
+// Every place where a call other than `has` takes an array.
+type Use =
+  | get
+  | set
+  | as_slice
+  | slice_from
+  | hold
+  | release
+  | is_held
+  | length
+  | kind
+  | is_contiguous
+  | get_link
+  | set_link
+  | link_to
+
+// Gives a heap either its own array, or the one in the same place in another heap.
+fn make_use(use: Use, is_own: Bool) {
+  var x = Heap.new(8, id: 1), y = Heap.new(8, id: 2)
+  a = x.allocate(4)
+  b = y.allocate(4)
+  s = x.allocate(2, :links)
+  t = y.allocate(2, :links)
+  (numbers, links) = if is_own { (b, t) } else { (a, s) }
+  match use {
+    :get => _ = y.get(numbers, 0)
+    :set => y.set(numbers, 0, 20)
+    :as_slice => _ = y.as_slice(numbers)
+    :slice_from => _ = y.slice_from(numbers, 0)
+    :hold => y.hold(numbers)
+    :release => y.release(numbers)
+    :is_held => _ = y.is_held(numbers)
+    :length => _ = y.length(numbers)
+    :kind => _ = y.kind(numbers)
+    :is_contiguous => _ = y.is_contiguous(numbers)
+    :get_link => _ = y.get_link(links, 0)
+    :set_link => y.set_link(links, 0, b)
+    :link_to => y.set_link(t, 0, numbers)
+  }
+}
+
+test "every call takes its heap's own array, and panics for another's" {
+  use = each(Use.all)
+  make_use(use, is_own: true)
+  sim.allow_panics(1)
+  expect tasks.isolated(() => make_use(use, is_own: false)) fails tasks.StopReport {
+    reason: :panic,
+    ..,
+  }
 }

@@ -174,3 +174,20 @@ test "a heap agrees with the model" (pieces: u8, spine_entries: u8, budget: Budg
 test "a crowded heap agrees with the model" {
   run_program(each(24, 70), each(6, 70), each(3, 40), u64(each(0..8)))
 }
+
+// With one seed, the heaps make the same arrays in the same places, so only their ids differ.
+test "twin heaps each agree with the model, and have none of the other's arrays" (seed: u64) {
+  var x = World { heap: Heap.new(24, id: 1), rng: random.new(seed) }
+  var y = World { heap: Heap.new(24, id: 2), rng: random.new(seed) }
+  for _ in 0..200 {
+    x.act(3)
+    y.act(3)
+    for at, array in x.arrays {
+      twin = y.arrays[at].handle
+      expect array.handle != twin and not x.heap.has(twin) and not y.heap.has(array.handle)
+    }
+  }
+
+  x.collect_and_compare()
+  y.collect_and_compare()
+}
