@@ -99,6 +99,9 @@ These are proved, for a heap of any size and in every state of the collector:
   changes that one element, as `set` does.
 - **An array that you can reach is never collected,** and its pieces never move. A link never leads
   to a collected array, and `has` never turns true again for one.
+- **No array is in two heaps with different ids.** A heap keeps the id that you gave it. `has` is
+  never true of an array that a heap with another id made, and their arrays are never equal. That
+  every other call panics for such an array is only tested, in tests/ids.tests.
 - **All other space comes back.** After `collect`, the heap has exactly the arrays that could be
   reached. Whenever a cycle ends, all the space that the remaining arrays don't use is free.
 - **Steps alone reclaim garbage.** An array that can't be reached when a cycle begins is gone when

@@ -108,6 +108,8 @@ pub unique type Heap {
   claim links_lead_to_the_living(@headers, @links, @collector.phase, @collector.mark)
   claim marking_misses_no_link(@headers, @links, @collector)
   claim unscanned_are_marked(@headers, @collector)
+  // A heap keeps its id for life.
+  claim every pub method except [as_slice, slice_from] { @id == old @id }
   // No call takes away or moves an array that can be reached.
   claim every pub method except [as_slice, slice_from] {
     every array: Array {
@@ -143,6 +145,7 @@ pub fn space_needed(length: Size) -> Space {
 pub fn Heap.new(pieces: Capacity, spine_entries: Capacity? = none, id: HeapId = 0) -> Heap {
   claim result.free_space() == Space { pieces, spine_entries: spine_entries else pieces }
   claim result.capacity == result.free_space() and every array: Array { not result.has(array) }
+  claim result.id == id
   claim never panics
 
   entries = spine_entries else pieces

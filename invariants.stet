@@ -267,6 +267,7 @@ spec fn Heap.is_alive(self, first: Int) -> Bool {
 spec fn Heap.has_only_collected(self, before: Heap) -> Bool {
   @words == before.words
     and @links == before.links
+    and @id == before.id
     and @capacity == before.capacity
     and @last_serial == before.last_serial
     and every first in 0..@headers.size {

@@ -8,6 +8,14 @@ pub proof fn garbage_is_doomed(heap: Heap, array: Array) {
   claim heap.is_doomed(array) == not heap.can_reach(array)
 }
 
+// No heap with another id ever has an array that this one gave out. `allocate` and `get_link` claim
+// that a heap has what they return, so `x` can be the heap as it was then, and `y` at any time.
+pub proof fn heaps_share_no_array(x: Heap, y: Heap, a: Array, b: Array) {
+  require x.id != y.id, x.has(a)
+  claim not y.has(a)
+  claim if y.has(b) { a != b }
+}
+
 // A slice has the array's elements from `index`, up to the end of the array or of a piece.
 pub fn read_slice(heap: Heap, array: Array, index: Int) -> List<Int> {
   require heap.has(array), heap.kind(array) == :numbers, 0 <= index < heap.length(array)
