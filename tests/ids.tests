@@ -1,6 +1,6 @@
 // Programs with more than one heap.
 
-import arraylets { Array, Heap }
+import arraylets { Heap }
 import sim
 import tasks
 
