@@ -1,7 +1,10 @@
 # Notes
 
 ## Open questions
-None.
+- **Is a warning enough for a heap that's passed through a shared type's port?** Stet's runtime may
+  copy the memory of such an argument or result, even a unique one. No write can go to the wrong
+  copy, but the process needs room for both, against rule 8. Stet only refuses that for a type that
+  holds a `check`, which no shared type could keep either. So here it builds, and README.md warns.
 
 ## Rules that must always hold
 1. If enough pieces and spine space are free, I get my array, however scattered the pieces are. If

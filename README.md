@@ -63,6 +63,10 @@ Heaps with the same id can't be told apart, so one may take the other's array fo
 new one. A program that would copy it, or anything that holds it, doesn't build. Stet makes one
 exception, for a test that says `copy`. An `Array` can be copied and compared.
 
+If tasks share a heap, keep it inside the `shared` or `locked` type, and pass only arrays and numbers
+through its port. Stet may copy the memory of whatever crosses such a port. Your program still sees
+one heap and loses no write, but needs room for two.
+
 ## Planning space and time
 - **An array** of length n takes ⌈n / 32⌉ pieces, and at least one. If they're scattered, it also
   takes a spine entry for each. `space_needed(n)` gives both numbers.
