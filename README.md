@@ -70,7 +70,7 @@ one heap and loses no write, but needs room for two.
 ## Planning space and time
 - **An array** of length n takes ⌈n / 32⌉ pieces, and at least one. If they're scattered, it also
   takes a spine entry for each. `space_needed(n)` gives both numbers.
-- **A heap** takes about 293 bytes for each piece, of which 256 are elements, and 8 for each spine
+- **A heap** takes about 301 bytes for each piece, of which 256 are elements, and 8 for each spine
   entry. It can have up to 2^31 - 1 of each. `Heap.new` takes all of that memory and writes to it,
   so a heap that's too large for the machine stops the program at the start.
 - **Allocating** takes time to clear the pieces, and never collects. If it fails, garbage may have

@@ -3,7 +3,7 @@
 part of arraylets
 
 // Returns none, and changes nothing, if no free run is long enough.
-fn Heap.allocate_run(edit self, length: Size, kind: Kind) -> Array? {
+fn Heap.allocate_run(edit self, length: Size, kind: Kind, maximum: Size?) -> Array? {
   claim (result is not none) == (old self).has_free_run(pieces_for(length))
   claim if result is some(array) {
     @has_only_added(old self, array, length, kind)
@@ -34,28 +34,34 @@ fn Heap.allocate_run(edit self, length: Size, kind: Kind) -> Array? {
   header = Header {
     serial: count_one_more(edit @last_serial),
     length,
+    room: maximum else length,
     kind,
     holds: 1,
     mark: @collector.mark,
+    has_maximum: maximum is not none,
   }
 
   proof adding_keeps_links(old self, first, header, pieces, @words)
   add_array(edit @headers, edit @first_pieces, @id, u32(first), header)
 }
 
-fn Heap.allocate_scattered(edit self, length: Size, kind: Kind) -> Array {
-  proved require pieces_for(length) <= @free_pieces.count and pieces_for(length) <= @spines.free()
+fn Heap.allocate_scattered(edit self, length: Size, kind: Kind, maximum: Size?) -> Array {
+  proved require pieces_for(length) <= @free_pieces.count
+  proved require length <= (maximum else length)
+    and pieces_for(maximum else length) <= @spines.free()
   claim @has_only_added(old self, result, length, kind) and not @is_contiguous(result)
   claim @differs_only_in_new(old self, result.piece)
   claim @free_pieces.count == old @free_pieces.count - pieces_for(length)
-  claim @spines.free() == (old @spines).free() - pieces_for(length)
+  claim @spines.free() == (old @spines).free() - pieces_for(maximum else length)
   claim @has_added_no_work(old self)
   claim never panics except [count_one_more]
   claim terminates
 
   size = pieces_for(length)
+  room = maximum else length
   spec was_free = @free_pieces.is_free
-  spine = @spines.add(size, (edit pieces) => @free_pieces.take_scattered(edit pieces))
+  spine = @spines.add(pieces_for(room))
+  @spines.fill(spine, 0, size, (edit pieces) => @free_pieces.take_scattered(edit pieces))
   first = @spines.piece(spine, 0)
 
   spec taken = @spines.entries[spine..spine + size]
@@ -80,14 +86,16 @@ fn Heap.allocate_scattered(edit self, length: Size, kind: Kind) -> Array {
   }
 
   // A new array is born marked.
-  @collector.marked_spine_entries += size
+  @collector.marked_spine_entries += pieces_for(room)
   header = Header {
     serial: count_one_more(edit @last_serial),
     length,
+    room,
     kind,
     holds: 1,
     mark: @collector.mark,
     is_contiguous: false,
+    has_maximum: maximum is not none,
     spine,
   }
 

@@ -33,7 +33,7 @@ Array is Equal
 // An array's elements are all Ints, or all links. A link is another array, or none.
 pub type Kind = numbers | links
 
-// An allocation was refused. `needed` is `space_needed` of its length.
+// An allocation was refused. `needed` is `space_needed` of its length and maximum.
 pub data OutOfSpace { needed: Space, free: Space }
 
 OutOfSpace is Shown {
@@ -45,12 +45,21 @@ data Header {
   // No two of a heap's arrays ever share a serial number. It's 0 if no array starts here.
   serial: Int = 0,
   length: Size = 0,
+  // The most elements that it may have, which is its length unless it has a maximum.
+  room: Size = 0,
   holds: Size = 0,
   kind: Kind = :numbers,
   mark: Bool = false,
   is_contiguous: Bool = true,
+  // An optional maximum would make every header eight bytes longer.
+  has_maximum: Bool = false,
   // Where its spine starts, unless it's contiguous.
   spine: u32 = 0,
+}
+
+// The spine entries that an array takes. It has yet to grow into any beyond those for its pieces.
+fn Header.spine_entries(self) -> Size {
+  if @is_contiguous { 0 } else { pieces_for(@room) }
 }
 
 // A heap can be lent or moved but never copied, since a copy would take all its memory again, and
@@ -129,16 +138,25 @@ pub unique type Heap {
 
 // The space that an array of this length takes. If this much is free, allocating it succeeds. An
 // array that turns out contiguous takes the same pieces, and no spine entries.
-pub fn space_needed(length: Size) -> Space {
-  claim result.pieces == max(1, (length + 31) / 32)
-  claim result.spine_entries == if length <= 32 { 0 } else { result.pieces }
+//
+// An array with a maximum takes the spine entries for that length from the start.
+pub fn space_needed(length: Size, maximum: Size? = none) -> Space {
+  require length <= (maximum else length)
+  spec longest = maximum else length
 
-  pieces = pieces_for(length)
-  Space { pieces, spine_entries: if pieces == 1 { 0 } else { pieces } }
+  claim result.pieces == max(1, (length + 31) / 32)
+  claim result.spine_entries == if longest <= 32 { 0 } else { (longest + 31) / 32 }
+
+  most_pieces = pieces_for(maximum else length)
+  Space {
+    pieces: pieces_for(length),
+    spine_entries: if most_pieces == 1 { 0 } else { most_pieces },
+  }
 }
 
 // Makes an empty heap, and takes all the memory that it will ever use. By default it has a spine
-// entry for each piece, and then spine space never runs out before the pieces do.
+// entry for each piece, and then spine space never runs out before the pieces do, unless the heap
+// has had an array with a maximum.
 //
 // Give each heap in a program its own `id`, including one that replaces another. Heaps with the
 // same id can't tell their arrays apart.
@@ -175,12 +193,15 @@ pub fn Heap.free_space(self) -> Space {
 }
 
 // Allocates an array of zeros, or of links that are none. It's contiguous if a long enough run of
-// pieces is free.
+// pieces is free. With a `maximum` it can be resized, and is contiguous only if that's 32 or less.
 //
 // The array starts with one hold, so `release` it once it's linked to or no longer needed. This
 // never collects, so after a failure it may be worth calling `collect` and asking again.
-pub fn Heap.allocate(edit self, length: Size, kind: Kind = :numbers) -> Array fails OutOfSpace {
-  spec wanted = space_needed(length)
+pub fn Heap.allocate(edit self, length: Size, kind: Kind = :numbers, maximum: Size? = none) -> Array
+    fails OutOfSpace {
+  require length <= (maximum else length)
+  spec wanted = space_needed(length, maximum)
+  spec gets_run = (maximum else 0) <= 32 and (old self).has_free_run(wanted.pieces)
   spec before = (old self).free_space()
 
   claim if wanted.pieces <= before.pieces and wanted.spine_entries <= before.spine_entries {
@@ -189,13 +210,14 @@ pub fn Heap.allocate(edit self, length: Size, kind: Kind = :numbers) -> Array fa
 
   claim if fails { identical(self, old self) }
   claim if fails OutOfSpace { needed, free } { needed == wanted and free == before }
-  claim if succeeds { @has_only_added(old self, result, length, kind) }
+  claim if succeeds {
+    @has_only_added(old self, result, length, kind) and @maximum(result) == maximum
+  }
 
   // If a long enough run is free, the array is contiguous, and needs no spine space.
-  claim if (old self).has_free_run(wanted.pieces) { succeeds }
-  claim if succeeds {
-    @is_contiguous(result) == (old self).has_free_run(wanted.pieces)
-  }
+  // A maximum above 32 rules that out.
+  claim if gets_run { succeeds }
+  claim if succeeds { @is_contiguous(result) == gets_run }
 
   claim if succeeds { @free_space().pieces == before.pieces - wanted.pieces }
   claim if succeeds {
@@ -212,15 +234,19 @@ pub fn Heap.allocate(edit self, length: Size, kind: Kind = :numbers) -> Array fa
   claim never panics except [count_one_more]
   claim terminates
 
-  needed = space_needed(length)
+  needed = space_needed(length, maximum)
   free = @free_space()
   proof free_map.run_is_counted(@free_pieces.is_free, needed.pieces)
   if needed.pieces > free.pieces { fail OutOfSpace { needed, free } }
 
-  if @allocate_run(length, kind) is some(array) { return array }
-  if needed.pieces == 1 { panic("any free piece is a run of one") }
+  // A run that grew past one piece might find the next one taken.
+  if maximum is none or needed.spine_entries == 0 {
+    if @allocate_run(length, kind, maximum) is some(array) { return array }
+    if needed.pieces == 1 { panic("any free piece is a run of one") }
+  }
+
   if needed.spine_entries > free.spine_entries { fail OutOfSpace { needed, free } }
-  @allocate_scattered(length, kind)
+  @allocate_scattered(length, kind, maximum)
 }
 
 // Whether the array was made by a heap with this id, and is still alive. Once it has been collected
@@ -267,6 +293,15 @@ pub fn Heap.length(self, array: Array) -> Size {
   claim never panics
 
   @headers[array.piece].length
+}
+
+// The length that an array can grow to, or none if it can't be resized.
+pub fn Heap.maximum(self, array: Array) -> Size? {
+  require @has(array)
+  claim never panics
+
+  header = @headers[array.piece]
+  if header.has_maximum { header.room } else { none }
 }
 
 pub fn Heap.kind(self, array: Array) -> Kind {

@@ -168,7 +168,7 @@ fn Heap.keep(edit self, first: u32) {
 
   // This array wasn't marked, so the stack has room for it.
   prove marked_count(@headers, @collector.mark) == marked + 1 <= @headers.size
-  if not header.is_contiguous { @collector.marked_spine_entries += pieces_for(header.length) }
+  @collector.marked_spine_entries += header.spine_entries()
   if header.kind == :links {
     @collector.unscanned[@collector.unscanned_count] = first
     proof same_stack_work(
@@ -259,7 +259,9 @@ fn Heap.sweep_next(edit self) {
     @headers[first] = Header {}
     set_bit(edit @first_pieces, first, false)
   } else if not header.is_contiguous and @spines.is_in_old_half(header.spine) {
-    @collector.job = Job { task: :copy_spine_to(@spines.place_survivor(size)), first, header, size }
+    // The new spine has the same room, but only the entries that are in use are copied.
+    to = @spines.place_survivor(header.spine_entries())
+    @collector.job = Job { task: :copy_spine_to(to), first, header, size }
   }
 }
 

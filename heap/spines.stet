@@ -1,4 +1,4 @@
-// The area that holds spines. A spine lists an array's pieces in order, and never changes.
+// The area that holds spines. A spine lists an array's pieces in order, and may have room for more.
 //
 // The area has two halves, and spines are added to the current one. In each cycle the halves swap,
 // and the surviving spines are copied over and packed together, so the free space is always one
@@ -27,14 +27,20 @@ pub fn SpineArea.new(capacity: Capacity) -> SpineArea {
 
 pub fn SpineArea.free(self) -> Size { @capacity - @used - @reserved }
 
-// Adds a spine whose entries are written by `fill`, and returns where it starts.
-pub fn SpineArea.add(edit self, size: Size, fill: fn(edit [u32])) -> u32 {
+// Adds a spine that has yet to be filled, and returns where it starts.
+pub fn SpineArea.add(edit self, size: Size) -> u32 {
   require size <= @free()
 
   spine = @start + @used
   @used += size
-  fill(edit @entries[spine..spine + size])
   u32(spine)
+}
+
+// Lets `write` set the entries from..to of a spine.
+pub fn SpineArea.fill(edit self, spine: u32, from: Size, to: Size, write: fn(edit [u32])) {
+  require from <= to, spine + to <= @entries.size
+
+  write(edit @entries[spine + from..spine + to])
 }
 
 pub fn SpineArea.piece(self, spine: u32, position: Size) -> u32 { @entries[spine + position] }

@@ -24,7 +24,7 @@ fn memory_taken() -> Int {
 
 // What README.md says that a heap takes, to within a byte for each piece.
 fn expect_planned_size(taken: Int, spine_entries: Int) {
-  planned = 293 * pieces + 8 * spine_entries
+  planned = 301 * pieces + 8 * spine_entries
   if (taken - planned).abs() > pieces {
     panic("a new heap took {taken.with_commas()} bytes, and not about {planned.with_commas()}")
   }

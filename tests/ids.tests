@@ -57,6 +57,7 @@ type Use =
   | release
   | is_held
   | length
+  | maximum
   | kind
   | is_contiguous
   | get_link
@@ -80,6 +81,7 @@ fn make_use(use: Use, is_own: Bool) {
     :release => y.release(numbers)
     :is_held => _ = y.is_held(numbers)
     :length => _ = y.length(numbers)
+    :maximum => _ = y.maximum(numbers)
     :kind => _ = y.kind(numbers)
     :is_contiguous => _ = y.is_contiguous(numbers)
     :get_link => _ = y.get_link(links, 0)
