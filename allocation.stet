@@ -73,17 +73,7 @@ fn Heap.allocate_scattered(edit self, length: Size, kind: Kind, maximum: Size?) 
   @links = proof_only(@links.with_item_at(first, no_links(if kind == :links { length } else { 0 })))
   proof relinking_adds_no_work(@collector, @links, old @links)
 
-  for position in 0..size {
-    invariant @words.size == old @words.size
-    invariant every at in 0..@words.size {
-      was_free[at / piece_length] or @words[at] == (old @words)[at]
-    }
-
-    invariant every index in 0..position * piece_length { @words[place_of(pieces, index)] == 0 }
-
-    prove @spines.piece(spine, position) == pieces[position]
-    clear_pieces(edit @words, @spines.piece(spine, position), 1)
-  }
+  clear_scattered(edit @words, @spines.entries[spine..spine + size])
 
   // A new array is born marked.
   @collector.marked_spine_entries += pieces_for(room)
@@ -130,6 +120,10 @@ fn clear_pieces(edit words: [Int], first: Size, count: Size) {
   }
 
   words[first * piece_length..][..count * piece_length].fill(0)
+}
+
+fn clear_scattered(edit words: [Int], pieces: [u32]) {
+  for piece in pieces { clear_pieces(edit words, piece, 1) }
 }
 
 // Clearing free pieces for a new array gives it no links, and damages no other array's.

@@ -2,7 +2,7 @@
 
 pub module
 
-part allocation, collector, invariants, promises, work, proofs/reaching
+part allocation, collector, invariants, promises, resizing, work, proofs/reaching
 
 import ./heap/bits { is_set, next_set_bit, set_bit, word_bits }
 import ./heap/free_map { FreeMap, has_free_run }
@@ -33,11 +33,21 @@ Array is Equal
 // An array's elements are all Ints, or all links. A link is another array, or none.
 pub type Kind = numbers | links
 
-// An allocation was refused. `needed` is `space_needed` of its length and maximum.
+// There was no room to allocate an array, or to grow one. `needed` is `space_needed` of a new
+// array, or just the extra pieces for one that grows.
 pub data OutOfSpace { needed: Space, free: Space }
 
 OutOfSpace is Shown {
   fn text(self) -> Text { "the array needs {@needed}, but the heap has {@free} free" }
+}
+
+// An array couldn't grow to `length`, however much space was free.
+pub data PastMaximum { length: Int, maximum: Size }
+
+PastMaximum is Shown {
+  fn text(self) -> Text {
+    "a length of {@length.with_commas()} is past the array's maximum of {@maximum.with_commas()}"
+  }
 }
 
 // Describes the array that starts at a piece.

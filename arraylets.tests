@@ -169,6 +169,36 @@ test "a dead spine's space can be used while a live one is half copied" {
   }
 }
 
+test "an array can be resized to any length at every point in its spine's copy" {
+  var heap = heap_with_holes(12, [1, 3, 5, 7, 9, 11])
+  array = heap.allocate(100, maximum: 190)
+  heap.stamp(array)
+  heap.step_into_copy(each(0..=4))
+  length = each(0, 32, 33, 64, 96, 99, 128, 129, 190)
+  heap.resize(array, length)
+  for index in 100..length {
+    expect heap.get(array, index) == 0
+    heap.set(array, index, array.serial * 1_000_000 + index)
+  }
+
+  for _ in 0..3 {
+    heap.expect_stamped(array)
+    heap.finish_cycle()
+  }
+
+  expect heap.free_space() == Space { pieces: 6 - pieces_for(length), spine_entries: 6 }
+}
+
+test "growth that's refused changes nothing, at any point in a cycle" {
+  var heap = Heap.new(3, 8)
+  array = heap.allocate(40, each(Kind.all), maximum: 200)
+  _ = heap.step(each(0..60))
+  before = copy heap
+  expect heap.resize(array, 97) fails OutOfSpace { .. }
+  expect heap.resize(array, 201) fails PastMaximum { .. }
+  heap.expect_same_as(before)
+}
+
 test "only a contiguous array is lent as one slice" {
   var heap = heap_with_holes(9, [0, 2, 3, 5, 7])
   whole = heap.allocate(50)

@@ -35,6 +35,23 @@ data Job {
   done: Size = 0,
 }
 
+// Moves the end of the job, if it's for an array that has just been resized.
+fn Job.fit_to(edit self, first: u32, edit header: Header) {
+  if @first != first or @done == @size { return }
+  match @task {
+    // New links are none, and `set_link` marks any target, so there's no need to follow them.
+    :scan_links => @size = min(@size, header.length)
+    :copy_spine_to(to) => {
+      @size = pieces_for(header.length)
+      if @done >= @size { header.spine = to }
+    }
+    // That's for a dead array, which had the same first piece.
+    :free_pieces => return
+  }
+
+  @done = min(@done, @size)
+}
+
 pub fn Heap.phase(self) -> Phase { @collector.phase }
 
 // Does at most `budget` units of collection, and returns true if that ended a cycle. If no cycle is

@@ -209,6 +209,10 @@ pub fn FreeMap.give_back(edit self, start: Size, size: Size) {
   @set_range(start, start + size, is_free: true)
 }
 
+pub fn FreeMap.give_back_scattered(edit self, pieces: [u32]) {
+  for piece in pieces { @give_back(piece, 1) }
+}
+
 fn FreeMap.find_run(self, size: Size) -> Size? {
   require size >= 1
   claim if result is some(start) {

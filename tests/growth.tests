@@ -1,6 +1,6 @@
 // Arrays that have a maximum.
 
-import arraylets { Heap, Kind, OutOfSpace, Space, space_needed }
+import arraylets { Heap, Kind, OutOfSpace, PastMaximum, Space, space_needed }
 import sim
 import tasks
 
@@ -64,4 +64,115 @@ test "room that an array hasn't grown into costs the collector nothing" {
   tight.release(a)
   roomy.release(b)
   expect units_in_cycle(edit roomy) == units_in_cycle(edit tight)
+}
+
+test "resizing takes and frees just the pieces that make the difference" {
+  var heap = Heap.new(8)
+  log = heap.allocate(40, maximum: 200)
+  expect heap.free_space() == space(6, 1) and not heap.is_contiguous(log)
+  heap.set(log, 39, 1180)
+  heap.resize(log, 200)
+  expect heap.free_space() == space(1, 1)
+  expect heap.get(log, 39) == 1180 and heap.get(log, 199) == 0
+
+  for length in [201, Int.max_value()] {
+    expect heap.resize(log, length) fails PastMaximum { length, maximum: 200 }
+  }
+
+  expect heap.length(log) == 200
+  heap.resize(log, 39)
+  heap.resize(log, 40)
+  expect heap.free_space() == space(6, 1) and heap.get(log, 39) == 0
+  heap.resize(log, 0)
+  expect heap.free_space() == space(7, 1)
+}
+
+expect "{PastMaximum { length: 1001, maximum: 1000 }}"
+  == "a length of 1,001 is past the array's maximum of 1,000"
+
+test "a log can grow into the last free pieces, when no spine entry is free" {
+  var heap = Heap.new(8)
+  log = heap.allocate(0, maximum: 256)
+  small = List.filled_by(7, _ => heap.allocate(4))
+  for at in [1, 3, 5] { heap.release(small[at]) }
+  heap.collect()
+  expect heap.free_space() == space(3, 0)
+
+  expect heap.resize(log, 129) fails OutOfSpace { needed: space(4, 0), free: space(3, 0) }
+  expect heap.length(log) == 0
+  expect heap.resize(log, 257) fails PastMaximum { .. }
+  heap.resize(log, 128)
+  expect heap.free_space() == space(0, 0)
+}
+
+test "a contiguous array is resized within its piece, and leaves its neighbor alone" {
+  var heap = Heap.new(2, 0)
+  log = heap.allocate(32, maximum: 32)
+  neighbor = heap.allocate(32)
+  for array in [log, neighbor] { heap.slice_from(array, 0).fill(7) }
+  kept = each(0..=32)
+  heap.resize(log, kept)
+  expect heap.as_slice(log)?.size == kept
+  heap.resize(log, 32)
+  for index in 0..32 {
+    expect heap.get(log, index) == if index < kept { 7 } else { 0 }
+    expect heap.get(neighbor, index) == 7
+  }
+}
+
+fn step_by_ones(edit heap: Heap, steps: Int) {
+  for _ in 0..steps { _ = heap.step(1) }
+}
+
+test "an array can shrink and then grow at any point in a cycle" {
+  var heap = Heap.new(16)
+  log = heap.allocate(100, maximum: 320)
+  for index in 0..100 { heap.set(log, index, index + 1) }
+  step_by_ones(edit heap, each(0..=60))
+  heap.resize(log, 40)
+  heap.resize(log, 300)
+  heap.set(log, 299, 7)
+
+  expected = List.filled_by(300, at => if at < 40 { at + 1 } else if at < 299 { 0 } else { 7 })
+  for _ in 0..=100 {
+    expect List.filled_by(300, index => heap.get(log, index)) == expected
+    expect heap.free_space() == space(6, 6)
+    _ = heap.step(1)
+  }
+}
+
+test "resizing doesn't disturb the freeing of a dead array that had the same first piece" {
+  var heap = Heap.new(8)
+  heap.release(heap.allocate(256, maximum: each(none, 256)))
+  while heap.free_space().pieces < 2 { _ = heap.step(1) }
+  log = heap.allocate(0, maximum: 256)
+  heap.resize(log, 64)
+  heap.resize(log, 1)
+  while not heap.step(1) {}
+  expect heap.free_space() == space(7, 0)
+}
+
+// Each way to misuse a call that's only for arrays with a maximum.
+type Misuse = negative_length | resize_fixed | resize_collected | maximum_of_collected
+
+fn commit(misuse: Misuse) {
+  var heap = Heap.new(8)
+  numbers = heap.allocate(4, :numbers, maximum: 4)
+  fixed = heap.allocate(4)
+  collected = heap.allocate(0, maximum: 4)
+  heap.release(collected)
+  heap.collect()
+  _ = heap.allocate(0, maximum: 4)
+  match misuse {
+    :negative_length => heap.resize(numbers, -1)
+    :resize_fixed => heap.resize(fixed, 4)
+    :resize_collected => heap.resize(collected, 1)
+    :maximum_of_collected => _ = heap.maximum(collected)
+  }
+}
+
+test "misuse panics" {
+  sim.allow_panics(1)
+  misuse = each(Misuse.all)
+  expect tasks.isolated(() => commit(misuse)) fails tasks.StopReport { reason: :panic, .. }
 }

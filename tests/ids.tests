@@ -63,14 +63,16 @@ type Use =
   | get_link
   | set_link
   | link_to
+  | resize
 
 // Gives a heap either its own array, or the one in the same place in another heap.
 fn make_use(use: Use, is_own: Bool) {
+  maximum: Size? = if use is :resize { 8 } else { none }
   var x = Heap.new(8, id: 1), y = Heap.new(8, id: 2)
-  a = x.allocate(4)
-  b = y.allocate(4)
-  s = x.allocate(2, :links)
-  t = y.allocate(2, :links)
+  a = x.allocate(4, :numbers, maximum)
+  b = y.allocate(4, :numbers, maximum)
+  s = x.allocate(2, :links, maximum)
+  t = y.allocate(2, :links, maximum)
   (numbers, links) = if is_own { (b, t) } else { (a, s) }
   match use {
     :get => _ = y.get(numbers, 0)
@@ -87,6 +89,7 @@ fn make_use(use: Use, is_own: Bool) {
     :get_link => _ = y.get_link(links, 0)
     :set_link => y.set_link(links, 0, b)
     :link_to => y.set_link(t, 0, numbers)
+    :resize => y.resize(numbers, 5)
   }
 }
 
