@@ -199,6 +199,16 @@ test "growth that's refused changes nothing, at any point in a cycle" {
   heap.expect_same_as(before)
 }
 
+test "a link that can't be appended doesn't mark its target" {
+  var heap = Heap.new(2)
+  links = heap.allocate(32, :links, maximum: each(32, 33))
+  target = heap.allocate(1)
+  _ = heap.step(1)
+  before = copy heap
+  heap.append_link(links, target) catch _ {}
+  heap.expect_same_as(before)
+}
+
 test "only a contiguous array is lent as one slice" {
   var heap = heap_with_holes(9, [0, 2, 3, 5, 7])
   whole = heap.allocate(50)

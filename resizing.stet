@@ -22,6 +22,25 @@ pub fn Heap.resize(edit self, array: Array, length: Int) fails PastMaximum | Out
   if extra > 0 { @add_pieces(array.piece, length) }
 }
 
+// Grows an array by one number, or fails as `resize` does.
+pub fn Heap.append(edit self, array: Array, value: Int) fails PastMaximum | OutOfSpace {
+  require @has(array), @kind(array) == :numbers, @maximum(array) is not none
+
+  index = @length(array)
+  @resize(array, index + 1)
+  @set(array, index, value)
+}
+
+// Grows an array by one link, or fails as `resize` does.
+pub fn Heap.append_link(edit self, array: Array, link: Array?) fails PastMaximum | OutOfSpace {
+  require @has(array), @kind(array) == :links, @maximum(array) is not none
+  require if link is some(target) { @has(target) }
+
+  index = @length(array)
+  @resize(array, index + 1)
+  @set_link(array, index, link)
+}
+
 // Sets a length that needs the same number of pieces.
 fn Heap.resize_last_piece(edit self, first: u32, length: Size) {
   // A shrink leaves the values that it cuts off, so they're cleared here.

@@ -79,6 +79,7 @@ test "resizing takes and frees just the pieces that make the difference" {
     expect heap.resize(log, length) fails PastMaximum { length, maximum: 200 }
   }
 
+  expect heap.append(log, 1) fails PastMaximum { length: 201, maximum: 200 }
   expect heap.length(log) == 200
   heap.resize(log, 39)
   heap.resize(log, 40)
@@ -101,8 +102,10 @@ test "a log can grow into the last free pieces, when no spine entry is free" {
   expect heap.resize(log, 129) fails OutOfSpace { needed: space(4, 0), free: space(3, 0) }
   expect heap.length(log) == 0
   expect heap.resize(log, 257) fails PastMaximum { .. }
-  heap.resize(log, 128)
-  expect heap.free_space() == space(0, 0)
+  for number in 1..=128 { heap.append(log, number) }
+  expect heap.append(log, 129) fails OutOfSpace { needed: space(1, 0), free: space(0, 0) }
+  expect heap.length(log) == 128
+  for index in 0..128 { expect heap.get(log, index) == index + 1 }
 }
 
 test "a contiguous array is resized within its piece, and leaves its neighbor alone" {
@@ -152,27 +155,102 @@ test "resizing doesn't disturb the freeing of a dead array that had the same fir
   expect heap.free_space() == space(7, 0)
 }
 
-// Each way to misuse a call that's only for arrays with a maximum.
-type Misuse = negative_length | resize_fixed | resize_collected | maximum_of_collected
-
-fn commit(misuse: Misuse) {
+test "a link that's cut off keeps nothing alive, and doesn't come back" {
   var heap = Heap.new(8)
-  numbers = heap.allocate(4, :numbers, maximum: 4)
-  fixed = heap.allocate(4)
-  collected = heap.allocate(0, maximum: 4)
-  heap.release(collected)
+  t = heap.allocate(0, :links, maximum: 64)
+  a = heap.allocate(4)
+  b = heap.allocate(4)
+  for array in [a, b] {
+    heap.append_link(t, array)
+    heap.release(array)
+  }
+
   heap.collect()
-  _ = heap.allocate(0, maximum: 4)
+  expect heap.has(a) and heap.has(b) and heap.free_space() == space(5, 6)
+  heap.resize(t, 1)
+  heap.collect()
+  expect heap.has(a) and not heap.has(b) and heap.free_space() == space(6, 6)
+  heap.resize(t, 2)
+  expect heap.get_link(t, 1) is none
+  heap.append_link(t, none)
+  expect heap.length(t) == 3 and heap.get_link(t, 2) is none
+}
+
+test "an array survives when its only link is cut off and appended, at any point in a cycle" {
+  var heap = Heap.new(16)
+  t = heap.allocate(70, :links, maximum: 100)
+  a = heap.allocate(4)
+  heap.set_link(t, 69, a)
+  heap.release(a)
+  step_by_ones(edit heap, each(0..=150))
+
+  link = heap.get_link(t, 69)
+  heap.resize(t, 1)
+  heap.append_link(t, link)
+  step_by_ones(edit heap, 200)
+  expect heap.length(t) == 2 and heap.get_link(t, 1) == a and heap.has(a)
+  expect heap.free_space() == space(14, 12)
+}
+
+test "a log can fill the heap, and the link to it still leads there" {
+  var heap = Heap.new(4096)
+  log = heap.allocate(0, maximum: 131_072)
+  root = heap.allocate(1, :links)
+  heap.set_link(root, 0, log)
+  heap.release(log)
+  for number in 0..131_040 {
+    heap.append(log, number)
+    _ = heap.step(50)
+  }
+
+  expect heap.append(log, 131_040) fails OutOfSpace { needed: space(1, 0), free: space(0, 0) }
+  expect heap.get_link(root, 0) == log and heap.length(log) == 131_040
+  for index in 0..131_040 { expect heap.get(log, index) == index }
+}
+
+// Each way to misuse a call that's only for arrays with a maximum.
+type Misuse =
+  | negative_length
+  | resize_fixed
+  | resize_collected
+  | maximum_of_collected
+  | append_to_fixed
+  | append_link_to_fixed
+  | append_to_collected
+  | append_link_to_collected
+  | append_wrong_kind
+  | append_link_wrong_kind
+  | append_collected_link
+
+fn commit(misuse: Misuse, maximum: Size) {
+  var heap = Heap.new(8)
+  numbers = heap.allocate(4, :numbers, maximum)
+  links = heap.allocate(4, :links, maximum)
+  fixed = heap.allocate(4)
+  fixed_links = heap.allocate(4, :links)
+  collected = heap.allocate(4, :numbers, maximum)
+  collected_links = heap.allocate(4, :links, maximum)
+  for array in [collected, collected_links] { heap.release(array) }
+  heap.collect()
+  for kind in Kind.all { _ = heap.allocate(4, kind, maximum) }
   match misuse {
     :negative_length => heap.resize(numbers, -1)
     :resize_fixed => heap.resize(fixed, 4)
     :resize_collected => heap.resize(collected, 1)
     :maximum_of_collected => _ = heap.maximum(collected)
+    :append_to_fixed => heap.append(fixed, 1)
+    :append_link_to_fixed => heap.append_link(fixed_links, none)
+    :append_to_collected => heap.append(collected, 1)
+    :append_link_to_collected => heap.append_link(collected_links, none)
+    :append_wrong_kind => heap.append(links, 1)
+    :append_link_wrong_kind => heap.append_link(numbers, none)
+    :append_collected_link => heap.append_link(links, collected)
   }
 }
 
-test "misuse panics" {
+test "misuse panics, whether or not the array has room to grow" {
   sim.allow_panics(1)
   misuse = each(Misuse.all)
-  expect tasks.isolated(() => commit(misuse)) fails tasks.StopReport { reason: :panic, .. }
+  maximum = each(4, 5)
+  expect tasks.isolated(() => commit(misuse, maximum)) fails tasks.StopReport { reason: :panic, .. }
 }

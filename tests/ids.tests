@@ -64,10 +64,13 @@ type Use =
   | set_link
   | link_to
   | resize
+  | append
+  | append_link
+  | append_link_to
 
 // Gives a heap either its own array, or the one in the same place in another heap.
 fn make_use(use: Use, is_own: Bool) {
-  maximum: Size? = if use is :resize { 8 } else { none }
+  maximum: Size? = if use is :resize | :append | :append_link | :append_link_to { 8 } else { none }
   var x = Heap.new(8, id: 1), y = Heap.new(8, id: 2)
   a = x.allocate(4, :numbers, maximum)
   b = y.allocate(4, :numbers, maximum)
@@ -90,6 +93,9 @@ fn make_use(use: Use, is_own: Bool) {
     :set_link => y.set_link(links, 0, b)
     :link_to => y.set_link(t, 0, numbers)
     :resize => y.resize(numbers, 5)
+    :append => y.append(numbers, 20)
+    :append_link => y.append_link(links, b)
+    :append_link_to => y.append_link(t, numbers)
   }
 }
 
