@@ -41,6 +41,32 @@ pub fn Heap.append_link(edit self, array: Array, link: Array?) fails PastMaximum
   @set_link(array, index, link)
 }
 
+// Takes away an array's maximum, and leaves it as an ordinary array of its present length. The
+// spine entries that it no longer needs are free by the time that marking next ends.
+pub fn Heap.finish(edit self, array: Array) {
+  require @has(array), @maximum(array) is not none
+
+  header = @headers[array.piece]
+  finished = Header {
+    ..header,
+    room: header.length,
+    has_maximum: false,
+    is_contiguous: header.length <= piece_length,
+  }
+
+  @headers[array.piece] = finished
+  spare = header.spine_entries() - finished.spine_entries()
+  if header.mark == @collector.mark { @collector.marked_spine_entries -= spare }
+
+  // If the spine already has a place in the current half, the spare entries are a gap there until
+  // the halves swap.
+  if @collector.job.is_copying(array.piece) {
+    if finished.is_contiguous { @collector.job = Job {} }
+  } else if @spines.is_in_old_half(header.spine) {
+    @spines.unreserve(spare)
+  }
+}
+
 // Sets a length that needs the same number of pieces.
 fn Heap.resize_last_piece(edit self, first: u32, length: Size) {
   // A shrink leaves the values that it cuts off, so they're cleared here.

@@ -69,6 +69,13 @@ pub fn SpineArea.place_survivor(edit self, size: Size) -> u32 {
   u32(spine)
 }
 
+// Frees room that a survivor turns out not to need.
+pub fn SpineArea.unreserve(edit self, size: Size) {
+  require size <= @reserved
+
+  @reserved -= size
+}
+
 // Copies the entries done..end of a spine, and returns the spine that readers should now use.
 pub fn SpineArea.continue_copy(
   edit self,

@@ -208,6 +208,51 @@ test "a log can fill the heap, and the link to it still leads there" {
   for index in 0..131_040 { expect heap.get(log, index) == index }
 }
 
+test "a log can be finished at any point in a cycle" {
+  (length, is_contiguous, free) = each((70, false, space(5, 5)), (32, true, space(7, 8)))
+  var heap = Heap.new(8)
+  log = heap.allocate(length, maximum: 256)
+  heap.set(log, length - 1, 1180)
+  step_by_ones(edit heap, each(0..=30))
+  heap.finish(log)
+  expect heap.maximum(log) is none and heap.is_contiguous(log) == is_contiguous
+  expect heap.length(log) == length and heap.get(log, length - 1) == 1180
+
+  if each(true, false) {
+    heap.collect()
+  } else {
+    while heap.phase() != :idle { _ = heap.step(1) }
+    while not heap.step(1) {}
+  }
+
+  expect heap.maximum(log) is none and heap.is_contiguous(log) == is_contiguous
+  expect heap.get(log, length - 1) == 1180 and heap.free_space() == free
+}
+
+test "finishing a contiguous log frees nothing, in either half of the spine area" {
+  var heap = Heap.new(8)
+  log = heap.allocate(3, maximum: 32)
+  _ = heap.allocate(0, maximum: 64)
+  step_by_ones(edit heap, each(0..=30))
+  heap.finish(log)
+  expect heap.is_contiguous(log) and heap.free_space() == space(6, 6)
+}
+
+test "a finished log can't be resized, appended to or finished again" {
+  sim.allow_panics(1)
+  call = each(0..3)
+  expect tasks.isolated(() => {
+    var heap = Heap.new(8)
+    log = heap.allocate(70, maximum: 256)
+    heap.finish(log)
+    match call {
+      0 => heap.resize(log, 70)
+      1 => heap.append(log, 1)
+      else => heap.finish(log)
+    }
+  }) fails tasks.StopReport { reason: :panic, .. }
+}
+
 // Each way to misuse a call that's only for arrays with a maximum.
 type Misuse =
   | negative_length
@@ -221,6 +266,8 @@ type Misuse =
   | append_wrong_kind
   | append_link_wrong_kind
   | append_collected_link
+  | finish_fixed
+  | finish_collected
 
 fn commit(misuse: Misuse, maximum: Size) {
   var heap = Heap.new(8)
@@ -245,6 +292,8 @@ fn commit(misuse: Misuse, maximum: Size) {
     :append_wrong_kind => heap.append(links, 1)
     :append_link_wrong_kind => heap.append_link(numbers, none)
     :append_collected_link => heap.append_link(links, collected)
+    :finish_fixed => heap.finish(fixed)
+    :finish_collected => heap.finish(collected)
   }
 }
 

@@ -67,10 +67,12 @@ type Use =
   | append
   | append_link
   | append_link_to
+  | finish
 
 // Gives a heap either its own array, or the one in the same place in another heap.
 fn make_use(use: Use, is_own: Bool) {
-  maximum: Size? = if use is :resize | :append | :append_link | :append_link_to { 8 } else { none }
+  needs_maximum = use is :resize | :append | :append_link | :append_link_to | :finish
+  maximum: Size? = if needs_maximum { 8 } else { none }
   var x = Heap.new(8, id: 1), y = Heap.new(8, id: 2)
   a = x.allocate(4, :numbers, maximum)
   b = y.allocate(4, :numbers, maximum)
@@ -96,6 +98,7 @@ fn make_use(use: Use, is_own: Bool) {
     :append => y.append(numbers, 20)
     :append_link => y.append_link(links, b)
     :append_link_to => y.append_link(t, numbers)
+    :finish => y.finish(numbers)
   }
 }
 
