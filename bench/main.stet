@@ -95,6 +95,26 @@ fn time_longest_array(edit heap: Heap) {
   })
 }
 
+fn time_log() {
+  var heap = Heap.new(pieces)
+  length = pieces * piece_length
+  log = heap.allocate(0, maximum: length) catch _ { panic("the benchmark leaves enough room") }
+  time("append", length, () => {
+    for n in 0..length {
+      heap.append(log, n) catch _ { panic("it's within the maximum") }
+    }
+
+    heap.length(log)
+  })
+
+  for (name, to) in [("shrink", 0), ("grow", length)] {
+    time("{name} a log, per piece", pieces, () => {
+      heap.resize(log, to) catch _ { panic("it's within the maximum") }
+      heap.free_space().pieces
+    })
+  }
+}
+
 fn main() {
   time_list()
   var heap = Heap.new(pieces)
@@ -104,4 +124,5 @@ fn main() {
   time_longest_array(edit heap)
   time_turnover(1)
   time_turnover(8)
+  time_log()
 }

@@ -106,11 +106,45 @@ fn measure_marking_link(size: Size) {
   if heap.get_link(source, 0) != target { panic("the link was stored") }
 }
 
+// Changes the end of a log that has `size` pieces, and room for twice as many, in mid-cycle.
+fn measure_log(kind: Kind, size: Size) {
+  var heap = Heap.new(size + 4, 2 * size)
+  length = size * piece_length
+  log = heap.allocate(length, kind, maximum: 2 * length) catch _ { panic("the heap has room") }
+  _ = heap.step(size / 2)
+  for job in ["piece", "element"] {
+    measure("{job}: append {kind}", size, () => {
+      (if kind == :links { heap.append_link(log, log) } else { heap.append(log, 7) }) catch _ {
+        panic("the heap has room")
+      }
+
+      0
+    })
+  }
+
+  for (name, change) in [("grow", 2), ("shrink", 1)] {
+    measure("piece: {name} {kind}", size, () => {
+      heap.resize(log, length + change * piece_length) catch _ { panic("the heap has room") }
+      0
+    })
+  }
+
+  measure("element: finish {kind}", size, () => {
+    heap.finish(log)
+    0
+  })
+
+  // This keeps the changes from being optimized away.
+  heap.collect()
+  if heap.free_space().spine_entries != size - 1 { panic("the spare entries are free") }
+}
+
 fn main() {
   for _ in 0..2 { measure("nothing", 0, () => 0) }
   for size in [1 << 12, 1 << 17] {
     for kind in Kind.all {
       for is_contiguous in [true, false] { measure_life(kind, is_contiguous, size) }
+      measure_log(kind, size)
     }
 
     measure_chain(size / 16)

@@ -1,6 +1,6 @@
 // Runs optimized code on a heap of a million pieces, and through a long life in a small one.
 
-import arraylets { Heap, piece_length, space_needed }
+import arraylets { Array, Heap, piece_length, space_needed }
 import random
 
 const pieces = 1 << 20
@@ -9,8 +9,8 @@ fn check(holds: Bool, rule: Str) {
   if not holds { panic("expected that {rule}") }
 }
 
-fn fill_every_other_piece() {
-  var heap = Heap.new(pieces, spine_entries: pieces / 2)
+// Fills the heap with one-piece arrays of -1, and frees every other one.
+fn checker(edit heap: Heap) -> List<Array> {
   singles = List.filled_by(pieces, _ => heap.allocate(piece_length))
   for at, array in singles {
     heap.slice_from(array, 0).fill(-1)
@@ -18,6 +18,12 @@ fn fill_every_other_piece() {
   }
 
   heap.collect()
+  singles
+}
+
+fn fill_every_other_piece() {
+  var heap = Heap.new(pieces, spine_entries: pieces / 2)
+  singles = checker(edit heap)
   length = pieces / 2 * piece_length
   long = heap.allocate(length)
   check(heap.free_space().pieces == 0 and heap.free_space().spine_entries == 0, "it fits exactly")
@@ -72,8 +78,36 @@ fn live_long() {
   check(heap.free_space() == heap.capacity, "all the space comes back")
 }
 
+// The log takes every other piece, and the collector keeps copying its spine as it grows.
+fn append_until_full() {
+  var heap = Heap.new(pieces)
+  singles = checker(edit heap)
+  log = heap.allocate(0, maximum: pieces * piece_length)
+  length = pieces / 2 * piece_length
+  for index in 0..length {
+    heap.append(log, index)
+    _ = heap.step(1)
+  }
+
+  check(heap.free_space().pieces == 0 and heap.free_space().spine_entries == 0, "it fills the heap")
+  kept = length / 2 + 1
+  heap.resize(log, kept)
+  heap.resize(log, length)
+  heap.finish(log)
+  heap.collect()
+  check(heap.free_space().spine_entries == pieces / 2, "its spare spine entries come back")
+  for index in 0..length {
+    check(heap.get(log, index) == if index < kept { index } else { 0 }, "it has just what it kept")
+  }
+
+  for at in 1..pieces by 2 {
+    check(heap.slice_from(singles[at], 0).all(n => n == -1), "its neighbors are untouched")
+  }
+}
+
 fn main() {
   fill_every_other_piece()
   collect_the_longest_chain()
   live_long()
+  append_until_full()
 }

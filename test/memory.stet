@@ -64,6 +64,17 @@ fn use_everything(edit heap: Heap, done: fn(Str)) {
   done("making a long spine")
   heap.collect()
   done("copying it")
+
+  heap.release(long)
+  heap.collect()
+  log = heap.allocate(0, maximum: pieces * piece_length)
+  heap.resize(log, (pieces - 2) * piece_length)
+  heap.append(log, 1180)
+  done("growing a log")
+  heap.resize(log, pieces)
+  heap.finish(log)
+  heap.collect()
+  done("shrinking and finishing it")
 }
 
 fn main() {

@@ -1,5 +1,5 @@
 #!/usr/bin/env python3
-# Counts the instructions that each access and each step really runs, in an optimized build. The
+# Counts the instructions that each access, step and resize really runs, in an optimized build. The
 # counts come from valgrind, so they don't depend on how fast or how busy the machine is.
 
 import os
@@ -11,7 +11,8 @@ import tempfile
 BUDGET = 64  # As in bench/work.stet.
 
 # Up to twice what the slowest of each takes today. Freeing a piece also updates the tree of runs.
-LIMITS = {"access": 100, "keep": 120 * BUDGET, "free": 1500 * BUDGET}
+# A "piece" is a call on a log that takes or frees one, and an "element" is one that doesn't.
+LIMITS = {"access": 100, "keep": 120 * BUDGET, "free": 1500 * BUDGET, "element": 300, "piece": 2500}
 
 
 def count_instructions():
@@ -53,7 +54,8 @@ def main():
     for name, by_size in worst.items():
         small, large = (by_size[size] for size in sorted(by_size))
         job = name.split(":")[0]
-        is_fine = max(small, large) <= LIMITS[job] and (job != "access" or large <= small)
+        is_fixed = job in ("access", "element")
+        is_fine = max(small, large) <= LIMITS[job] and (not is_fixed or large <= small)
         print(f"{name:34}{small:8}{large:8}{'' if is_fine else '  too many'}")
         has_failed |= not is_fine
     sys.exit(has_failed)
