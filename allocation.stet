@@ -4,10 +4,12 @@ part of arraylets
 
 // Returns none, and changes nothing, if no free run is long enough.
 fn Heap.allocate_run(edit self, length: Size, kind: Kind, maximum: Size?) -> Array? {
+  proved require if maximum is some(most) { length <= most <= piece_length }
   claim (result is not none) == (old self).has_free_run(pieces_for(length))
   claim if result is some(array) {
     @has_only_added(old self, array, length, kind)
       and @differs_only_in_new(old self, array.piece)
+      and @maximum(array) == maximum
       and @is_contiguous(array)
       and @free_pieces.count == old @free_pieces.count - pieces_for(length)
       and @spines.free() == (old @spines).free()
@@ -41,16 +43,17 @@ fn Heap.allocate_run(edit self, length: Size, kind: Kind, maximum: Size?) -> Arr
     has_maximum: maximum is not none,
   }
 
+  @has_had_maximum = proof_only(@has_had_maximum or maximum is not none)
   proof adding_keeps_links(old self, first, header, pieces, @words)
   add_array(edit @headers, edit @first_pieces, @id, u32(first), header)
 }
 
 fn Heap.allocate_scattered(edit self, length: Size, kind: Kind, maximum: Size?) -> Array {
-  proved require pieces_for(length) <= @free_pieces.count
+  proved require pieces_for(length) <= @free_pieces.count and (maximum else length) > piece_length
   proved require length <= (maximum else length)
     and pieces_for(maximum else length) <= @spines.free()
   claim @has_only_added(old self, result, length, kind) and not @is_contiguous(result)
-  claim @differs_only_in_new(old self, result.piece)
+  claim @differs_only_in_new(old self, result.piece) and @maximum(result) == maximum
   claim @free_pieces.count == old @free_pieces.count - pieces_for(length)
   claim @spines.free() == (old @spines).free() - pieces_for(maximum else length)
   claim @has_added_no_work(old self)
@@ -89,6 +92,7 @@ fn Heap.allocate_scattered(edit self, length: Size, kind: Kind, maximum: Size?) 
     spine,
   }
 
+  @has_had_maximum = proof_only(@has_had_maximum or maximum is not none)
   proof adding_keeps_links(old self, first, header, pieces, @words)
   add_array(edit @headers, edit @first_pieces, @id, first, header)
 }
@@ -123,7 +127,21 @@ fn clear_pieces(edit words: [Int], first: Size, count: Size) {
 }
 
 fn clear_scattered(edit words: [Int], pieces: [u32]) {
-  for piece in pieces { clear_pieces(edit words, piece, 1) }
+  proved require every piece in pieces { (piece + 1) * piece_length <= words.size }
+  claim has_cleared(words, old words, pieces)
+  claim never panics
+
+  for position, piece in pieces {
+    invariant has_cleared(words, old words, pieces[..position])
+
+    clear_pieces(edit words, piece, 1)
+  }
+}
+
+spec fn has_cleared(words: [Int], before: [Int], pieces: [u32]) -> Bool {
+  words.size == before.size and every at in 0..words.size {
+    words[at] == if any piece in pieces { piece == at / piece_length } { 0 } else { before[at] }
+  }
 }
 
 // Clearing free pieces for a new array gives it no links, and damages no other array's.

@@ -4,6 +4,7 @@ pub module
 
 part allocation, collector, invariants, promises, resizing, work, proofs/reaching
 
+import cost
 import ./heap/bits { is_set, next_set_bit, set_bit, word_bits }
 import ./heap/free_map { FreeMap, has_free_run }
 import ./heap/layout { are_apart, place_of }
@@ -69,6 +70,8 @@ data Header {
 
 // The spine entries that an array takes. It has yet to grow into any beyond those for its pieces.
 fn Header.spine_entries(self) -> Size {
+  claim if @serial != 0 { result == spine_size(self) }
+
   if @is_contiguous { 0 } else { pieces_for(@room) }
 }
 
@@ -92,6 +95,9 @@ pub unique type Heap {
   layout: ProofOnly<List<List<Int>>>,
   // The links of the array that starts at each piece, or that last did, as their targets' pieces.
   links: ProofOnly<List<List<u32?>>>,
+  // The spine entries that finished arrays have given up, and that aren't free yet.
+  pub readonly spare_entries: ProofOnly<Int> = proof_only(0),
+  pub readonly has_had_maximum: ProofOnly<Bool> = proof_only(false),
 }
   // The lists' sizes follow from the capacity. invariants.stet has the words for the other claims.
   claim @headers.size == @capacity.pieces <= space.max_capacity
@@ -103,6 +109,8 @@ pub unique type Heap {
   claim arrays_are_listed(@headers, @first_pieces)
   claim serials_are_spent(@headers, @last_serial)
   claim marks_follow_cursor(@headers, @collector.phase, @collector.mark, @collector.cursor)
+  // An array is never longer than its maximum, and has all the spine that it can need.
+  claim lengths_fit(@headers, @has_had_maximum)
   // Arrays never share a piece, and none of their pieces is free.
   claim are_apart(@layout, @free_pieces.is_free)
   // Every piece is free, or an array's, or being freed.
@@ -110,17 +118,19 @@ pub unique type Heap {
   // Headers and spines lead to those pieces, even while a spine is half copied.
   claim headers_lead_to_pieces(@headers, @spines.entries, @layout)
   claim spines_are_safe(@headers, @spines, @collector)
+  claim spines_are_apart(@headers)
   claim job_is_sound(@headers, @spines, @collector, @layout)
-  // The spine space that isn't free is exactly what the living arrays' spines need.
+  // The spine space that isn't free is exactly what the living arrays' spines need, and the spare.
   claim @spines.capacity == @capacity.spine_entries
   claim @collector.marked_spine_entries == marked_spines_in(@headers, @collector.mark)
-  claim @spines.used + @spines.reserved
+  claim @spare_entries >= 0 and (@has_had_maximum or @spare_entries == 0)
+  claim @spines.used + @spines.reserved - @spare_entries
     == if @collector.phase == :marking {
       spines_in(@headers)
     } else {
       @collector.marked_spine_entries
     }
-  claim @spines.reserved + @collector.job.copy_size()
+  claim @spines.reserved + @collector.job.copy_room(@headers)
     == spines_to_copy(@headers, @collector.mark, @spines.start, @spines.capacity)
   // A living array never links to a dead one, since marking follows every link of a marked one.
   claim links_are_stored(@headers, @layout, @words, @links)
@@ -129,14 +139,26 @@ pub unique type Heap {
   claim unscanned_are_marked(@headers, @collector)
   // A heap keeps its id for life.
   claim every pub method except [as_slice, slice_from] { @id == old @id }
-  // No call takes away or moves an array that can be reached.
+  // Only `allocate` brings in a maximum, and only `finish` leaves spare spine entries.
+  claim every pub method except [as_slice, slice_from, allocate] {
+    @has_had_maximum == old @has_had_maximum
+  }
+  claim every pub method except [as_slice, slice_from, finish] {
+    @spare_entries <= old @spare_entries
+  }
+  // No call takes away or moves an array that can be reached, and only four change its shape.
   claim every pub method except [as_slice, slice_from] {
+    every array: Array {
+      if (old self).can_reach(array) { @has_unmoved(old self, array) }
+    }
+  }
+  claim every pub method except [as_slice, slice_from, resize, append, append_link, finish] {
     every array: Array {
       if (old self).can_reach(array) { @has_in_place(old self, array) }
     }
   }
   // Only holding a doomed array or linking to it, or to one that leads to it, can spare it.
-  claim every pub method except [as_slice, slice_from, hold, set_link] {
+  claim every pub method except [as_slice, slice_from, hold, set_link, append_link] {
     @spares_only(old self, none)
   }
   // No call brings back an array that has been collected.
@@ -173,7 +195,7 @@ pub fn space_needed(length: Size, maximum: Size? = none) -> Space {
 pub fn Heap.new(pieces: Capacity, spine_entries: Capacity? = none, id: HeapId = 0) -> Heap {
   claim result.free_space() == Space { pieces, spine_entries: spine_entries else pieces }
   claim result.capacity == result.free_space() and every array: Array { not result.has(array) }
-  claim result.id == id
+  claim result.id == id and not result.has_had_maximum
   claim never panics
 
   entries = spine_entries else pieces
@@ -194,10 +216,12 @@ pub fn Heap.new(pieces: Capacity, spine_entries: Capacity? = none, id: HeapId = 
 pub fn Heap.free_space(self) -> Space {
   // No free space is hidden, at any point in a cycle.
   claim result.pieces == @capacity.pieces - @pieces_in_use()
-  claim result.spine_entries == @capacity.spine_entries - @spine_entries_in_use()
+  claim result.spine_entries == @capacity.spine_entries - @spine_entries_in_use() - @spare_entries
 
-  // With an entry for each piece, the pieces always run out first.
-  claim if @capacity.spine_entries >= @capacity.pieces { result.spine_entries >= result.pieces }
+  // With an entry for each piece, the pieces always run out first, until an array has a maximum.
+  claim if @capacity.spine_entries >= @capacity.pieces and not @has_had_maximum {
+    result.spine_entries >= result.pieces
+  }
 
   Space { pieces: @free_pieces.count, spine_entries: @spines.free() }
 }
@@ -224,8 +248,10 @@ pub fn Heap.allocate(edit self, length: Size, kind: Kind = :numbers, maximum: Si
     @has_only_added(old self, result, length, kind) and @maximum(result) == maximum
   }
 
-  // If a long enough run is free, the array is contiguous, and needs no spine space.
-  // A maximum above 32 rules that out.
+  claim if maximum is none { @has_had_maximum == old @has_had_maximum }
+
+  // If a long enough run is free, the array is contiguous, and needs no spine space, unless it has
+  // a maximum above 32.
   claim if gets_run { succeeds }
   claim if succeeds { @is_contiguous(result) == gets_run }
 
@@ -308,6 +334,7 @@ pub fn Heap.length(self, array: Array) -> Size {
 // The length that an array can grow to, or none if it can't be resized.
 pub fn Heap.maximum(self, array: Array) -> Size? {
   require @has(array)
+  claim if result is some(maximum) { @length(array) <= maximum }
   claim never panics
 
   header = @headers[array.piece]

@@ -83,6 +83,11 @@ pub fn Heap.step(edit self, budget: Size) -> Bool {
 
   claim if result { @wastes_no_space() }
 
+  // The spine entries that finished arrays gave up are free once marking ends.
+  claim if (old self).phase() != :sweeping and (result or @phase() == :sweeping) {
+    @spare_entries == 0
+  }
+
   // No doomed array outlasts the cycle.
   claim every array: Array {
     if result and (old self).is_doomed(array) { not @has(array) }
@@ -111,6 +116,7 @@ pub fn Heap.step(edit self, budget: Size) -> Bool {
       @has_spines_of(old self) and (old self).phase() != :sweeping
     }
 
+    invariant if @phase() == :sweeping and (old self).phase() != :sweeping { @spare_entries == 0 }
     invariant @free_pieces.count <= old @free_pieces.count + (budget - left)
     invariant if left == budget { identical(self, old self) } else { @collector.phase != :idle }
     invariant @keeps_no_more(old self)
@@ -139,7 +145,7 @@ pub fn Heap.step(edit self, budget: Size) -> Bool {
 pub fn Heap.collect(edit self) {
   claim @has_lost_only_garbage(old self) by { collecting_takes_only_garbage(self, old self) }
   claim every array: Array { @has(array) == (old self).can_reach(array) }
-  claim @wastes_no_space()
+  claim @wastes_no_space() and @spare_entries == 0
   claim never panics
   claim terminates
 
@@ -151,10 +157,12 @@ pub fn Heap.collect(edit self) {
 fn Heap.finish_cycle(edit self) {
   claim @has_only_collected(old self)
   claim @wastes_no_space()
+  claim if (old self).phase() == :idle { @spare_entries == 0 }
   claim @has_only_kept(old self)
   claim terminates
 
   while not @step(1 << 56) {
+    invariant if (old self).phase() == :idle and @phase() == :sweeping { @spare_entries == 0 }
     decreases @work_left()
   }
 }
@@ -220,7 +228,7 @@ fn Heap.mark_next(edit self) {
   claim if @phase() == :marking {
     @has_spines_of(old self)
   } else {
-    @phase() == :sweeping and @entries_in_place() == 0
+    @phase() == :sweeping and @entries_in_place() == 0 and @spare_entries == 0
   }
 
   if @collector.unscanned_count > 0 {
@@ -248,8 +256,9 @@ fn Heap.start_sweeping(edit self) {
   claim @keeps_no_more(old self)
   claim @work_left() < (old self).work_left()
 
-  proof whole_sweep_is_bounded(@headers, @collector.mark)
   @spines.swap_halves(@collector.marked_spine_entries)
+  proof whole_sweep_is_bounded(@headers, @collector.mark, @spines.start, @spines.capacity)
+  @spare_entries = proof_only(0)
   @collector.phase = :sweeping
   @collector.cursor = 0
 }
@@ -296,7 +305,8 @@ fn Heap.continue_job(edit self, units: Size) {
   claim @collector.phase == old @collector.phase
   claim @work_left() <= (old self).work_left() - units
   claim @free_pieces.count <= old @free_pieces.count + units
-  claim @units_since(old self) <= units and @has_spines_of(old self)
+  claim @units_since(old self) <= units and @spines.start == old @spines.start
+  claim @phase() == :sweeping or @has_spines_of(old self)
 
   job = @collector.job
   match job.task {

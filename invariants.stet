@@ -41,13 +41,46 @@ spec fn marks_follow_cursor(headers: [Header], phase: Phase, mark: Bool, cursor:
   }
 }
 
+// An array without a maximum has no room to grow, and one with a maximum has a spine if it may come
+// to need one.
+spec fn lengths_fit(headers: [Header], has_had_maximum: Bool) -> Bool {
+  opaque
+  every header in headers {
+    if header.has_maximum {
+      has_had_maximum
+        and header.length <= header.room
+        and header.is_contiguous == (header.room <= piece_length)
+    } else {
+      header.length == header.room
+    }
+  }
+}
+
 // The number of pieces that a header's array has, and the number of spine entries.
 spec fn size_of(header: Header) -> Int {
   if header.serial == 0 { 0 } else { max(1, (header.length + piece_length - 1) / piece_length) }
 }
 
 spec fn spine_size(header: Header) -> Int {
-  if header.is_contiguous { 0 } else { size_of(header) }
+  if header.is_contiguous or header.serial == 0 { return 0 }
+  max(1, (header.room + piece_length - 1) / piece_length)
+}
+
+// Whether an array's spine, with the room that it has to grow, is outside these entries.
+spec fn is_clear_of(header: Header, start: Int, size: Int) -> Bool {
+  header.is_contiguous or header.spine + spine_size(header) <= start or start + size <= header.spine
+}
+
+// No spine can grow into another.
+spec fn spines_are_apart(headers: [Header]) -> Bool {
+  opaque
+  every a in 0..headers.size {
+    every b in 0..headers.size {
+      a == b
+        or headers[a].is_contiguous
+        or is_clear_of(headers[b], headers[a].spine, spine_size(headers[a]))
+    }
+  }
 }
 
 // Whether these are the pieces that a reader finds, after skipping some.
@@ -78,10 +111,10 @@ spec fn spines_are_safe(headers: [Header], spines: SpineArea, collector: Collect
   opaque
   every first, header in headers {
     if not header.is_contiguous {
-      if spines.is_placed(header.spine, size_of(header)) {
+      if spines.is_placed(header.spine, spine_size(header)) {
         collector.phase != :sweeping or header.mark == collector.mark
       } else {
-        spines.is_left_behind(header.spine, size_of(header))
+        spines.is_left_behind(header.spine, spine_size(header))
           and collector.phase == :sweeping
           and (first >= collector.cursor or collector.job.is_copying(first))
       }
@@ -105,11 +138,13 @@ spec fn job_is_sound(
     :scan_links => dying.size == 0
       and collector.phase == :marking
       and is_marked(headers, job.first, collector.mark)
-      and link_count(headers[job.first]) == job.size
+      and job.size <= link_count(headers[job.first])
     :free_pieces => collector.phase == :sweeping
       and dying.size == job.size - job.done
       and finds(job.header, job.first, spines.entries, job.done, dying)
-      and (job.header.is_contiguous or spines.is_left_behind(job.header.spine, job.size))
+      and (job.header.is_contiguous
+        or spines.is_left_behind(job.header.spine, job.size)
+          and every header in headers { is_clear_of(header, job.header.spine, job.size) })
     :copy_spine_to(to) => dying.size == 0
       and collector.phase == :sweeping
       and job.first < collector.cursor
@@ -123,14 +158,14 @@ spec fn copy_is_sound(headers: [Header], spines: SpineArea, job: Job, to: u32) -
   require job.first < headers.size, job.done <= job.size
 
   from = job.header.spine
+  room = spine_size(headers[job.first])
   headers[job.first].spine == from
-    and spine_size(headers[job.first]) == job.size
-    and spines.is_left_behind(from, job.size)
-    and spines.is_placed(to, job.size)
+    and not headers[job.first].is_contiguous
+    and size_of(headers[job.first]) == job.size <= room
+    and spines.is_left_behind(from, room)
+    and spines.is_placed(to, room)
     and spines.spines_agree(from, to, job.done)
-    and every header in headers {
-      header.is_contiguous or header.spine + size_of(header) <= to or to + job.size <= header.spine
-    }
+    and every header in headers { is_clear_of(header, to, room) }
 }
 
 spec fn pieces_in(headers: [Header]) -> Int { headers.sum(header => size_of(header)) }
@@ -154,8 +189,8 @@ spec fn spines_to_copy(headers: [Header], mark: Bool, start: Int, size: Int) -> 
   headers.sum(header => size_to_copy(header, mark, start, size))
 }
 
-spec fn Job.copy_size(self) -> Int {
-  if @is_copying(@first) { @size } else { 0 }
+spec fn Job.copy_room(self, headers: [Header]) -> Int {
+  if @is_copying(@first) and @first < headers.size { spine_size(headers[@first]) } else { 0 }
 }
 
 spec fn link_count(header: Header) -> Int {
@@ -166,6 +201,17 @@ spec fn no_links(count: Int) -> List<u32?> {
   claim result.size == max(count, 0) and every link in result { link is none }
 
   range_list(0, count).map(_ => none)
+}
+
+// The links that an array keeps when it's resized, and then any new ones.
+spec fn resized_links(links: List<u32?>, header: Header) -> List<u32?> {
+  claim result.size == link_count(header)
+  claim every index, link in result {
+    link == if index < links.size { links[index] } else { none }
+  }
+
+  range_list(0, link_count(header))
+    .map(index => if index < links.size { links[index] } else { none })
 }
 
 spec fn is_stored_as(link: u32?, word: Int) -> Bool {
@@ -241,7 +287,7 @@ spec fn marked_count(headers: [Header], mark: Bool) -> Int {
   headers.count(header => header.serial != 0 and header.mark == mark)
 }
 
-// The stack has only marked arrays of links, and no more than there are, so it can't overflow.
+// The stack has only marked arrays of links, once each, so it can't overflow.
 spec fn unscanned_are_marked(headers: [Header], collector: Collector) -> Bool {
   opaque
   if collector.phase != :marking { return collector.unscanned_count == 0 }
@@ -249,6 +295,7 @@ spec fn unscanned_are_marked(headers: [Header], collector: Collector) -> Bool {
     and every at in 0..collector.unscanned_count {
       is_marked(headers, collector.unscanned[at], collector.mark)
         and headers[collector.unscanned[at]].kind == :links
+        and every below in 0..at { collector.unscanned[below] != collector.unscanned[at] }
     }
 }
 
@@ -264,6 +311,8 @@ spec fn Heap.has_only_collected(self, before: Heap) -> Bool {
     and @id == before.id
     and @capacity == before.capacity
     and @last_serial == before.last_serial
+    and @has_had_maximum == before.has_had_maximum
+    and @spare_entries <= before.spare_entries
     and every first in 0..@headers.size {
       @headers[first].holds == before.headers[first].holds
         and if @is_alive(first) {
@@ -277,6 +326,8 @@ spec fn Heap.has_only_collected(self, before: Heap) -> Bool {
 spec fn is_same_array(a: Header, b: Header) -> Bool {
   a.serial == b.serial
     and a.length == b.length
+    and a.room == b.room
+    and a.has_maximum == b.has_maximum
     and a.kind == b.kind
     and a.is_contiguous == b.is_contiguous
 }
@@ -301,6 +352,8 @@ spec fn Heap.differs_only_in_new(self, before: Heap, first: u32) -> Bool {
     and not is_array(before.headers, first)
     and @headers == before.headers.with_item_at(first, @headers[first])
     and @links == before.links.with_item_at(first, no_links(link_count(@headers[first])))
+    and @spare_entries == before.spare_entries
+    and @has_had_maximum == (before.has_had_maximum or @headers[first].has_maximum)
     and @collector.phase == before.collector.phase
     and @collector.mark == before.collector.mark
 }
@@ -316,4 +369,23 @@ spec fn Heap.has_only_marked(self, before: Heap, first: u32) -> Bool {
     and @collector.mark == before.collector.mark
     and (@headers[first].mark == before.headers[first].mark
       or @collector.phase == :marking and @headers[first].mark == @collector.mark)
+}
+
+spec fn Heap.can_have_length(self, array: Array, length: Int) -> Bool {
+  @has(array) and @maximum(array) is some(maximum) and length <= maximum
+}
+
+spec fn Heap.has_same_roots(self, before: Heap) -> Bool {
+  @headers.size == before.headers.size
+    and every first in 0..@headers.size { @is_root(first) == before.is_root(first) }
+}
+
+// What each part of a resize does.
+spec fn Heap.has_resized(self, before: Heap, array: Array, length: Int) -> Bool {
+  @differs_only_in_length(before, array, length)
+    and @is_blank_from(array, before.length(array))
+    and @has_taken(before, before.extra_pieces(array, length))
+    and @has_added_only_growth(before, array)
+    and @has_same_roots(before)
+    and adds_only(@links, before.links, none)
 }

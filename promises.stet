@@ -7,19 +7,33 @@ pub spec fn Heap.holds_on(self, array: Array) -> Int {
   if @has(array) { @headers[array.piece].holds } else { 0 }
 }
 
-// Whether both heaps have the array, with the same length, kind and layout, in the same pieces.
+// Whether both heaps have the array, with the same length, maximum, kind and layout, in the same
+// pieces.
 pub spec fn Heap.has_in_place(self, before: Heap, array: Array) -> Bool {
   @has(array)
     and before.has(array)
     and @length(array) == before.length(array)
+    and @maximum(array) == before.maximum(array)
     and @kind(array) == before.kind(array)
     and @is_contiguous(array) == before.is_contiguous(array)
     and @layout[array.piece] == before.layout[array.piece]
 }
 
+// Whether both heaps have the array, with the same kind, and each piece that it has kept is the
+// same.
+pub spec fn Heap.has_unmoved(self, before: Heap, array: Array) -> Bool {
+  @has(array)
+    and before.has(array)
+    and @kind(array) == before.kind(array)
+    and every at in 0..min(@layout[array.piece].size, before.layout[array.piece].size) {
+      @layout[array.piece][at] == before.layout[array.piece][at]
+    }
+}
+
 // Whether reading an element gives the answer that it gave before.
 pub spec fn Heap.reads_alike(self, before: Heap, array: Array, index: Int) -> Bool {
-  require @has_in_place(before, array), 0 <= index < @length(array)
+  require @has(array), before.has(array), @kind(array) == before.kind(array)
+  require 0 <= index < min(@length(array), before.length(array))
 
   match @kind(array) {
     :numbers => @get(array, index) == before.get(array, index)
@@ -51,6 +65,52 @@ pub spec fn Heap.differs_only_in_holds(self, before: Heap, array: Array, change:
   @has_intact(before, array)
     and @holds_on(array) == before.holds_on(array) + change
     and every other: Array { other == array or @leaves_alone(before, other) }
+}
+
+// Whether no other array has changed, and this one has its holds and all the elements that its
+// length still covers, where they were.
+pub spec fn Heap.keeps_elements(self, before: Heap, array: Array) -> Bool {
+  @has_unmoved(before, array)
+    and @holds_on(array) == before.holds_on(array)
+    and (every index in 0..min(@length(array), before.length(array)) {
+      @reads_alike(before, array, index)
+    })
+    and every other: Array { other == array or @leaves_alone(before, other) }
+}
+
+// Whether all that has changed, in any array, is that this one now has this length.
+pub spec fn Heap.differs_only_in_length(self, before: Heap, array: Array, length: Int) -> Bool {
+  @keeps_elements(before, array)
+    and @length(array) == length
+    and @maximum(array) == before.maximum(array)
+    and @is_contiguous(array) == before.is_contiguous(array)
+}
+
+// Whether an array's elements are zeros or none, from this index to its end.
+pub spec fn Heap.is_blank_from(self, array: Array, start: Size) -> Bool {
+  @has(array) and every index in start..@length(array) {
+    match @kind(array) {
+      :numbers => @get(array, index) == 0
+      :links => @get_link(array, index) is none
+    }
+  }
+}
+
+// The pieces that an array needs for this length, less those that it has.
+pub spec fn Heap.extra_pieces(self, array: Array, length: Int) -> Int {
+  require @has(array)
+
+  max(1, (length + 31) / 32) - max(1, (@length(array) + 31) / 32)
+}
+
+pub spec fn Heap.is_past_maximum(self, array: Array, length: Int) -> Bool {
+  @has(array) and @maximum(array) is some(maximum) and length > maximum
+}
+
+// Whether all that the free space has lost is this many pieces.
+pub spec fn Heap.has_taken(self, before: Heap, pieces: Int) -> Bool {
+  @free_space().pieces == before.free_space().pieces - pieces
+    and @free_space().spine_entries == before.free_space().spine_entries
 }
 
 // Whether all that has changed, in any array, is that this one has been added. It has one hold, its
@@ -146,11 +206,13 @@ pub spec fn Heap.spine_entries_in_use(self) -> Int {
   }
 }
 
-// Whether all the space is free, apart from what the arrays that the heap has are using.
+// Whether all the space is free, apart from what the arrays that the heap has are using, and any
+// spare spine entries.
 pub spec fn Heap.wastes_no_space(self) -> Bool {
   @phase() == :idle
     and @free_space().pieces == @capacity.pieces - pieces_in(@headers)
-    and @free_space().spine_entries == @capacity.spine_entries - spines_in(@headers)
+    and @free_space().spine_entries
+      == @capacity.spine_entries - spines_in(@headers) - @spare_entries
 }
 
 // Whether an array is gone, and its serial number has been used up.

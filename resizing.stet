@@ -7,6 +7,31 @@ part of arraylets
 // difference, and never collects. New elements are zeros, or links that are none.
 pub fn Heap.resize(edit self, array: Array, length: Int) fails PastMaximum | OutOfSpace {
   require @has(array), @maximum(array) is not none, length >= 0
+  spec extra = (old self).extra_pieces(array, length)
+  spec before = (old self).free_space()
+  spec is_too_long = (old self).is_past_maximum(array, length)
+
+  claim succeeds == (not is_too_long and extra <= before.pieces)
+  claim if fails { identical(self, old self) }
+  claim if is_too_long { fails PastMaximum }
+  claim if fails PastMaximum { length: wanted, maximum } {
+    is_too_long and wanted == length and maximum == @maximum(array)
+  }
+
+  claim if fails OutOfSpace { needed, free } {
+    needed.pieces == extra and needed.spine_entries == 0 and free == before
+  }
+
+  claim if succeeds {
+    @differs_only_in_length(old self, array, length) and @has_taken(old self, extra)
+  }
+
+  claim @is_blank_from(array, (old self).length(array))
+  claim @spares_only(old self, none) by { relinking_adds_no_path(@links, old @links, none) }
+  claim @has_added_only_growth(old self, array)
+  claim never allocates
+  claim never panics
+  claim terminates
 
   header = @headers[array.piece]
   if length > header.room { fail PastMaximum { length, maximum: header.room } }
@@ -17,14 +42,39 @@ pub fn Heap.resize(edit self, array: Array, length: Int) fails PastMaximum | Out
     fail OutOfSpace { needed: Space { pieces: extra, spine_entries: 0 }, free: @free_space() }
   }
 
-  if extra < 0 { return @drop_pieces(array.piece, length) }
-  @resize_last_piece(array.piece, min(length, size * piece_length))
-  if extra > 0 { @add_pieces(array.piece, length) }
+  if extra < 0 { return @drop_pieces(array, length) }
+  @resize_last_piece(array, min(length, size * piece_length))
+  if extra > 0 { @add_pieces(array, length) }
 }
 
 // Grows an array by one number, or fails as `resize` does.
 pub fn Heap.append(edit self, array: Array, value: Int) fails PastMaximum | OutOfSpace {
   require @has(array), @kind(array) == :numbers, @maximum(array) is not none
+  spec length = (old self).length(array) + 1
+  spec extra = (old self).extra_pieces(array, length)
+  spec before = (old self).free_space()
+  spec is_too_long = (old self).is_past_maximum(array, length)
+
+  claim succeeds == (not is_too_long and extra <= before.pieces)
+  claim if fails { identical(self, old self) }
+  claim if is_too_long { fails PastMaximum }
+  claim if fails PastMaximum { length: wanted, maximum } {
+    is_too_long and wanted == length and maximum == @maximum(array)
+  }
+
+  claim if fails OutOfSpace { needed, free } {
+    needed.pieces == extra and needed.spine_entries == 0 and free == before
+  }
+
+  claim if succeeds {
+    @differs_only_in_length(old self, array, length) and @has_taken(old self, extra)
+  }
+
+  claim if succeeds { @get(array, length - 1) == value }
+  claim @has_added_only_growth(old self, array)
+  claim never allocates
+  claim never panics
+  claim terminates
 
   index = @length(array)
   @resize(array, index + 1)
@@ -35,9 +85,36 @@ pub fn Heap.append(edit self, array: Array, value: Int) fails PastMaximum | OutO
 pub fn Heap.append_link(edit self, array: Array, link: Array?) fails PastMaximum | OutOfSpace {
   require @has(array), @kind(array) == :links, @maximum(array) is not none
   require if link is some(target) { @has(target) }
+  spec length = (old self).length(array) + 1
+  spec extra = (old self).extra_pieces(array, length)
+  spec before = (old self).free_space()
+  spec is_too_long = (old self).is_past_maximum(array, length)
+
+  claim succeeds == (not is_too_long and extra <= before.pieces)
+  claim if fails { identical(self, old self) }
+  claim if is_too_long { fails PastMaximum }
+  claim if fails PastMaximum { length: wanted, maximum } {
+    is_too_long and wanted == length and maximum == @maximum(array)
+  }
+
+  claim if fails OutOfSpace { needed, free } {
+    needed.pieces == extra and needed.spine_entries == 0 and free == before
+  }
+
+  claim if succeeds {
+    @differs_only_in_length(old self, array, length) and @has_taken(old self, extra)
+  }
+
+  claim if succeeds { @get_link(array, length - 1) == link }
+  claim @spares_only(old self, link)
+  claim @has_added_only_growth(old self, array)
+  claim never allocates
+  claim never panics
+  claim terminates
 
   index = @length(array)
   @resize(array, index + 1)
+  proof relinking_adds_no_path(@links, old @links, none)
   @set_link(array, index, link)
 }
 
@@ -45,6 +122,22 @@ pub fn Heap.append_link(edit self, array: Array, link: Array?) fails PastMaximum
 // spine entries that it no longer needs are free by the time that marking next ends.
 pub fn Heap.finish(edit self, array: Array) {
   require @has(array), @maximum(array) is not none
+  spec length = (old self).length(array)
+  spec given_up = space_needed(length, (old self).maximum(array)).spine_entries
+    - space_needed(length).spine_entries
+
+  claim @keeps_elements(old self, array) and @length(array) == length
+  claim @maximum(array) is none and @is_contiguous(array) == (length <= 32)
+  claim @free_space().pieces == (old self).free_space().pieces
+
+  // Each entry that it gives up is free at once, or else is spare.
+  claim @free_space().spine_entries >= (old self).free_space().spine_entries
+  claim @free_space().spine_entries + @spare_entries
+    == (old self).free_space().spine_entries + old @spare_entries + given_up
+  claim @has_added_no_work(old self)
+  claim never allocates
+  claim never panics
+  claim cost.steps() <= 10
 
   header = @headers[array.piece]
   finished = Header {
@@ -63,12 +156,21 @@ pub fn Heap.finish(edit self, array: Array) {
   if @collector.job.is_copying(array.piece) {
     if finished.is_contiguous { @collector.job = Job {} }
   } else if @spines.is_in_old_half(header.spine) {
-    @spines.unreserve(spare)
+    return @spines.unreserve(spare)
   }
+
+  @spare_entries = proof_only(@spare_entries + spare)
 }
 
 // Sets a length that needs the same number of pieces.
-fn Heap.resize_last_piece(edit self, first: u32, length: Size) {
+fn Heap.resize_last_piece(edit self, array: Array, length: Size) {
+  proved require @can_have_length(array, length) and @extra_pieces(array, length) == 0
+  claim @has_resized(old self, array, length)
+  claim never panics
+  claim terminates
+
+  first = array.piece
+
   // A shrink leaves the values that it cuts off, so they're cleared here.
   had = @headers[first].length
   if length > had {
@@ -78,26 +180,89 @@ fn Heap.resize_last_piece(edit self, first: u32, length: Size) {
 
   @headers[first].length = length
   @collector.job.fit_to(first, edit @headers[first])
+  @links = proof_only(@links.with_item_at(first, resized_links(@links[first], @headers[first])))
+  proof resizing_adds_its_work(old self, first, @headers[first], @links[first])
 }
 
 // Grows an array whose last piece is full.
-fn Heap.add_pieces(edit self, first: u32, length: Size) {
+fn Heap.add_pieces(edit self, array: Array, length: Size) {
+  proved require @can_have_length(array, length)
+    and 0 < @extra_pieces(array, length) <= @free_pieces.count
+  proved require @length(array) > 0 and @length(array) % piece_length == 0
+  claim @has_resized(old self, array, length)
+  claim never panics
+  claim terminates
+
+  first = array.piece
   spine = @headers[first].spine
   from = pieces_for(@headers[first].length)
   to = pieces_for(length)
+  spec was_free = @free_pieces.is_free
   @spines.fill(spine, from, to, (edit pieces) => @free_pieces.take_scattered(edit pieces))
+  spec taken = @spines.entries[spine + from..spine + to]
+  proof filling_keeps_spines(old self, first, @spines.entries)
+  proof layout.takes_more(@layout, first, taken, was_free, @free_pieces.is_free)
+  @layout = proof_only(@layout.with_item_at(first, @layout[first] + taken.map(piece => Int(piece))))
+  prove finds(@headers[first], first, @spines.entries, 0, @layout[first])
   clear_scattered(edit @words, @spines.entries[spine + from..spine + to])
+  prove every at in 0..@words.size {
+    was_free[at / piece_length] or @words[at] == (old @words)[at]
+  }
+
+  prove every index in from * piece_length..to * piece_length {
+    @words[place_of(@layout[first], index)] == 0
+  } by {
+    prove @layout[first][index / piece_length] == taken[index / piece_length - from]
+  }
 
   @headers[first].length = length
   @collector.job.fit_to(first, edit @headers[first])
+  prove @headers[first] == Header { ..(old @headers)[first], length }
+  prove @collector.job
+    == if old @collector.job.is_copying(first) {
+      Job { ..old @collector.job, size: to }
+    } else {
+      old @collector.job
+    }
+
+  prove spine_size(@headers[first]) == spine_size((old @headers)[first])
+  @links = proof_only(@links.with_item_at(first, resized_links(@links[first], @headers[first])))
+  proof resizing_adds_its_work(old self, first, @headers[first], @links[first])
 }
 
-fn Heap.drop_pieces(edit self, first: u32, length: Size) {
+fn Heap.drop_pieces(edit self, array: Array, length: Size) {
+  proved require @can_have_length(array, length) and @extra_pieces(array, length) < 0
+  claim @has_resized(old self, array, length)
+  claim never panics
+  claim terminates
+
+  first = array.piece
   spine = @headers[first].spine
   from = pieces_for(length)
   to = pieces_for(@headers[first].length)
+  spec was_free = @free_pieces.is_free
+  spec rest = @spines.entries[spine + from..spine + to]
   @free_pieces.give_back_scattered(@spines.entries[spine + from..spine + to])
+  proof layout.keeps_first(@layout, first, from, rest, was_free, @free_pieces.is_free)
+  @layout = proof_only(@layout.with_item_at(first, @layout[first][..from]))
 
   @headers[first].length = length
   @collector.job.fit_to(first, edit @headers[first])
+  @links = proof_only(@links.with_item_at(first, resized_links(@links[first], @headers[first])))
+  proof resizing_adds_its_work(old self, first, @headers[first], @links[first])
+}
+
+// Writing in the room at the end of one spine changes no array's pieces.
+proof fn filling_keeps_spines(heap: Heap, first: u32, entries: [u32]) {
+  require is_array(heap.headers, first), not heap.headers[first].is_contiguous
+
+  spec header = heap.headers[first]
+
+  require entries.size == heap.spines.entries.size
+  require every at in 0..entries.size {
+    size_of(header) <= at - header.spine < spine_size(header)
+      or entries[at] == heap.spines.entries[at]
+  }
+
+  claim headers_lead_to_pieces(heap.headers, entries, heap.layout)
 }

@@ -1,5 +1,5 @@
-// How much work a cycle has left. Each unit lowers it, and the program can't raise it, so a cycle
-// always ends.
+// How much work a cycle has left. Each unit lowers it, and the program can only raise it by growing
+// an array.
 
 part of arraylets
 
@@ -18,7 +18,11 @@ pub spec fn Heap.work_left(self) -> Int {
       + unmarked_work(@headers, @collector.mark)
       + stack_work(@collector.unscanned, @collector.unscanned_count, @links)
       + whole_sweep
-    :sweeping => job + walk + dead_pieces_in(@headers, @collector.mark) + @spines.reserved
+    :sweeping => job
+      + walk
+      + dead_pieces_in(@headers, @collector.mark)
+      + entries_to_copy(@headers, @collector.mark, @spines.start, @spines.capacity)
+      - if @collector.job.is_copying(@collector.job.first) { @collector.job.size } else { 0 }
   }
 }
 
@@ -35,13 +39,26 @@ spec fn Heap.units_since(self, before: Heap) -> Int {
 }
 
 spec fn Heap.has_spines_of(self, before: Heap) -> Bool {
-  @spines.start == before.spines.start and @spines.used == before.spines.used
+  @spines.start == before.spines.start and @entries_in_place() == before.entries_in_place()
+}
+
+spec fn size_in_place(header: Header, start: Int, size: Int) -> Int {
+  if not header.is_contiguous and start <= header.spine < start + size {
+    size_of(header)
+  } else {
+    0
+  }
+}
+
+spec fn entries_in(headers: [Header], start: Int, size: Int) -> Int {
+  headers.sum(header => size_in_place(header, start, size))
 }
 
 // The entries that have been written to the current half of the spine area.
 spec fn Heap.entries_in_place(self) -> Int {
   job = @collector.job
-  @spines.used - if job.is_copying(job.first) { job.size - job.done } else { 0 }
+  entries_in(@headers, @spines.start, @spines.capacity)
+    + if job.is_copying(job.first) { job.done } else { 0 }
 }
 
 // The total length of the arrays of links.
@@ -76,6 +93,28 @@ spec fn dead_pieces_in(headers: [Header], mark: Bool) -> Int {
   headers.sum(header => dead_size(header, mark))
 }
 
+spec fn used_size_to_copy(header: Header, mark: Bool, start: Int, size: Int) -> Int {
+  if size_to_copy(header, mark, start, size) > 0 { size_of(header) } else { 0 }
+}
+
+// Like `spines_to_copy`, but without the room that the arrays haven't grown into.
+spec fn entries_to_copy(headers: [Header], mark: Bool, start: Int, size: Int) -> Int {
+  claim result >= 0
+
+  headers.sum(header => used_size_to_copy(header, mark, start, size))
+}
+
+// Whether a cycle that was under way is further from its end by no more than the pieces and the
+// links that an array has gained.
+pub spec fn Heap.has_added_only_growth(self, before: Heap, array: Array) -> Bool {
+  require @has(array), before.has(array)
+
+  pieces = max(before.extra_pieces(array, @length(array)), 0)
+  links = if @kind(array) == :links { max(@length(array) - before.length(array), 0) } else { 0 }
+  @phase() == before.phase()
+    and (@phase() == :idle or @work_left() <= before.work_left() + pieces + links)
+}
+
 // Whether a cycle that was under way is no further from its end.
 pub spec fn Heap.has_added_no_work(self, before: Heap) -> Bool {
   @phase() == before.phase() and (@phase() == :idle or @work_left() <= before.work_left())
@@ -105,10 +144,66 @@ proof fn relinking_adds_no_work(collector: Collector, links: [List<u32?>], befor
   claim stack_work(stack, count, links) == stack_work(stack, count, before)
 }
 
+// An array is on the stack once at most, so each link that it gains adds one unit at most.
+proof fn resizing_adds_its_links(
+  stack: [u32],
+  count: Int,
+  links: List<List<u32?>>,
+  first: u32,
+  resized: List<u32?>,
+) {
+  require 0 <= count <= stack.size, first < links.size
+  require every at in 0..count {
+    every below in 0..at { stack[below] != stack[at] }
+  }
+
+  decreases count
+
+  spec is_stacked = any at in 0..count { stack[at] == first }
+  claim stack_work(stack, count, links.with_item_at(first, resized))
+    == stack_work(stack, count, links)
+      + if is_stacked { resized.size - links[first].size } else { 0 }
+
+  if count > 0 {
+    resizing_adds_its_links(stack, count - 1, links, first, resized)
+  }
+}
+
+// What a new length does to each part of the work that's left.
+proof fn resizing_adds_its_work(heap: Heap, first: u32, header: Header, links: List<u32?>) {
+  require heap.is_alive(first)
+
+  spec was = heap.headers[first]
+  spec headers = heap.headers.with_item_at(first, header)
+  spec mark = heap.collector.mark
+  spec stack = heap.collector.unscanned
+  spec count = heap.collector.unscanned_count
+  spec start = heap.spines.start
+  spec size = heap.spines.capacity
+
+  require header == Header { ..was, length: header.length, spine: header.spine }
+  require links.size == link_count(header)
+
+  claim unmarked_work(headers, mark)
+      + stack_work(stack, count, heap.links.with_item_at(first, links))
+    <= unmarked_work(heap.headers, mark)
+      + stack_work(stack, count, heap.links)
+      + max(links.size - link_count(was), 0)
+  claim if heap.phase() == :sweeping {
+    dead_pieces_in(headers, mark) == dead_pieces_in(heap.headers, mark)
+  }
+
+  claim entries_to_copy(headers, mark, start, size) - used_size_to_copy(header, mark, start, size)
+    == entries_to_copy(heap.headers, mark, start, size) - used_size_to_copy(was, mark, start, size)
+
+  resizing_adds_its_links(stack, count, heap.links, first, links)
+}
+
 proof fn whole_marking_is_bounded(headers: [Header], mark: Bool) {
   claim unmarked_work(headers, mark) <= headers.size + headers.sum(header => link_count(header))
 }
 
-proof fn whole_sweep_is_bounded(headers: [Header], mark: Bool) {
-  claim dead_pieces_in(headers, mark) + marked_spines_in(headers, mark) <= pieces_in(headers)
+proof fn whole_sweep_is_bounded(headers: [Header], mark: Bool, start: Int, size: Int) {
+  claim dead_pieces_in(headers, mark) + entries_to_copy(headers, mark, start, size)
+    <= pieces_in(headers)
 }

@@ -210,7 +210,22 @@ pub fn FreeMap.give_back(edit self, start: Size, size: Size) {
 }
 
 pub fn FreeMap.give_back_scattered(edit self, pieces: [u32]) {
-  for piece in pieces { @give_back(piece, 1) }
+  proved require every piece in pieces { piece < @is_free.size and not @is_free[piece] }
+  proved require every j in 0..pieces.size {
+    every i in 0..j { pieces[i] != pieces[j] }
+  }
+
+  claim @count == old @count + pieces.size
+  claim were_taken(pieces, @is_free, old @is_free)
+  claim never panics
+  claim terminates
+
+  for position, piece in pieces {
+    invariant @count == old @count + position
+    invariant were_taken(pieces[..position], @is_free, old @is_free)
+
+    @give_back(piece, 1)
+  }
 }
 
 fn FreeMap.find_run(self, size: Size) -> Size? {

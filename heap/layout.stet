@@ -1,6 +1,6 @@
 // A proof's picture of who has which pieces. A layout has a list of pieces for each owner.
 
-import ./free_map { with_range }
+import ./free_map { were_taken, with_range }
 import ./space { piece_length }
 
 // Where an element is among those of all the pieces, for an array that has these ones.
@@ -55,6 +55,36 @@ pub proof fn takes(
 
   require every piece in 0..before.size { before[piece] or not after[piece] }
   claim are_apart(layout.with_item_at(owner, pieces), after)
+}
+
+// An owner gets more pieces, which were free.
+pub proof fn takes_more(
+  layout: [List<Int>],
+  owner: Int,
+  pieces: [u32],
+  before: [Bool],
+  after: [Bool],
+) {
+  require are_apart(layout, before), 0 <= owner < layout.size, were_taken(pieces, before, after)
+  claim are_apart(
+    layout.with_item_at(owner, layout[owner] + pieces.map(piece => Int(piece))),
+    after,
+  )
+}
+
+// An owner keeps its first few pieces, and gives back the rest.
+pub proof fn keeps_first(
+  layout: [List<Int>],
+  owner: Int,
+  kept: Int,
+  rest: [u32],
+  before: [Bool],
+  after: [Bool],
+) {
+  require are_apart(layout, before), 0 <= owner < layout.size, were_taken(rest, after, before)
+  require kept >= 0, kept + rest.size == layout[owner].size
+  require every at in 0..rest.size { rest[at] == layout[owner][kept + at] }
+  claim are_apart(layout.with_item_at(owner, layout[owner][..kept]), after)
 }
 
 pub proof fn hands_over(layout: [List<Int>], from: Int, to: Int, is_free: [Bool]) {
