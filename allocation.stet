@@ -131,11 +131,7 @@ fn clear_scattered(edit words: [Int], pieces: [u32]) {
   claim has_cleared(words, old words, pieces)
   claim never panics
 
-  for position, piece in pieces {
-    invariant has_cleared(words, old words, pieces[..position])
-
-    clear_pieces(edit words, piece, 1)
-  }
+  for piece in pieces { clear_pieces(edit words, piece, 1) }
 }
 
 spec fn has_cleared(words: [Int], before: [Int], pieces: [u32]) -> Bool {

@@ -221,7 +221,6 @@ pub fn FreeMap.give_back_scattered(edit self, pieces: [u32]) {
   claim terminates
 
   for position, piece in pieces {
-    invariant @count == old @count + position
     invariant were_taken(pieces[..position], @is_free, old @is_free)
 
     @give_back(piece, 1)
