@@ -35,15 +35,9 @@ data Job {
   done: Size = 0,
 }
 
-fn Job.is_under_way(self) -> Bool { @done < @size }
-
-fn Job.is_copying(self, first: Int) -> Bool {
-  @is_under_way() and @task is :copy_spine_to(_) and @first == first
-}
-
 // Moves the end of the job, if it's for an array that has just been resized.
 fn Job.fit_to(edit self, first: u32, edit header: Header) {
-  if @first != first or not @is_under_way() { return }
+  if @first != first or @done == @size { return }
   match @task {
     // New links are none, and `set_link` marks any target, so there's no need to follow them.
     :scan_links => @size = min(@size, header.length)

@@ -105,6 +105,12 @@ spec fn headers_lead_to_pieces(headers: [Header], entries: [u32], layout: [List<
   }
 }
 
+spec fn Job.is_under_way(self) -> Bool { @done < @size }
+
+spec fn Job.is_copying(self, first: Int) -> Bool {
+  @is_under_way() and @task is :copy_spine_to(_) and @first == first
+}
+
 // Nothing will overwrite a spine that's in use. A dead array's stays in the old half, and a live
 // one's is out of it by the time that the sweep has finished with it.
 spec fn spines_are_safe(headers: [Header], spines: SpineArea, collector: Collector) -> Bool {

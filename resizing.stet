@@ -153,7 +153,8 @@ pub fn Heap.finish(edit self, array: Array) {
 
   // If the spine already has a place in the current half, the spare entries are a gap there until
   // the halves swap.
-  if @collector.job.is_copying(array.piece) {
+  job = @collector.job
+  if job.task is :copy_spine_to(_) and job.first == array.piece and job.done < job.size {
     if finished.is_contiguous { @collector.job = Job {} }
   } else if @spines.is_in_old_half(header.spine) {
     return @spines.unreserve(spare)
