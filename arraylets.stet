@@ -4,7 +4,6 @@ pub module
 
 part allocation, collector, invariants, promises, resizing, work, proofs/reaching
 
-import cost
 import ./heap/bits { is_set, next_set_bit, set_bit, word_bits }
 import ./heap/free_map { FreeMap, has_free_run }
 import ./heap/layout { are_apart, place_of }

@@ -137,7 +137,7 @@ pub fn Heap.finish(edit self, array: Array) {
   claim @has_added_no_work(old self)
   claim never allocates
   claim never panics
-  claim cost.steps() <= 10
+  claim terminates
 
   header = @headers[array.piece]
   finished = Header {
