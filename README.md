@@ -40,15 +40,18 @@ demo/main.stet fragments a heap, and then fits a long array into it. Build it wi
 
 | Call | What it does |
 |-|-|
-| `Heap.new(pieces, spine_entries, id)` | Makes a heap. Leave out `spine_entries`, and they never run out before the pieces do. `id` is from 0 (the default) to 2^32 - 1. |
-| `allocate(length, kind)` | Makes a held array of `:numbers` (Ints, the default) or `:links`, or fails with `OutOfSpace`. |
+| `Heap.new(pieces, spine_entries, id)` | Makes a heap. Leave out `spine_entries`, and they never run out before the pieces do, unless the heap has had an array with a maximum. `id` is from 0 (the default) to 2^32 - 1. |
+| `allocate(length, kind, maximum)` | Makes a held array of `:numbers` (Ints, the default) or `:links`, or fails with `OutOfSpace`. Give it a `maximum` if it's to grow or shrink. |
+| `resize(array, length)` | Sets the length of an array that has a maximum, or fails with `PastMaximum` or else `OutOfSpace`. |
+| `append(array, number)`, `append_link(array, link)` | Grow it by one element and write there, or fail as `resize` does. |
+| `finish(array)` | Takes away its maximum, in a fixed few steps. |
 | `get`, `set`, `get_link`, `set_link` | Read or write one element. Numbers start as 0, and links as none. |
 | `as_slice(array)` | Lends all its numbers, if it's contiguous. |
 | `slice_from(array, index)` | Lends the numbers that lie side by side from that index, in any array of numbers. |
 | `hold(array)`, `release(array)` | Add or remove a hold. Held arrays stay alive, with all that their links lead to. |
 | `step(budget)` | Does at most that many units of collection, and returns true if a cycle ended. |
 | `collect()` | Reclaims all garbage, in one pause. |
-| `has`, `length`, `kind`, `is_contiguous`, `is_held` | Describe an array. |
+| `has`, `length`, `maximum`, `kind`, `is_contiguous`, `is_held` | Describe an array. |
 | `free_space()`, `capacity`, `id`, `phase()` | Describe the heap. |
 
 **An `Array` in a variable of yours doesn't keep it alive.** Hold it, or link to it, before the next
@@ -67,32 +70,90 @@ If tasks share a heap, keep it inside the `shared` or `locked` type, and pass on
 through its port. Stet may copy the memory of whatever crosses such a port. Your program still sees
 one heap and loses no write, but needs room for two.
 
+## A log that grows
+An array with a maximum grows and shrinks in place. It stays the same array, with its holds and the
+links to it, and its elements are never copied.
+
+```stet
+import kiln/arraylets { Heap }
+
+fn main() {
+  var heap = Heap.new(4096)
+  log = heap.allocate(0, maximum: 86_400)  // It takes 1 piece and 2,700 spine entries.
+
+  for second in 0..30_000 {
+    heap.append(log, 20 + second / 25)  // It takes another piece for every 32 readings.
+    _ = heap.step(50)
+  }
+
+  heap.resize(log, 29_000)  // The 31 pieces that it no longer needs are free at once.
+  heap.finish(log)  // Now it's an ordinary array, of 907 pieces.
+  heap.collect()  // Steps would do too, by the end of the next cycle to begin.
+
+  Console.print("{heap.get(log, 28_999)}")  // 1179
+  Console.print("{heap.free_space()}")  // 3,189 pieces and 3,189 spine entries
+}
+```
+
+Growing needs only free pieces, wherever they are, and never collects. If there are too few,
+`OutOfSpace` gives the extra pieces that it needs. New elements are zeros or none, and a link that's
+cut off counts as one that was set to none.
+
+An array with a maximum of 32 or less is contiguous. Any other has a spine from the start, and is
+refused without the entries for it, even if a run is free. Once it's finished, it's contiguous if it
+has just one piece.
+
+**To work out the spine entries for several logs,** add up `space_needed(0, maximum).spine_entries`
+for all that you'll have at once. Count a dropped log until it's collected, and a finished one until
+the end of the first cycle that begins afterwards. Your other arrays never need more than an entry
+for each piece, so add the heap's pieces to be sure. For three logs of up to 86,400 readings:
+
+```stet
+var heap = Heap.new(4096, 3 * space_needed(0, 86_400).spine_entries + 4096)  // 8,100 + 4,096
+```
+
 ## Planning space and time
 - **An array** of length n takes ⌈n / 32⌉ pieces, and at least one. If they're scattered, it also
   takes a spine entry for each. `space_needed(n)` gives both numbers.
+- **An array with a maximum** of m takes the pieces for its present length. If m is above 32, it
+  also takes ⌈m / 32⌉ spine entries. `space_needed(n, m)` gives both numbers.
 - **A heap** takes about 301 bytes for each piece, of which 256 are elements, and 8 for each spine
   entry. It can have up to 2^31 - 1 of each. `Heap.new` takes all of that memory and writes to it,
   so a heap that's too large for the machine stops the program at the start.
 - **Allocating** takes time to clear the pieces, and never collects. If it fails, garbage may have
   the space, so call `collect` and ask again, as the demo does.
+- **Resizing and appending** take time for what's added or removed, and not for the rest of the
+  array.
 - **A unit of collection** visits one array, follows one link, frees one piece or copies one spine
   entry. A cycle takes at most 4 × the heap's pieces + 3 units, and one more for each element of the
-  link arrays that the heap had when it began. An array is reclaimed by the end of the first cycle
-  that begins after it was dropped, unless you hold or link to it, or to one that leads to it, in
-  the meantime.
+  link arrays that the heap had when it began. Each piece and each link that growth adds during it
+  may take one more, and room that an array hasn't grown into takes none. An array is reclaimed by
+  the end of the first cycle that begins after it was dropped, unless you hold or link to it, or to
+  one that leads to it, in the meantime.
 
 In bench/main.stet, on a heap of a million pieces, a read or write in a loop over one cached array
 took about 0.7 ns if it was contiguous and 1 ns through a spine, against 0.6 ns for a List. Replacing
-a one-piece array and doing 16 units of collection took 300 to 400 ns.
+a one-piece array and doing 16 units of collection took 300 to 400 ns. Appending a number took about
+10 ns, and resizing about 11 ns for each piece that it added and 45 ns for each that it freed.
 
 ## What's proved, and what's tested
 These are proved, for a heap of any size and in every state of the collector:
-- **You get your array.** If `free_space()` covers `space_needed(length)`, `allocate` returns one.
-  It's contiguous exactly when a long enough run of pieces is free, and then needs no spine space.
-  An allocation that fails changes nothing.
+- **You get your array.** If `free_space()` covers `space_needed(length, maximum)`, `allocate`
+  returns one. It's contiguous exactly when a long enough run of pieces is free and it has no
+  maximum above 32, and then needs no spine space. An allocation that fails changes nothing.
+- **Your array grows.** `resize` and both appends succeed exactly when the new length is within the
+  maximum and the extra pieces are free. They take or free just the pieces that make the difference,
+  and no spine entries. A call that fails changes nothing, and gives the right reason and numbers.
+- **Resizing, appending and finishing disturb nothing.** The array keeps its holds, and each element
+  that it keeps has the same value in the same place. New ones are zeros or none, or what you
+  appended. Every other array is as it was, with its links.
+- **Finishing** leaves an array with no maximum, which is contiguous exactly if it has one piece.
+  The spine entries that it gives up are free by the time that marking next ends, and after
+  `collect`.
 - **No free space is hidden.** At any point in a cycle, `free_space()` is all that the arrays don't
-  use, less the pieces that are waiting to be swept. With the default `spine_entries`, it never has
-  fewer of those than pieces. `OutOfSpace` has the true numbers.
+  use, less the pieces that are waiting to be swept and the spine entries that finished arrays have
+  just given up. With the default `spine_entries`, it never has fewer of those than pieces, until
+  you allocate an array with a maximum. `OutOfSpace` has the true numbers.
 - **It takes the space that you worked out.** `free_space()` falls by exactly the amounts given
   above. The array starts as zeros or as links that are none, and shares no piece with another.
 - **You read what you last wrote.** A write changes that one element, and no other of any array.
@@ -107,14 +168,16 @@ These are proved, for a heap of any size and in every state of the collector:
   never true of an array that a heap with another id made, and their arrays are never equal. That
   every other call panics for such an array is only tested, in tests/ids.tests.
 - **All other space comes back.** After `collect`, the heap has exactly the arrays that could be
-  reached. Whenever a cycle ends, all the space that the remaining arrays don't use is free.
+  reached. Whenever a cycle ends, all the space that the remaining arrays don't use is free,
+  apart from the spine entries of any that you finished during its sweep.
 - **Steps alone reclaim garbage.** An array that can't be reached when a cycle begins is gone when
   it ends, whatever you do between the steps, unless you hold or link to it, or to one that leads to
   it.
 - **A cycle ends** once its steps' budgets add up to the limit above, whatever you do between them.
 - **Correct use never panics** in `Heap.new`, `allocate`, `hold`, `release`, `step`, `collect`,
-  reading or writing an element, or lending a slice. The one exception is after 2^56 allocations, or
-  that many holds on one array. Running out of memory in `Heap.new` isn't covered.
+  resizing, appending, finishing, reading or writing an element, or lending a slice. The one
+  exception is after 2^56 allocations, or that many holds on one array. Running out of memory in
+  `Heap.new` isn't covered.
 
 These are proved only in part, and the rest is tested:
 - **The budget.** The arrays that a step visits, the links that it reads, the pieces that it frees
@@ -122,22 +185,28 @@ These are proved only in part, and the rest is tested:
   short time is only tested.
 - **A fixed few steps for an access.** A read or a write makes at most one lookup in a spine. That
   it does nothing else that takes long is only tested.
-- **No more memory.** `allocate`, `step`, and reading or writing an element never call the system's
-  allocator. That the process doesn't grow after `Heap.new` is only tested, by test/memory.stet,
-  which is skipped except on Linux.
+- **No more memory.** `allocate`, `step`, resizing, appending, finishing, and reading or writing an
+  element never call the system's allocator. That the process doesn't grow after `Heap.new` is only
+  tested, by test/memory.stet, which is skipped except on Linux.
+
+That resizing and appending take no time for the rest of the array is only tested. So are the fixed
+few steps of `finish`, and that unused room costs the collector no units.
 
 tests/model.tests also checks most of these rules, by running random programs beside a plain model.
 
 test/work.py tests the real work. It counts the instructions in each access and step of an optimized
 build, on arrays of up to 2^17 pieces or links, and allows up to twice today's: 100 for an access,
-and 120 for a unit of collection, or 1,500 in a cycle that frees pieces. It needs valgrind, and is
+and 120 for a unit of collection, or 1,500 in a cycle that frees pieces. It allows 300 for
+`finish` or an append, and 2,500 for a call that takes or frees a piece. It needs valgrind, and is
 skipped without it.
 
 The compiler refuses a copy of a heap, since `Heap` is a `unique type`. test/copies.py checks that
 programs that try it don't build.
 
 These are checked on every call, and panic: an index out of range, an array that has been collected,
-an array from a heap with another id, an array of the wrong kind, and a `release` without a hold.
+an array from a heap with another id, an array of the wrong kind, a `release` without a hold, a
+negative length, allocating a length above the maximum, and resizing, appending to or finishing an
+array that has no maximum.
 
 The claims are on `Heap` and its methods, and in proved.stet. `stet prove --list-claims`
 lists them. promises.stet and work.stet define the words in the ones that callers rely on, and

@@ -253,6 +253,23 @@ test "a finished log can't be resized, appended to or finished again" {
   }) fails tasks.StopReport { reason: :panic, .. }
 }
 
+test "the log in README.md takes the space that it says" {
+  var heap = Heap.new(4096)
+  log = heap.allocate(0, maximum: 86_400)
+  expect heap.free_space() == space(4096 - 1, 4096 - 2700)
+  for second in 0..30_000 {
+    heap.append(log, 20 + second / 25)
+    _ = heap.step(50)
+  }
+
+  before = heap.free_space().pieces
+  heap.resize(log, 29_000)
+  expect heap.free_space().pieces == before + 31
+  heap.finish(log)
+  heap.collect()
+  expect heap.get(log, 28_999) == 1179 and heap.free_space() == space(3189, 3189)
+}
+
 // Each way to misuse a call that's only for arrays with a maximum.
 type Misuse =
   | negative_length
