@@ -1,7 +1,12 @@
 # Notes
 
 ## Open questions
-None.
+- **What should a copy of links from another heap do?** The ticket lets the source be links, and
+  lets it be in another heap. But a link can only lead to an array of its own heap, so the copy
+  would lead to the wrong array here and keep it alive, against rule 10. For now the call panics,
+  before it writes anything, if any link in that stretch isn't none, even if the heaps have the same
+  id. A stretch that's all none, or empty, is copied. Copying the arrays that the links lead to
+  would take space, which the ticket rules out.
 
 ## Rules that must always hold
 1. If enough pieces and spine space are free, I get my array, however scattered the pieces are. If
@@ -22,6 +27,8 @@ None.
     other array's, whatever the collector is doing.
 12. If the extra pieces are free, my array grows, up to its maximum, however scattered they are and
     however full the spine area is. If I'm refused, nothing has changed.
+13. A copy changes no element outside the target's stretch.
+14. An overlap never garbles a copy: I get what I'd get if the stretch had first been set aside.
 
 ## Other rules
 - An array holds 64-bit integers or links, 32 to a piece.
@@ -44,4 +51,7 @@ None.
   growth adds during a cycle may cost it one.
 - Misuse panics even if the call would also have failed, as when a collected array is appended to a
   full one.
+- Copying a link counts as linking to its target, even onto itself, and one that's overwritten
+  counts as set to none. A copy doesn't keep its source or its target alive.
+- A copy of 0 elements is checked for misuse like any other.
 - A step stops when its cycle ends, even with budget left. A budget of 0 does nothing.
