@@ -2,7 +2,7 @@
 
 pub module
 
-part allocation, collector, invariants, promises, resizing, work, proofs/reaching
+part allocation, collector, copying, invariants, promises, resizing, work, proofs/reaching
 
 import ./heap/bits { is_set, next_set_bit, set_bit, word_bits }
 import ./heap/free_map { FreeMap, has_free_run }

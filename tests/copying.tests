@@ -1,0 +1,149 @@
+// Copies of a stretch of elements.
+
+import arraylets { Array, Heap, Space }
+import sim
+import tasks
+
+fn space(pieces: Size, spine_entries: Size) -> Space { Space { pieces, spine_entries } }
+
+// Allocates an array that reads i + 1 at each element i.
+fn counting_up(edit heap: Heap, length: Size, maximum: Size? = none) -> Array {
+  array = heap.allocate(length, :numbers, maximum)
+  for index in 0..length { heap.set(array, index, index + 1) }
+  array
+}
+
+fn numbers_of(heap: Heap, array: Array) -> List<Int> {
+  List.filled_by(heap.length(array), index => heap.get(array, index))
+}
+
+fn counting(first: Int, last: Int) -> List<Int> {
+  List.filled_by(last - first + 1, at => first + at)
+}
+
+fn zeros(count: Size) -> List<Int> { List.filled(count, 0) }
+
+test "a copy changes just the target's stretch, and takes no space" {
+  var heap = Heap.new(8)
+  a = counting_up(edit heap, 100)
+  b = heap.allocate(70)
+  expect heap.free_space() == space(1, 8)
+  heap.copy_elements(a, 30, b, 25, 40)
+  expect numbers_of(heap, b) == zeros(25) + counting(31, 70) + zeros(5)
+  expect numbers_of(heap, a) == counting(1, 100) and heap.free_space() == space(1, 8)
+}
+
+fn after_copy_within(from: Int, to: Int, count: Int, maximum: Size?) -> List<Int> {
+  var heap = Heap.new(8)
+  a = counting_up(edit heap, 100, maximum)
+  expect heap.is_contiguous(a) == (maximum is none)
+  heap.copy_elements(a, from, a, to, count)
+  numbers_of(heap, a)
+}
+
+test "stretches may overlap in either direction" {
+  maximum = each(none, 100)
+  expect after_copy_within(0, 10, 90, maximum) == counting(1, 10) + counting(1, 90)
+  expect after_copy_within(10, 0, 90, maximum) == counting(11, 100) + counting(91, 100)
+  expect after_copy_within(0, 0, 100, maximum) == counting(1, 100)
+}
+
+// The array's pieces are the last two of the heap and then the first two.
+test "an overlap is copied right when the array's pieces are out of order" {
+  var heap = Heap.new(4)
+  blocker = heap.allocate(64)
+  a = heap.allocate(64, maximum: 128)
+  heap.release(blocker)
+  heap.collect()
+  heap.resize(a, 128)
+
+  edges = [0, 1, 31, 32, 33, 63, 64, 65, 127, 128]
+  from = edges[each(0..edges.size)]
+  for to in edges {
+    for count in 0..=128 - max(from, to) {
+      for index in 0..128 { heap.set(a, index, index + 1) }
+      heap.copy_elements(a, from, a, to, count)
+      expect numbers_of(heap, a)
+        == counting(1, to) + counting(from + 1, from + count) + counting(to + count + 1, 128)
+    }
+  }
+}
+
+test "a log keeps just its last hour" {
+  var heap = Heap.new(4096)
+  log = heap.allocate(0, maximum: 86_400)
+  for second in 0..10_000 { heap.append(log, second) }
+  heap.copy_elements(log, 6400, log, 0, 3600)
+  heap.resize(log, 3600)
+  expect numbers_of(heap, log) == counting(6400, 9999) and heap.free_space() == space(3983, 1396)
+}
+
+test "a copy works at any point in a cycle" {
+  var heap = Heap.new(16)
+  a = counting_up(edit heap, 100, 320)
+  b = heap.allocate(100, maximum: 100)
+  for _ in 0..each(0..=60) { _ = heap.step(1) }
+  heap.copy_elements(a, 1, b, 0, 99)
+  expect numbers_of(heap, b) == counting(2, 100) + [0]
+  for _ in 0..100 {
+    _ = heap.step(1)
+    expect numbers_of(heap, b) == counting(2, 100) + [0] and heap.free_space() == space(8, 2)
+  }
+}
+
+test "a count of 0 does nothing, even at the end of an array" {
+  var heap = Heap.new(8)
+  a = counting_up(edit heap, 40, 200)
+  b = heap.allocate(40)
+  empty = heap.allocate(0)
+  heap.copy_elements(a, 40, b, 40, 0)
+  heap.copy_elements(a, 0, b, 0, 0)
+  heap.copy_elements(empty, 0, empty, 0, 0)
+  expect numbers_of(heap, a) == counting(1, 40) and numbers_of(heap, b) == zeros(40)
+}
+
+type Misuse =
+  | source_index_past_end
+  | target_index_past_end
+  | target_ends_past_length
+  | source_ends_past_length
+  | negative_count
+  | negative_source_index
+  | negative_target_index
+  | largest_count
+  | numbers_to_links
+  | links_to_numbers
+  | collected_source
+  | collected_target
+
+// Makes a copy that's wrong in this way, or else a right one.
+fn try_copy(misuse: Misuse?) {
+  var heap = Heap.new(8)
+  a = heap.allocate(40, maximum: 200)
+  b = heap.allocate(40)
+  links = heap.allocate(4, :links)
+  gone = heap.allocate(4)
+  heap.release(gone)
+  heap.collect()
+  match misuse else return heap.copy_elements(a, 38, b, 38, 2) {
+    :source_index_past_end => heap.copy_elements(a, 41, b, 0, 0)
+    :target_index_past_end => heap.copy_elements(b, 0, a, 41, 0)
+    :target_ends_past_length => heap.copy_elements(b, 0, a, 39, 2)
+    :source_ends_past_length => heap.copy_elements(a, 39, b, 0, 2)
+    :negative_count => heap.copy_elements(a, 1, b, 1, -1)
+    :negative_source_index => heap.copy_elements(a, -1, b, 0, 0)
+    :negative_target_index => heap.copy_elements(a, 0, b, -1, 0)
+    :largest_count => heap.copy_elements(a, 1, b, 1, Int.max_value())
+    :numbers_to_links => heap.copy_elements(a, 0, links, 0, 1)
+    :links_to_numbers => heap.copy_elements(links, 0, a, 0, 0)
+    :collected_source => heap.copy_elements(gone, 0, b, 0, 0)
+    :collected_target => heap.copy_elements(a, 0, gone, 0, 0)
+  }
+}
+
+test "misuse panics" {
+  try_copy(none)
+  misuse = each(Misuse.all)
+  sim.allow_panics(1)
+  expect tasks.isolated(() => try_copy(misuse)) fails tasks.StopReport { reason: :panic, .. }
+}
