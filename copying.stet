@@ -6,9 +6,12 @@ part of arraylets
 // `from` did. The stretches may overlap.
 pub fn Heap.copy_elements(edit self, source: Array, from: Int, target: Array, to: Int, count: Int) {
   require @has_stretch(source, from, count), @has_stretch(target, to, count)
-  require @kind(source) == :numbers, @kind(target) == :numbers
+  require @kind(source) == @kind(target)
 
-  @copy_numbers(source, from, target, to, count)
+  match @kind(target) {
+    :numbers => @copy_numbers(source, from, target, to, count)
+    :links => @copy_links(source, from, target, to, count)
+  }
 }
 
 fn Heap.has_stretch(self, array: Array, start: Int, count: Int) -> Bool {
@@ -30,6 +33,14 @@ fn Heap.copy_numbers(edit self, source: Array, from: Size, target: Array, to: Si
     start = @address(source.piece, from + offset)
     @words.copy_items(start, @address(target.piece, to + offset), size)
     left -= size
+  }
+}
+
+// Each link goes through `set_link`, since marking may have passed its new place and not its old.
+fn Heap.copy_links(edit self, source: Array, from: Size, target: Array, to: Size, count: Size) {
+  for done in 0..count {
+    offset = if is_backwards(source, from, target, to) { count - 1 - done } else { done }
+    @set_link(target, to + offset, @get_link(source, from + offset))
   }
 }
 

@@ -17,6 +17,10 @@ fn numbers_of(heap: Heap, array: Array) -> List<Int> {
   List.filled_by(heap.length(array), index => heap.get(array, index))
 }
 
+fn links_of(heap: Heap, array: Array) -> List<Array?> {
+  List.filled_by(heap.length(array), index => heap.get_link(array, index))
+}
+
 fn counting(first: Int, last: Int) -> List<Int> {
   List.filled_by(last - first + 1, at => first + at)
 }
@@ -89,6 +93,82 @@ test "a copy works at any point in a cycle" {
     _ = heap.step(1)
     expect numbers_of(heap, b) == counting(2, 100) + [0] and heap.free_space() == space(8, 2)
   }
+}
+
+test "a copied link keeps its target alive, and an overwritten one doesn't" {
+  var heap = Heap.new(8)
+  s = heap.allocate(3, :links)
+  t = heap.allocate(3, :links)
+  a = heap.allocate(4)
+  b = heap.allocate(4)
+  heap.set_link(s, 0, a)
+  for index in 0..3 { heap.set_link(t, index, b) }
+  heap.release(a)
+  heap.release(b)
+  heap.copy_elements(s, 0, t, 1, 2)
+  expect links_of(heap, t) == [b, a, none]
+
+  heap.set_link(t, 0, none)
+  heap.release(s)
+  heap.collect()
+  expect heap.has(t) and heap.has(a) and not heap.has(s) and not heap.has(b)
+  expect heap.free_space() == space(6, 8)
+}
+
+// Allocates an array of links, each of which is all that keeps its target alive.
+fn only_links(edit heap: Heap, length: Size, maximum: Size?) -> Array {
+  array = heap.allocate(length, :links, maximum)
+  for index in 0..length {
+    target = heap.allocate(1)
+    heap.set_link(array, index, target)
+    heap.release(target)
+  }
+
+  array
+}
+
+test "links that move to an array that marking has passed stay alive" {
+  var heap = Heap.new(48)
+  target = heap.allocate(40, :links)
+  source = only_links(edit heap, 40, each(none, 40))
+  links = links_of(heap, source)
+  _ = heap.step(each(0..=200))
+  heap.copy_elements(source, 0, target, 0, 40)
+  heap.release(source)
+  for index in 0..40 { heap.set_link(source, index, none) }
+  heap.collect()
+  expect links_of(heap, target) == links and not heap.has(source)
+}
+
+test "links that move within an array that's half scanned stay alive" {
+  var heap = Heap.new(48)
+  array = only_links(edit heap, 40, each(none, 40))
+  links = links_of(heap, array)
+  (from, to, count) = each((0, 5, 35), (5, 0, 35), (30, 0, 10))
+  _ = heap.step(each(0..=60))
+  heap.copy_elements(array, from, array, to, count)
+  kept = copy links[from..from + count]
+  expect links_of(heap, array) == links[..to] + kept + links[to + count..]
+
+  for index in 0..40 {
+    if not to <= index < to + count { heap.set_link(array, index, none) }
+  }
+
+  heap.collect()
+  expect links_of(heap, array)[to..to + count] == kept
+  expect heap.free_space().pieces == 48 - 2 - count
+}
+
+test "a copy from a dropped array spares only what the copied links lead to" {
+  var heap = Heap.new(8)
+  target = heap.allocate(1, :links)
+  source = only_links(edit heap, 2, none)
+  [some(copied), some(other)] = links_of(heap, source) else panic("it has two links")
+  heap.release(source)
+  _ = heap.step(each(0..=4))
+  heap.copy_elements(source, 0, target, 0, 1)
+  while not heap.step(1) {}
+  expect heap.has(copied) and not heap.has(other) and not heap.has(source)
 }
 
 test "a count of 0 does nothing, even at the end of an array" {
