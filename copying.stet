@@ -4,18 +4,39 @@ part of arraylets
 
 // Makes the `count` elements of `target` from index `to` read as those of `source` from index
 // `from` did. The stretches may overlap.
-pub fn Heap.copy_elements(edit self, source: Array, from: Int, target: Array, to: Int, count: Int) {
-  require @has_stretch(source, from, count), @has_stretch(target, to, count)
-  require @kind(source) == @kind(target)
+//
+// If the source is in another heap, give that as `source_heap`. A link can't lead out of its heap,
+// so any links in that stretch have to be none.
+pub fn Heap.copy_elements(
+  edit self,
+  source: Array,
+  from: Int,
+  target: Array,
+  to: Int,
+  count: Int,
+  source_heap: read Heap? = none,
+) {
+  require @has_stretch(target, to, count)
+  require (source_heap else self).has_stretch(source, from, count)
+  require (source_heap else self).kind(source) == @kind(target)
+  require if source_heap is some(other) { not other.has_link_in(source, from, count) }
 
-  match @kind(target) {
-    :numbers => @copy_numbers(source, from, target, to, count)
-    :links => @copy_links(source, from, target, to, count)
+  match (@kind(target), source_heap) {
+    (:numbers, none) => @copy_numbers(source, from, target, to, count)
+    (:numbers, some(other)) => @import_numbers(other, source, from, target, to, count)
+    (:links, none) => @copy_links(source, from, target, to, count)
+    (:links, some(_)) => for index in to..to + count { @set_link(target, index, none) }
   }
 }
 
 fn Heap.has_stretch(self, array: Array, start: Int, count: Int) -> Bool {
   @has(array) and start >= 0 and 0 <= count <= @length(array) - start
+}
+
+// Whether any element of a stretch leads to an array.
+fn Heap.has_link_in(self, array: Array, start: Size, count: Size) -> Bool {
+  @kind(array) == :links
+    and any index in start..start + count { @get_link(array, index) is not none }
 }
 
 // Copies as many at a time as lie side by side in both arrays.
@@ -33,6 +54,25 @@ fn Heap.copy_numbers(edit self, source: Array, from: Size, target: Array, to: Si
     start = @address(source.piece, from + offset)
     @words.copy_items(start, @address(target.piece, to + offset), size)
     left -= size
+  }
+}
+
+fn Heap.import_numbers(
+  edit self,
+  other: Heap,
+  source: Array,
+  from: Size,
+  target: Array,
+  to: Size,
+  count: Size,
+) {
+  var done = 0
+  while done < count {
+    left = count - done
+    size = min(other.first_run(source, from + done, left), @first_run(target, to + done, left))
+    numbers = other.words[other.address(source.piece, from + done)..][..size]
+    @words[@address(target.piece, to + done)..][..size].copy_from(numbers)
+    done += size
   }
 }
 

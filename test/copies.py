@@ -30,6 +30,11 @@ SLIPS = [
     ]),
     ("unmet-trait", ["heap = Heap.new(8)", "_ = copy heap"]),
     ("unmet-trait", ["controller = Controller { heap: Heap.new(8) }", "_ = copy controller"]),
+    ("edit-overlap", [
+        "var heap = Heap.new(8)",
+        "array = heap.allocate(4)",
+        "heap.copy_elements(array, 0, array, 1, 2, source_heap: heap)",
+    ]),
 ]
 
 HOLDERS = [

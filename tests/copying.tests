@@ -182,6 +182,53 @@ test "a count of 0 does nothing, even at the end of an array" {
   expect numbers_of(heap, a) == counting(1, 40) and numbers_of(heap, b) == zeros(40)
 }
 
+test "numbers are copied from another heap, which is left as it was" {
+  var first = Heap.new(8, id: 1), second = Heap.new(8, id: 2)
+  log = counting_up(edit first, 70, 256)
+  b = second.allocate(100)
+  second.copy_elements(log, 0, b, 30, 70, source_heap: first)
+  expect numbers_of(second, b) == zeros(30) + counting(1, 70)
+  expect numbers_of(first, log) == counting(1, 70)
+  expect first.free_space() == space(5, 0) and second.free_space() == space(4, 8)
+}
+
+// The two arrays are equal, since they have the same place in heaps with the same id.
+test "the source is read in the heap that's given for it, even if the ids are the same" {
+  var first = Heap.new(8), second = Heap.new(8)
+  a = counting_up(edit first, 100, each(none, 100))
+  b = second.allocate(100, maximum: each(none, 100))
+  expect a == b
+  second.copy_elements(a, 3, b, 10, 80, source_heap: first)
+  expect numbers_of(second, b) == zeros(10) + counting(4, 83) + zeros(10)
+}
+
+// Returns the target's links before and after. Only the source's third link isn't none.
+fn copy_foreign_links(from: Int, count: Int, id: Int) -> (List<Array?>, List<Array?>) {
+  var first = Heap.new(8, id: id), second = Heap.new(8, id: 2)
+  source = first.allocate(5, :links)
+  first.set_link(source, 2, first.allocate(1))
+  target = only_links(edit second, 5, none)
+  links = links_of(second, target)
+  second.copy_elements(source, from, target, 0, count, source_heap: first)
+  (links, links_of(second, target))
+}
+
+test "links from another heap are copied if they're all none" {
+  (from, count) = each((0, 2), (3, 2), (2, 0), (5, 0))
+  (before, after) = copy_foreign_links(from, count, id: each(1, 2))
+  expect after[..count].all(link => link is none) and after[count..] == before[count..]
+}
+
+test "a link to an array in another heap panics" {
+  (from, count) = each((2, 1), (0, 3), (2, 3), (0, 5))
+  id = each(1, 2)
+  sim.allow_panics(1)
+  expect tasks.isolated(() => copy_foreign_links(from, count, id)) fails tasks.StopReport {
+    reason: :panic,
+    ..,
+  }
+}
+
 type Misuse =
   | source_index_past_end
   | target_index_past_end
@@ -226,4 +273,38 @@ test "misuse panics" {
   misuse = each(Misuse.all)
   sim.allow_panics(1)
   expect tasks.isolated(() => try_copy(misuse)) fails tasks.StopReport { reason: :panic, .. }
+}
+
+type Mixup =
+  | heap_left_out
+  | source_in_this_heap
+  | target_in_other_heap
+  | source_ends_past_length
+  | numbers_to_links
+  | collected_source
+
+// Makes a copy between heaps that's wrong in this way, or else a right one.
+fn try_import(mixup: Mixup?) {
+  var first = Heap.new(8, id: 1), second = Heap.new(8, id: 2)
+  log = first.allocate(70, maximum: 256)
+  gone = first.allocate(4)
+  first.release(gone)
+  first.collect()
+  b = second.allocate(100)
+  links = second.allocate(4, :links)
+  match mixup else return second.copy_elements(log, 0, b, 30, 70, first) {
+    :heap_left_out => second.copy_elements(log, 0, b, 30, 70)
+    :source_in_this_heap => second.copy_elements(b, 0, b, 30, 70, first)
+    :target_in_other_heap => second.copy_elements(log, 0, log, 0, 70, first)
+    :source_ends_past_length => second.copy_elements(log, 1, b, 30, 70, first)
+    :numbers_to_links => second.copy_elements(log, 0, links, 0, 1, first)
+    :collected_source => second.copy_elements(gone, 0, b, 0, 0, first)
+  }
+}
+
+test "misuse of a copy between heaps panics" {
+  try_import(none)
+  mixup = each(Mixup.all)
+  sim.allow_panics(1)
+  expect tasks.isolated(() => try_import(mixup)) fails tasks.StopReport { reason: :panic, .. }
 }

@@ -68,6 +68,8 @@ type Use =
   | append_link
   | append_link_to
   | finish
+  | copy_from
+  | copy_to
 
 // Gives a heap either its own array, or the one in the same place in another heap.
 fn make_use(use: Use, is_own: Bool) {
@@ -99,6 +101,8 @@ fn make_use(use: Use, is_own: Bool) {
     :append_link => y.append_link(links, b)
     :append_link_to => y.append_link(t, numbers)
     :finish => y.finish(numbers)
+    :copy_from => y.copy_elements(numbers, 0, b, 1, 2)
+    :copy_to => y.copy_elements(b, 0, numbers, 1, 2)
   }
 }
 
