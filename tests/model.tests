@@ -27,6 +27,7 @@ data World {
   rng: random.Rng,
   // Whether the program gives some of its arrays a maximum.
   uses_maximums: Bool = false,
+  makes_copies: Bool = false,
   arrays: List<ModelArray> = [],
   // The arrays that the heap still has, which may include some that can't be reached.
   alive: List<Int> = [],
@@ -215,6 +216,50 @@ fn World.reshape(edit self, id: Int, maximum: Size) {
   @expect_array(id)
 }
 
+// Returns where a stretch starts in an array of each length, and its count.
+fn World.pick_stretches(edit self, source_length: Size, target_length: Size) -> (Int, Int, Int) {
+  count = @rng.below(min(source_length, target_length) + 1)
+  (@rng.below(source_length - count + 1), @rng.below(target_length - count + 1), count)
+}
+
+// What a copy has to do, given the stretch that was set aside before it.
+fn World.paste(edit self, id: Int, to: Int, stretch: [Int]) {
+  for at, element in stretch {
+    @arrays[id].elements[to + at] = element
+    if @arrays[id].kind == :links and element != 0 { @take_back(element - 1) }
+  }
+
+  @expect_array(id)
+}
+
+fn World.copy_to(edit self, id: Int) {
+  alike = @alive.filter(other => @arrays[other].kind == @arrays[id].kind)
+  source = if @rng.below(2) == 0 { id } else { alike[@rng.below(alike.size)] }
+  (from, to, count) = @pick_stretches(@arrays[source].elements.size, @arrays[id].elements.size)
+  stretch = copy @arrays[source].elements[from..from + count]
+  before = (@heap.free_space(), @heap.phase())
+  @heap.copy_elements(@arrays[source].handle, from, @arrays[id].handle, to, count)
+  expect (@heap.free_space(), @heap.phase()) == before
+  @paste(id, to, stretch)
+  @expect_array(source)
+}
+
+fn World.copy_from_other(edit self, other: World) {
+  if @alive.is_empty() or other.alive.is_empty() { return }
+  id = @alive[@rng.below(@alive.size)]
+  source = other.arrays[other.alive[@rng.below(other.alive.size)]]
+  if source.kind != @arrays[id].kind { return }
+  (from, to, count) = @pick_stretches(source.elements.size, @arrays[id].elements.size)
+  stretch = source.elements[from..from + count]
+
+  // A link to an array in another heap is misuse.
+  if source.kind == :links and stretch.any(link => link != 0) { return }
+  before = (@heap.free_space(), @heap.phase())
+  @heap.copy_elements(source.handle, from, @arrays[id].handle, to, count, other.heap)
+  expect (@heap.free_space(), @heap.phase()) == before
+  @paste(id, to, stretch)
+}
+
 fn World.note_deaths(edit self) {
   if @alive.all(id => @heap.has(@arrays[id].handle)) { return }
   for id in @reachable() { expect @heap.has(@arrays[id].handle) }
@@ -246,6 +291,7 @@ fn World.act(edit self, budget: Size) {
   if @alive.is_empty() { return @allocate() }
   id = @alive[@rng.below(@alive.size)]
   if @arrays[id].maximum is some(maximum) and @rng.below(3) == 0 { return @reshape(id, maximum) }
+  if @makes_copies and @rng.below(5) == 0 { return @copy_to(id) }
   match @rng.below(20) {
     0..=2 => @allocate()
     3..=7 => @overwrite(id)
@@ -286,8 +332,10 @@ fn run_program(
   budget: Size,
   seed: u64,
   uses_maximums: Bool = false,
+  makes_copies: Bool = false,
 ) {
-  var world = World { heap: Heap.new(pieces, spine_entries), rng: random.new(seed), uses_maximums }
+  heap = Heap.new(pieces, spine_entries)
+  var world = World { heap, rng: random.new(seed), uses_maximums, makes_copies }
   for _ in 0..3 {
     for _ in 0..700 { world.act(budget) }
     world.collect_and_compare()
@@ -311,6 +359,28 @@ test "arrays that grow agree with the model" (pieces: u8, entries: u8, budget: B
 // Short steps leave the collector in the middle of the array that's resized more often.
 test "arrays that grow in a crowded heap agree with the model" {
   run_program(each(10, 24, 70), each(12, 70), each(1, 3, 40), u64(each(0..8)), uses_maximums: true)
+}
+
+test "copies agree with the model" (pieces: u8, entries: u8, budget: Budget, seed: u64) {
+  run_program(pieces, entries, budget, seed, uses_maximums: true, makes_copies: true)
+}
+
+test "copies in a crowded heap agree with the model" {
+  run_program(each(10, 24, 70), 70, each(1, 3, 40), u64(each(0..8)), each(false, true), true)
+}
+
+test "copies between two heaps agree with the model" (seed: u64) {
+  var x = World { heap: Heap.new(24, id: 1), rng: random.new(seed), uses_maximums: true }
+  var y = World { heap: Heap.new(40, id: 2), rng: random.new(seed +% 1) }
+  for _ in 0..300 {
+    x.act(3)
+    y.act(3)
+    x.copy_from_other(y)
+    y.copy_from_other(x)
+  }
+
+  x.collect_and_compare()
+  y.collect_and_compare()
 }
 
 // With one seed, the heaps make the same arrays in the same places, so only their ids differ.
