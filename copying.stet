@@ -7,6 +7,7 @@ part of arraylets
 //
 // If the source is in another heap, give that as `source_heap`. A link can't lead out of its heap,
 // so any links in that stretch have to be none.
+// allow(slow-guard): Checking those links takes no longer than copying them.
 pub fn Heap.copy_elements(
   edit self,
   source: Array,
@@ -21,12 +22,12 @@ pub fn Heap.copy_elements(
   require (source_heap else self).kind(source) == @kind(target)
   require if source_heap is some(other) { not other.has_link_in(source, from, count) }
 
-  match (@kind(target), source_heap) {
-    (:numbers, none) => @copy_numbers(source, from, target, to, count)
-    (:numbers, some(other)) => @import_numbers(other, source, from, target, to, count)
-    (:links, none) => @copy_links(source, from, target, to, count)
-    (:links, some(_)) => for index in to..to + count { @set_link(target, index, none) }
+  // Marking may have passed a link's new place, and not yet its old one.
+  if source_heap is none and @kind(source) == :links and @collector.phase == :marking {
+    @keep_targets(source, from, count)
   }
+
+  @copy_runs(source, from, target, to, count, source_heap)
 }
 
 fn Heap.has_stretch(self, array: Array, start: Int, count: Int) -> Bool {
@@ -39,54 +40,56 @@ fn Heap.has_link_in(self, array: Array, start: Size, count: Size) -> Bool {
     and any index in start..start + count { @get_link(array, index) is not none }
 }
 
-// Copies as many at a time as lie side by side in both arrays.
-fn Heap.copy_numbers(edit self, source: Array, from: Size, target: Array, to: Size, count: Size) {
-  var left = count
-  while left > 0 {
-    (offset, size) = if is_backwards(source, from, target, to) {
-      size = min(@last_run(source, from, left), @last_run(target, to, left))
-      (left - size, size)
-    } else {
-      done = count - left
-      (done, min(@first_run(source, from + done, left), @first_run(target, to + done, left)))
-    }
-
-    start = @address(source.piece, from + offset)
-    @words.copy_items(start, @address(target.piece, to + offset), size)
-    left -= size
+fn Heap.keep_targets(edit self, array: Array, start: Size, count: Size) {
+  for index in start..start + count {
+    if decode_link(@words[@address(array.piece, index)]) is some(target) { @keep(target) }
   }
 }
 
-fn Heap.import_numbers(
+// Copies as many elements at a time as lie side by side in both arrays.
+fn Heap.copy_runs(
   edit self,
-  other: Heap,
   source: Array,
   from: Size,
   target: Array,
   to: Size,
   count: Size,
+  source_heap: read Heap?,
 ) {
-  var done = 0
-  while done < count {
-    left = count - done
-    size = min(other.first_run(source, from + done, left), @first_run(target, to + done, left))
-    numbers = other.words[other.address(source.piece, from + done)..][..size]
-    @words[@address(target.piece, to + done)..][..size].copy_from(numbers)
-    done += size
+  // If the target overlaps further on, this reads each element before it's overwritten.
+  is_backwards = source == target and from < to
+
+  var left = count
+  while left > 0 {
+    origin = source_heap else self
+    done = count - left
+    size = if is_backwards {
+      min(origin.last_run(source, from, left), @last_run(target, to, left))
+    } else {
+      min(origin.first_run(source, from + done, left), @first_run(target, to + done, left))
+    }
+
+    offset = if is_backwards { left - size } else { done }
+    @copy_run(source, from + offset, target, to + offset, size, source_heap)
+    left -= size
   }
 }
 
-// Each link goes through `set_link`, since marking may have passed its new place and not its old.
-fn Heap.copy_links(edit self, source: Array, from: Size, target: Array, to: Size, count: Size) {
-  for done in 0..count {
-    offset = if is_backwards(source, from, target, to) { count - 1 - done } else { done }
-    @set_link(target, to + offset, @get_link(source, from + offset))
+fn Heap.copy_run(
+  edit self,
+  source: Array,
+  from: Size,
+  target: Array,
+  to: Size,
+  count: Size,
+  source_heap: read Heap?,
+) {
+  start = @address(target.piece, to)
+  if source_heap is some(other) {
+    @words[start..][..count].copy_from(other.words[other.address(source.piece, from)..][..count])
+  } else {
+    @words.copy_items(@address(source.piece, from), start, count)
   }
-}
-
-// Whether a copy has to begin at its end, so as to read each element before it's overwritten.
-fn is_backwards(source: Array, from: Int, target: Array, to: Int) -> Bool {
-  source == target and from < to
 }
 
 // How many elements lie side by side at the start of a stretch.

@@ -115,6 +115,60 @@ fn time_log() {
   }
 }
 
+// Copies a stretch that fits in the cache, or one that doesn't, to a place that's a little off.
+fn time_copy(length: Size, maximum: Size?) {
+  var heap = Heap.new(pieces), other = Heap.new(pieces, id: 1)
+  array = heap.allocate(length, :numbers, maximum) catch _ { panic("the heap has room") }
+  archive = other.allocate(length, :numbers, maximum) catch _ { panic("the heap has room") }
+  for index in 0..length { heap.set(array, index, index) }
+  count = length - 7
+  rounds = accesses / length
+  what = "{length.with_commas()} {if maximum is none { "contiguous" } else { "scattered" }}"
+  time("get and set {what}", rounds * count, () => {
+    for _ in 0..rounds {
+      for index in 0..count { heap.set(array, index, heap.get(array, index + 7)) }
+    }
+
+    heap.get(array, 0)
+  })
+
+  for (name, from, to) in [("down", 7, 0), ("up", 0, 7)] {
+    time("copy {what} {name}", rounds * count, () => {
+      for _ in 0..rounds { heap.copy_elements(array, from, array, to, count) }
+      heap.get(array, 0)
+    })
+  }
+
+  time("copy {what} to another heap", rounds * count, () => {
+    for _ in 0..rounds {
+      other.copy_elements(array, 7, archive, 0, count, source_heap: heap)
+    }
+
+    other.get(archive, 0)
+  })
+}
+
+fn time_link_copy() {
+  var heap = Heap.new(pieces)
+  length = access_length
+  array = heap.allocate(length, :links, length) catch _ { panic("the heap has room") }
+  for index in 0..length { heap.set_link(array, index, allocate(edit heap, 1)) }
+  count = length - 7
+  rounds = accesses / length
+  time("get_link and set_link", rounds * count, () => {
+    for _ in 0..rounds {
+      for index in 0..count { heap.set_link(array, index, heap.get_link(array, index + 7)) }
+    }
+
+    Int(heap.get_link(array, 0) is none)
+  })
+
+  time("copy links", rounds * count, () => {
+    for _ in 0..rounds { heap.copy_elements(array, 7, array, 0, count) }
+    Int(heap.get_link(array, 0) is none)
+  })
+}
+
 fn main() {
   time_list()
   var heap = Heap.new(pieces)
@@ -125,4 +179,10 @@ fn main() {
   time_turnover(1)
   time_turnover(8)
   time_log()
+  for length in [access_length, pieces * piece_length] {
+    time_copy(length, none)
+    time_copy(length, length)
+  }
+
+  time_link_copy()
 }

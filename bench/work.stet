@@ -4,6 +4,7 @@
 import arraylets { Array, Heap, Kind, piece_length }
 
 const budget = 64
+const stretch = 1000
 
 fn measure(name: Str, size: Int, call: fn() -> Int) {
   _ = Clock.monotonic()
@@ -139,11 +140,40 @@ fn measure_log(kind: Kind, size: Size) {
   if heap.free_space().spine_entries != size - 1 { panic("the spare entries are free") }
 }
 
+// Copies the same stretch at the end of an array of `size` pieces, in mid-cycle.
+fn measure_copy(kind: Kind, is_contiguous: Bool, size: Size) {
+  var heap = heap_for(size, is_contiguous), other = heap_for(size, is_contiguous)
+  array = allocate(edit heap, size, kind)
+  archive = allocate(edit other, size, kind)
+  layout = if is_contiguous { "contiguous" } else { "scattered" }
+  last = heap.length(array) - stretch
+  measure("{kind}: import {layout}", size, () => {
+    other.copy_elements(array, last, archive, last - 7, stretch, source_heap: heap)
+    0
+  })
+
+  if kind == :links {
+    for index in last..last + stretch { heap.set_link(array, index, array) }
+  }
+
+  _ = heap.step(size / 128)
+  for (from, to) in [(last, last - 7), (last - 7, last)] {
+    measure("{kind}: copy {layout}", size, () => {
+      heap.copy_elements(array, from, array, to, stretch)
+      0
+    })
+  }
+}
+
 fn main() {
   for _ in 0..2 { measure("nothing", 0, () => 0) }
   for size in [1 << 12, 1 << 17] {
     for kind in Kind.all {
-      for is_contiguous in [true, false] { measure_life(kind, is_contiguous, size) }
+      for is_contiguous in [true, false] {
+        measure_life(kind, is_contiguous, size)
+        measure_copy(kind, is_contiguous, size)
+      }
+
       measure_log(kind, size)
     }
 

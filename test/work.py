@@ -1,6 +1,6 @@
 #!/usr/bin/env python3
-# Counts the instructions that each access, step and resize really runs, in an optimized build. The
-# counts come from valgrind, so they don't depend on how fast or how busy the machine is.
+# Counts the instructions that each access, step, resize and copy really runs, in an optimized
+# build. The counts come from valgrind, so they don't depend on how fast or how busy the machine is.
 
 import os
 import shutil
@@ -8,11 +8,15 @@ import subprocess
 import sys
 import tempfile
 
-BUDGET = 64  # As in bench/work.stet.
+BUDGET, STRETCH = 64, 1000  # As in bench/work.stet.
 
 # Up to twice what the slowest of each takes today. Freeing a piece also updates the tree of runs.
 # A "piece" is a call on a log that takes or frees one, and an "element" is one that doesn't.
-LIMITS = {"access": 100, "keep": 120 * BUDGET, "free": 1500 * BUDGET, "element": 300, "piece": 2500}
+# "numbers" and "links" are copies of a stretch.
+LIMITS = {
+    "access": 100, "keep": 120 * BUDGET, "free": 1500 * BUDGET, "element": 300, "piece": 2500,
+    "numbers": 20 * STRETCH, "links": 100 * STRETCH,
+}
 
 
 def count_instructions():
@@ -54,7 +58,7 @@ def main():
     for name, by_size in worst.items():
         small, large = (by_size[size] for size in sorted(by_size))
         job = name.split(":")[0]
-        is_fixed = job in ("access", "element")
+        is_fixed = job in ("access", "element", "numbers", "links")
         is_fine = max(small, large) <= LIMITS[job] and (not is_fixed or large <= small)
         print(f"{name:34}{small:8}{large:8}{'' if is_fine else '  too many'}")
         has_failed |= not is_fine
