@@ -105,9 +105,36 @@ fn append_until_full() {
   }
 }
 
+// The array takes every other piece, and is copied while its spine is half copied.
+fn copy_the_longest_stretch() {
+  var heap = Heap.new(pieces), other = Heap.new(pieces / 2, id: 1)
+  singles = checker(edit heap)
+  length = pieces / 2 * piece_length
+  long = heap.allocate(length)
+  for index in 0..length { heap.set(long, index, index) }
+  while heap.phase() != :sweeping { _ = heap.step(1) }
+  _ = heap.step(pieces / 4)
+
+  heap.copy_elements(long, 0, long, 45, length - 45)
+  heap.copy_elements(long, 50, long, 0, length - 50)
+  archive = other.allocate(length)
+  other.copy_elements(long, 0, archive, 0, length, source_heap: heap)
+  heap.collect()
+  for index in 0..length {
+    wanted = if index < length - 50 { index + 5 } else { index - 45 }
+    check(heap.get(long, index) == wanted, "an overlap garbles nothing")
+    check(other.get(archive, index) == wanted, "the archive has it all")
+  }
+
+  for at in 1..pieces by 2 {
+    check(heap.slice_from(singles[at], 0).all(n => n == -1), "its neighbors are untouched")
+  }
+}
+
 fn main() {
   fill_every_other_piece()
   collect_the_longest_chain()
   live_long()
   append_until_full()
+  copy_the_longest_stretch()
 }

@@ -71,6 +71,8 @@ fn use_everything(edit heap: Heap, done: fn(Str)) {
   heap.resize(log, (pieces - 2) * piece_length)
   heap.append(log, 1180)
   done("growing a log")
+  heap.copy_elements(log, 0, log, 1, heap.length(log) - 1)
+  done("copying within it")
   heap.resize(log, pieces)
   heap.finish(log)
   heap.collect()
