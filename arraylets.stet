@@ -157,7 +157,7 @@ pub unique type Heap {
     }
   }
   // Only holding a doomed array or linking to it, or to one that leads to it, can spare it.
-  claim every pub method except [as_slice, slice_from, hold, set_link, append_link] {
+  claim every pub method except [as_slice, slice_from, hold, set_link, append_link, copy_elements] {
     @spares_only(old self, none)
   }
   // No call brings back an array that has been collected.

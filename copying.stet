@@ -21,16 +21,45 @@ pub fn Heap.copy_elements(
   require (source_heap else self).has_stretch(source, from, count)
   require (source_heap else self).kind(source) == @kind(target)
   require if source_heap is some(other) { not other.has_link_in(source, from, count) }
+  spec origin = source_heap else old self
+
+  // `origin` is as it was before the call, so an overlap can't garble the copy.
+  claim @has_copy(origin, source, from, target, to, count)
+  claim @differs_only_in_stretch(old self, target, to, count)
+
+  claim @has_taken(old self, 0)
+  claim if source_heap is none {
+    @spares_only_targets(old self, (old self).links_in(source, from, count))
+  } else {
+    @spares_only(old self, none)
+  }
+
+  claim @has_added_no_work(old self)
+  claim never allocates
+  claim never panics
+  claim terminates
+
+  proof links_read_as_listed(origin, source, from, count)
 
   // Marking may have passed a link's new place, and not yet its old one.
   if source_heap is none and @kind(source) == :links and @collector.phase == :marking {
     @keep_targets(source, from, count)
   }
 
+  spec marked = self
+  spec copied = origin.links_in(source, from, count)
+  prove @has_only_kept_targets(old self, copied)
+  prove @can_store(copied)
+  prove (source_heap else self).links_in(source, from, count) == copied
   @copy_runs(source, from, target, to, count, source_heap)
+  prove @has_pasted(marked, origin, source, from, target, to, count)
+  proof pasting_is_copying(self, marked, old self, origin, source, from, target, to, count)
 }
 
 fn Heap.has_stretch(self, array: Array, start: Int, count: Int) -> Bool {
+  claim result == (@has(array) and 0 <= start <= start + count <= @length(array))
+  claim never panics
+
   @has(array) and start >= 0 and 0 <= count <= @length(array) - start
 }
 
@@ -41,7 +70,18 @@ fn Heap.has_link_in(self, array: Array, start: Size, count: Size) -> Bool {
 }
 
 fn Heap.keep_targets(edit self, array: Array, start: Size, count: Size) {
+  proved require @has_stretch(array, start, count) and @kind(array) == :links
+  proved require @collector.phase == :marking
+  claim @can_store(@links_in(array, start, count))
+  claim @has_only_kept_targets(old self, @links_in(array, start, count))
+  claim @has_added_no_work(old self)
+  claim never panics
+
   for index in start..start + count {
+    invariant @can_store(@links_in(array, start, index - start))
+    invariant @has_only_kept_targets(old self, @links_in(array, start, count))
+    invariant @has_added_no_work(old self)
+
     if decode_link(@words[@address(array.piece, index)]) is some(target) { @keep(target) }
   }
 }
@@ -56,11 +96,27 @@ fn Heap.copy_runs(
   count: Size,
   source_heap: read Heap?,
 ) {
+  proved require @can_copy(source_heap else self, source, from, target, to, count)
+  spec original = source_heap else old self
+  claim @has_pasted(old self, original, source, from, target, to, count)
+  claim @has_added_no_work(old self)
+  claim never panics
+  claim terminates
+
   // If the target overlaps further on, this reads each element before it's overwritten.
   is_backwards = source == target and from < to
 
   var left = count
   while left > 0 {
+    invariant 0 <= left <= count and @has_added_no_work(old self)
+    invariant if is_backwards {
+      @has_pasted(old self, original, source, from + left, target, to + left, count - left)
+    } else {
+      @has_pasted(old self, original, source, from, target, to, count - left)
+    }
+
+    decreases left
+
     origin = source_heap else self
     done = count - left
     size = if is_backwards {
@@ -84,12 +140,26 @@ fn Heap.copy_run(
   count: Size,
   source_heap: read Heap?,
 ) {
+  proved require @can_copy(source_heap else self, source, from, target, to, count)
+  proved require count > 0 and @is_run(target, to, count)
+  proved require (source_heap else self).is_run(source, from, count)
+  spec origin = source_heap else old self
+  claim @has_pasted(old self, origin, source, from, target, to, count)
+  claim @has_added_no_work(old self)
+  claim never panics
+
   start = @address(target.piece, to)
+  proof run_is_apart(self, target, to, count)
+  proof run_is_apart(origin, source, from, count)
   if source_heap is some(other) {
     @words[start..][..count].copy_from(other.words[other.address(source.piece, from)..][..count])
   } else {
     @words.copy_items(@address(source.piece, from), start, count)
   }
+
+  spec links = pasted_links(@links[target.piece], to, origin.links_in(source, from, count))
+  @links = proof_only(@links.with_item_at(target.piece, links))
+  proof relinking_adds_no_work(@collector, @links, old @links)
 }
 
 // How many elements lie side by side at the start of a stretch.
@@ -102,4 +172,74 @@ fn Heap.first_run(self, array: Array, start: Size, count: Size) -> Size {
 fn Heap.last_run(self, array: Array, start: Size, count: Size) -> Size {
   if @headers[array.piece].is_contiguous { return count }
   min(count, (start + count - 1) % piece_length + 1)
+}
+
+// A run's words are its own elements, in order, and no others of any array.
+proof fn run_is_apart(heap: Heap, array: Array, start: Size, count: Size) {
+  require heap.has_stretch(array, start, count), count > 0, heap.is_run(array, start, count)
+
+  spec base = place_of(heap.layout[array.piece], start)
+
+  claim 0 <= base <= heap.words.size - count
+  claim every index in start..start + count {
+    place_of(heap.layout[array.piece], index) == base + index - start
+  }
+
+  claim every first in 0..heap.headers.size {
+    every index in 0..heap.layout[first].size * piece_length {
+      if base <= place_of(heap.layout[first], index) < base + count {
+        first == array.piece and start <= index < start + count
+      }
+    }
+  } by {
+    at = place_of(heap.layout[first], index)
+    if base <= at < base + count {
+      is_free = heap.free_pieces.is_free
+      layout.places_differ(heap.layout, is_free, first, index, array.piece, start + at - base)
+    }
+  }
+}
+
+proof fn links_read_as_listed(heap: Heap, array: Array, start: Size, count: Size) {
+  require heap.has_stretch(array, start, count)
+  claim every link in heap.links_in(array, start, count) {
+    if link is some(target) {
+      heap.is_alive(target) and heap.has_link_in(array, start, count)
+    }
+  }
+
+  prove every at, link in heap.links_in(array, start, count) {
+    link == heap.links[array.piece][start + at] and heap.get_link(array, start + at)?.piece == link
+  }
+}
+
+// What a caller sees of the marking and the pasting together.
+proof fn pasting_is_copying(
+  after: Heap,
+  marked: Heap,
+  before: Heap,
+  origin: Heap,
+  source: Array,
+  from: Size,
+  target: Array,
+  to: Size,
+  count: Size,
+) {
+  spec copied = origin.links_in(source, from, count)
+
+  require origin.has_stretch(source, from, count), before.has_stretch(target, to, count)
+  require origin.kind(source) == before.kind(target)
+  require marked.has_only_kept_targets(before, copied)
+  require after.has_pasted(marked, origin, source, from, target, to, count)
+
+  claim after.differs_only_in_stretch(before, target, to, count)
+  claim after.spares_only_targets(before, copied)
+
+  prove every array: Array { after.has(array) == before.has(array) }
+  prove every array: Array { array == target or after.leaves_alone(before, array) }
+  prove every at in to..to + count {
+    if at < after.links[target.piece].size { after.links[target.piece][at] == copied[at - to] }
+  }
+
+  copying_adds_no_path(after.links, before.links, copied)
 }

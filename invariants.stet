@@ -395,3 +395,110 @@ spec fn Heap.has_resized(self, before: Heap, array: Array, length: Int) -> Bool 
     and @has_same_roots(before)
     and adds_only(@links, before.links, none)
 }
+
+// Whether a stretch lies side by side in `words`.
+spec fn Heap.is_run(self, array: Array, start: Int, count: Int) -> Bool {
+  @has(array) and (@is_contiguous(array) or start % piece_length + count <= piece_length)
+}
+
+spec fn pasted_links(links: List<u32?>, start: Int, stretch: List<u32?>) -> List<u32?> {
+  claim result.size == links.size
+  claim every index, link in result {
+    link
+      == if start <= index < start + stretch.size { stretch[index - start] } else { links[index] }
+  }
+
+  range_list(0, links.size).map(index => if start <= index < start + stretch.size {
+    stretch[index - start]
+  } else {
+    links[index]
+  })
+}
+
+// Whether these links can be stored anywhere, with no more marking.
+spec fn Heap.can_store(self, links: [u32?]) -> Bool {
+  every link in links {
+    if link is some(target) {
+      @is_alive(target) and (@phase() != :marking or is_marked(@headers, target, @collector.mark))
+    }
+  }
+}
+
+spec fn Heap.can_copy(
+  self,
+  origin: Heap,
+  source: Array,
+  from: Size,
+  target: Array,
+  to: Size,
+  count: Size,
+) -> Bool {
+  origin.has_stretch(source, from, count)
+    and @has_stretch(target, to, count)
+    and origin.kind(source) == @kind(target)
+    and @can_store(origin.links_in(source, from, count))
+}
+
+// Whether all that has changed is that marking has marked some of these links' targets.
+spec fn Heap.has_only_kept_targets(self, before: Heap, links: [u32?]) -> Bool {
+  @has_only_collected(before)
+    and @has_taken(before, 0)
+    and @collector.phase == before.collector.phase
+    and @collector.mark == before.collector.mark
+    and every first in 0..@headers.size {
+      @headers[first] == Header { ..before.headers[first], mark: @headers[first].mark }
+        and (@headers[first].mark == before.headers[first].mark
+          or @headers[first].mark == @collector.mark and links_to(links, first))
+    }
+}
+
+spec fn Heap.word(self, first: Int, index: Int) -> Int {
+  require 0 <= first < @headers.size, 0 <= index < @layout[first].size * piece_length
+
+  @words[place_of(@layout[first], index)]
+}
+
+// Whether all that has changed is that a stretch now has the words and links of one in `origin`.
+spec fn Heap.has_pasted(
+  self,
+  before: Heap,
+  origin: Heap,
+  source: Array,
+  from: Int,
+  target: Array,
+  to: Int,
+  count: Int,
+) -> Bool {
+  require origin.has(source), 0 <= from, from + count <= origin.length(source)
+
+  @id == before.id
+    and @capacity == before.capacity
+    and @headers == before.headers
+    and @layout == before.layout
+    and @last_serial == before.last_serial
+    and @has_had_maximum == before.has_had_maximum
+    and @spare_entries == before.spare_entries
+    and @has_taken(before, 0)
+    and @collector.phase == before.collector.phase
+    and @collector.mark == before.collector.mark
+    and (every first in 0..@headers.size {
+      every index in 0..@layout[first].size * piece_length {
+        @word(first, index)
+          == if first == target.piece and to <= index < to + count {
+            origin.word(source.piece, index - to + from)
+          } else {
+            before.word(first, index)
+          }
+      }
+    })
+    and every first in 0..@links.size {
+      @links[first].size == before.links[first].size and every index, link in @links[first] {
+        if first == target.piece and to <= index < to + count {
+          index - to + from < origin.links[source.piece].size
+            and link == origin.links[source.piece][index - to + from]
+        } else {
+          link == before.links[first][index]
+        }
+      }
+    }
+}

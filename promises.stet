@@ -60,6 +60,47 @@ pub spec fn Heap.differs_only_at(self, before: Heap, array: Array, index: Int) -
     and every other: Array { other == array or @leaves_alone(before, other) }
 }
 
+// Whether all that has changed, in any array, is among the `count` elements from `start`.
+pub spec fn Heap.differs_only_in_stretch(
+  self,
+  before: Heap,
+  array: Array,
+  start: Int,
+  count: Int,
+) -> Bool {
+  @has_in_place(before, array)
+    and @holds_on(array) == before.holds_on(array)
+    and (every at in 0..@length(array) {
+      start <= at < start + count or @reads_alike(before, array, at)
+    })
+    and every other: Array { other == array or @leaves_alone(before, other) }
+}
+
+// Whether a stretch of `target` reads as a stretch of `source` does in `origin`.
+pub spec fn Heap.has_copy(
+  self,
+  origin: Heap,
+  source: Array,
+  from: Int,
+  target: Array,
+  to: Int,
+  count: Int,
+) -> Bool {
+  origin.has(source)
+    and 0 <= from
+    and from + count <= origin.length(source)
+    and @has(target)
+    and 0 <= to
+    and to + count <= @length(target)
+    and @kind(target) == origin.kind(source)
+    and every index in to..to + count {
+      match @kind(target) {
+        :numbers => @get(target, index) == origin.get(source, index - to + from)
+        :links => @get_link(target, index) == origin.get_link(source, index - to + from)
+      }
+    }
+}
+
 // Whether all that has changed, in any array, is the number of this one's holds.
 pub spec fn Heap.differs_only_in_holds(self, before: Heap, array: Array, change: Int) -> Bool {
   @has_intact(before, array)
@@ -185,6 +226,28 @@ pub spec fn Heap.spares_only(self, before: Heap, wanted: Array?) -> Bool {
       wanted is some(from) and has_path(before.links, from.piece, array.piece)
     }
   }
+}
+
+// The links in a stretch, as their targets' first pieces. A stretch of numbers has none.
+pub spec fn Heap.links_in(self, array: Array, start: Int, count: Int) -> List<u32?> {
+  if array.piece >= @links.size or not 0 <= start <= start + count <= @links[array.piece].size {
+    return []
+  }
+
+  @links[array.piece][start..start + count]
+}
+
+// Whether each doomed array still is, unless one of these links leads to it.
+pub spec fn Heap.spares_only_targets(self, before: Heap, links: [u32?]) -> Bool {
+  every array: Array {
+    if before.is_doomed(array) and not @is_doomed(array) {
+      any_leads_to(before.links, links, array.piece)
+    }
+  }
+}
+
+spec fn any_leads_to(links: [List<u32?>], starts: [u32?], to: Int) -> Bool {
+  any start in starts { start is some(first) and has_path(links, first, to) }
 }
 
 // Whether every array is just as it was, apart from some that couldn't be reached and are gone.

@@ -133,6 +133,74 @@ proof fn path_was_there(
   }
 }
 
+// Whether each link was there before, or else is one of those that were copied.
+spec fn adds_only_copies(links: [List<u32?>], before: [List<u32?>], copied: [u32?]) -> Bool {
+  links.size == before.size and every from in 0..links.size {
+    every link in links[from] {
+      if link is some(to) { links_to(copied, to) or links_to(before[from], to) }
+    }
+  }
+}
+
+proof fn copying_adds_no_path(links: [List<u32?>], before: [List<u32?>], copied: [u32?]) {
+  require adds_only_copies(links, before, copied)
+  claim every from in 0..links.size {
+    every to in 0..links.size {
+      if has_path(links, from, to) {
+        has_path(before, from, to) or any_leads_to(before, copied, to)
+      }
+    }
+  }
+
+  prove every from in 0..links.size {
+    every to in 0..links.size {
+      every steps: Steps {
+        if leads_to(links, from, to, steps.count) {
+          path_is_old_or_copied(before, copied, from, to, steps.count)
+        }
+      }
+    }
+  } by {
+    path_was_there_or_copied(links, before, copied, from, to, steps.count)
+  }
+}
+
+spec fn path_is_old_or_copied(
+  before: [List<u32?>],
+  copied: [u32?],
+  from: Int,
+  to: Int,
+  steps: Int,
+) -> Bool {
+  leads_to(before, from, to, steps)
+    or any link in copied { link is some(first) and leads_to(before, first, to, steps) }
+}
+
+proof fn path_was_there_or_copied(
+  links: [List<u32?>],
+  before: [List<u32?>],
+  copied: [u32?],
+  from: Int,
+  to: Int,
+  steps: Int,
+) {
+  require adds_only_copies(links, before, copied)
+  decreases steps
+  claim if leads_to(links, from, to, steps) {
+    path_is_old_or_copied(before, copied, from, to, steps)
+  }
+
+  if steps > 0 {
+    prove every via in 0..links.size {
+      if leads_to(links, from, via, steps - 1) {
+        path_is_old_or_copied(before, copied, from, via, steps - 1)
+      }
+    } by {
+      path_was_there_or_copied(links, before, copied, from, via, steps - 1)
+    }
+  }
+}
+
 proof fn path_stays_put(links: [List<u32?>], from: Int, to: Int, steps: Int) {
   require 0 <= from < links.size, every link in links[from] { link is none }
   decreases steps
