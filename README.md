@@ -46,6 +46,7 @@ demo/main.stet fragments a heap, and then fits a long array into it. Build it wi
 | `append(array, number)`, `append_link(array, link)` | Grow it by one element and write there, or fail as `resize` does. |
 | `finish(array)` | Takes away its maximum, in a fixed few steps. |
 | `get`, `set`, `get_link`, `set_link` | Read or write one element. Numbers start as 0, and links as none. |
+| `copy_elements(source, from, target, to, count, source_heap)` | Copies a stretch of elements. Give `source_heap` only if the source is in another heap. |
 | `as_slice(array)` | Lends all its numbers, if it's contiguous. |
 | `slice_from(array, index)` | Lends the numbers that lie side by side from that index, in any array of numbers. |
 | `hold(array)`, `release(array)` | Add or remove a hold. Held arrays stay alive, with all that their links lead to. |
@@ -59,8 +60,9 @@ step.
 
 **Give each heap in a program its own id,** including one that replaces another, as in
 `Heap.new(4096, id: 2)`. `has` is false for an array that was made by a heap with another id, and
-every other call panics if it's given one. Arrays from heaps with different ids are never equal.
-Heaps with the same id can't be told apart, so one may take the other's array for its own.
+every other call panics if it's given one, except as a copy's source along with its heap. Arrays
+from heaps with different ids are never equal. Heaps with the same id can't be told apart, so one
+may take the other's array for its own.
 
 **A heap is never copied.** You can lend it, return it, move it into a record or replace it with a
 new one. A program that would copy it, or anything that holds it, doesn't build. Stet makes one
@@ -112,6 +114,42 @@ for each piece, so add the heap's pieces to be sure. For three logs of up to 86,
 var heap = Heap.new(4096, 3 * space_needed(0, 86_400).spine_entries + 4096)  // 8,100 + 4,096
 ```
 
+## Copying a stretch
+`copy_elements(source, from, target, to, count)` makes the `count` elements of `target` from index
+`to` read as those of `source` from index `from` did before the call. This keeps only the last hour
+of a log, and then files it in a second heap:
+
+```stet
+import kiln/arraylets { Heap }
+
+const hour = 3600
+
+fn main() {
+  var heap = Heap.new(4096, id: 1), archive = Heap.new(4096, id: 2)
+  log = heap.allocate(0, maximum: 86_400)
+  for second in 0..10_000 { heap.append(log, second) }
+
+  kept = min(heap.length(log), hour)
+  heap.copy_elements(log, heap.length(log) - kept, log, 0, kept)
+  heap.resize(log, kept)
+  Console.print("{heap.get(log, 0)}")  // 6400
+
+  firing = archive.allocate(kept)
+  archive.copy_elements(log, 0, firing, 0, kept, source_heap: heap)  // Call the target's heap.
+  Console.print("{archive.get(firing, kept - 1)}")  // 9999
+}
+```
+
+Both arrays are numbers, or both are links, in any layout. They may be the same array, and the
+stretches may overlap in either direction. Each stretch has to end within its array's present
+length, since a copy never grows one. A count of 0 does nothing, and its index may equal the length.
+
+A copy works at any point in a cycle. It takes no space, changes no length and no hold, and never
+collects. Copying a link counts as linking to its target. A `source_heap` is only read.
+
+**A link can't lead to another heap's array.** So a copy of links from another heap panics, unless
+all those in the stretch are none.
+
 ## Planning space and time
 - **An array** of length n takes ⌈n / 32⌉ pieces, and at least one. If they're scattered, it also
   takes a spine entry for each. `space_needed(n)` gives both numbers.
@@ -124,6 +162,7 @@ var heap = Heap.new(4096, 3 * space_needed(0, 86_400).spine_entries + 4096)  // 
   the space, so call `collect` and ask again, as the demo does.
 - **Resizing and appending** take time for what's added or removed, and not for the rest of the
   array.
+- **Copying** takes time for the count, and not for the rest of either array.
 - **A unit of collection** visits one array, follows one link, frees one piece or copies one spine
   entry. A cycle takes at most 4 × the heap's pieces + 3 units, and one more for each element of the
   link arrays that the heap had when it began. Each piece and each link that growth adds during it
@@ -135,6 +174,9 @@ In bench/main.stet, on a heap of a million pieces, a read or write in a loop ove
 took about 0.7 ns if it was contiguous and 1 ns through a spine, against 0.6 ns for a List. Replacing
 a one-piece array and doing 16 units of collection took 300 to 400 ns. Appending a number took about
 10 ns, and resizing about 11 ns for each piece that it added and 45 ns for each that it freed.
+Copying a long stretch in the cache took about 0.1 ns a number if it was contiguous and 0.5 ns if it
+was scattered, against 0.6 and 1.3 ns for a loop of `get` and `set`. For 256 MiB it took 0.35 to
+0.65 ns. Links take as long, and more while the collector is marking.
 
 ## What's proved, and what's tested
 These are proved, for a heap of any size and in every state of the collector:
@@ -159,6 +201,9 @@ These are proved, for a heap of any size and in every state of the collector:
 - **You read what you last wrote.** A write changes that one element, and no other of any array.
   After an allocation, a hold, a release, a step or `collect`, `get` and `get_link` answer as they
   did before for every array that's still there, even while its spine is half copied.
+- **A copy gives the stretch as it was,** however the two overlap, and from either heap. It changes
+  no element outside the target's stretch, no length, hold or free space, and collects nothing. It
+  keeps no garbage alive but what the copied links lead to.
 - **A slice is the array's own elements,** in order, up to its end, or to the end of a piece if it's
   scattered. `as_slice` lends one exactly when the array is contiguous. A write through a slice
   changes that one element, as `set` does.
@@ -166,7 +211,8 @@ These are proved, for a heap of any size and in every state of the collector:
   to a collected array, and `has` never turns true again for one.
 - **No array is in two heaps with different ids.** A heap keeps the id that you gave it. `has` is
   never true of an array that a heap with another id made, and their arrays are never equal. That
-  every other call panics for such an array is only tested, in tests/ids.tests.
+  every other call panics for such an array, unless it's a copy's source and you give its heap, is
+  only tested, in tests/ids.tests.
 - **All other space comes back.** After `collect`, the heap has exactly the arrays that could be
   reached. Whenever a cycle ends, all the space that the remaining arrays don't use is free,
   apart from the spine entries of any that you finished during its sweep.
@@ -175,8 +221,8 @@ These are proved, for a heap of any size and in every state of the collector:
   it.
 - **A cycle ends** once its steps' budgets add up to the limit above, whatever you do between them.
 - **Correct use never panics** in `Heap.new`, `allocate`, `hold`, `release`, `step`, `collect`,
-  resizing, appending, finishing, reading or writing an element, or lending a slice. The one
-  exception is after 2^56 allocations, or that many holds on one array. Running out of memory in
+  resizing, appending, finishing, copying, reading or writing an element, or lending a slice. The
+  one exception is after 2^56 allocations, or that many holds on one array. Running out of memory in
   `Heap.new` isn't covered.
 
 These are proved only in part, and the rest is tested:
@@ -185,20 +231,20 @@ These are proved only in part, and the rest is tested:
   short time is only tested.
 - **A fixed few steps for an access.** A read or a write makes at most one lookup in a spine. That
   it does nothing else that takes long is only tested.
-- **No more memory.** `allocate`, `step`, resizing, appending, finishing, and reading or writing an
-  element never call the system's allocator. That the process doesn't grow after `Heap.new` is only
-  tested, by test/memory.stet, which is skipped except on Linux.
+- **No more memory.** `allocate`, `step`, resizing, appending, finishing, copying, and reading or
+  writing an element never call the system's allocator. That the process doesn't grow after
+  `Heap.new` is only tested, by test/memory.stet, which is skipped except on Linux.
 
-That resizing and appending take no time for the rest of the array is only tested. So are the fixed
-few steps of `finish`, and that unused room costs the collector no units.
+That resizing, appending and copying take no time for the rest of the array is only tested. So are
+the fixed few steps of `finish`, and that unused room costs the collector no units.
 
 tests/model.tests also checks most of these rules, by running random programs beside a plain model.
 
 test/work.py tests the real work. It counts the instructions in each access and step of an optimized
 build, on arrays of up to 2^17 pieces or links, and allows up to twice today's: 100 for an access,
 and 120 for a unit of collection, or 1,500 in a cycle that frees pieces. It allows 300 for
-`finish` or an append, and 2,500 for a call that takes or frees a piece. It needs valgrind, and is
-skipped without it.
+`finish` or an append, and 2,500 for a call that takes or frees a piece. A copy of 1,000 elements
+may take 20 for each number, or 100 for each link. It needs valgrind, and is skipped without it.
 
 The compiler refuses a copy of a heap, since `Heap` is a `unique type`. test/copies.py checks that
 programs that try it don't build.
@@ -206,7 +252,9 @@ programs that try it don't build.
 These are checked on every call, and panic: an index out of range, an array that has been collected,
 an array from a heap with another id, an array of the wrong kind, a `release` without a hold, a
 negative length, allocating a length above the maximum, and resizing, appending to or finishing an
-array that has no maximum.
+array that has no maximum. A copy also panics for a negative count, a stretch that ends past its
+array's length, arrays of different kinds, or a link to another heap's array. It checks everything
+before it writes anything.
 
 The claims are on `Heap` and its methods, and in proved.stet. `stet prove --list-claims`
 lists them. promises.stet and work.stet define the words in the ones that callers rely on, and
