@@ -194,36 +194,39 @@ These are proved, for a heap of any size and in every state of the collector:
   `collect`.
 - **No free space is hidden.** At any point in a cycle, `free_space()` is all that the arrays don't
   use, less the pieces that are waiting to be swept and the spine entries that finished arrays have
-  just given up. With the default `spine_entries`, it never has fewer of those than pieces, until
-  you allocate an array with a maximum. `OutOfSpace` has the true numbers.
-- **It takes the space that you worked out.** `free_space()` falls by exactly the amounts given
-  above. The array starts as zeros or as links that are none, and shares no piece with another.
+  just given up. `OutOfSpace` has the true numbers.
+- **Pieces run out first,** if you leave out `spine_entries` and have never allocated an array with
+  a maximum in that heap.
+- **A new array takes the space that you worked out.** `free_space()` falls by exactly
+  `space_needed`, or by just the pieces if the array is contiguous. It starts as zeros or as links
+  that are none, and shares no piece with another array.
 - **You read what you last wrote.** A write changes that one element, and no other of any array.
   After an allocation, a hold, a release, a step or `collect`, `get` and `get_link` answer as they
   did before for every array that's still there, even while its spine is half copied.
-- **A copy gives the stretch as it was,** however the two overlap, and from either heap. It changes
-  no element outside the target's stretch, no length, hold or free space, and collects nothing. It
-  keeps no garbage alive but what the copied links lead to.
+- **A copy gives you the source's stretch as it was,** even if the stretches overlap or the source
+  is in another heap. It changes no element outside the target's stretch, and no length, hold or
+  free space. It collects nothing, and keeps no garbage alive but what the copied links lead to.
 - **A slice is the array's own elements,** in order, up to its end, or to the end of a piece if it's
   scattered. `as_slice` lends one exactly when the array is contiguous. A write through a slice
   changes that one element, as `set` does.
 - **An array that you can reach is never collected,** and its pieces never move. A link never leads
   to a collected array, and `has` never turns true again for one.
 - **No array is in two heaps with different ids.** A heap keeps the id that you gave it. `has` is
-  never true of an array that a heap with another id made, and their arrays are never equal. That
-  every other call panics for such an array, unless it's a copy's source and you give its heap, is
-  only tested, in tests/ids.tests.
+  never true of an array that a heap with another id made, and their arrays are never equal. Heaps
+  with the same id, as any two have by default, aren't protected: a copy between them that leaves
+  out `source_heap` may silently read the wrong array.
 - **All other space comes back.** After `collect`, the heap has exactly the arrays that could be
   reached. Whenever a cycle ends, all the space that the remaining arrays don't use is free,
   apart from the spine entries of any that you finished during its sweep.
 - **Steps alone reclaim garbage.** An array that can't be reached when a cycle begins is gone when
   it ends, whatever you do between the steps, unless you hold or link to it, or to one that leads to
-  it.
-- **A cycle ends** once its steps' budgets add up to the limit above, whatever you do between them.
+  it. Copying a link counts as linking.
+- **A cycle ends** once its steps' budgets add up to the limit under "Planning space and time". Only
+  growing an array during the cycle can raise that limit.
 - **Correct use never panics** in `Heap.new`, `allocate`, `hold`, `release`, `step`, `collect`,
-  resizing, appending, finishing, copying, reading or writing an element, or lending a slice. The
-  one exception is after 2^56 allocations, or that many holds on one array. Running out of memory in
-  `Heap.new` isn't covered.
+  resizing, appending, finishing, copying within a heap, reading or writing an element, or lending a
+  slice. The one exception is after 2^56 allocations, or that many holds on one array. Running out
+  of memory in `Heap.new` isn't covered.
 
 These are proved only in part, and the rest is tested:
 - **The budget.** The arrays that a step visits, the links that it reads, the pieces that it frees
@@ -232,8 +235,12 @@ These are proved only in part, and the rest is tested:
 - **A fixed few steps for an access.** A read or a write makes at most one lookup in a spine. That
   it does nothing else that takes long is only tested.
 - **No more memory.** `allocate`, `step`, resizing, appending, finishing, copying, and reading or
-  writing an element never call the system's allocator. That the process doesn't grow after
-  `Heap.new` is only tested, by test/memory.stet, which is skipped except on Linux.
+  writing an element never call the system's allocator. That doesn't cover a JavaScript build. That
+  the process doesn't grow after `Heap.new` is only tested, by test/memory.stet, which is skipped
+  except on Linux.
+- **A copy from another heap is accepted** unless it's one of the misuses listed below. It's proved
+  that no link to another heap's array gets through. That the check for such links never panics on a
+  good copy is only tested.
 
 That resizing, appending and copying take no time for the rest of the array is only tested. So are
 the fixed few steps of `finish`, and that unused room costs the collector no units.
@@ -254,7 +261,11 @@ an array from a heap with another id, an array of the wrong kind, a `release` wi
 negative length, allocating a length above the maximum, and resizing, appending to or finishing an
 array that has no maximum. A copy also panics for a negative count, a stretch that ends past its
 array's length, arrays of different kinds, or a link to another heap's array. It checks everything
-before it writes anything.
+before it writes anything. No proof shows that these checks catch every misuse.
+
+The proofs pass in this project. In a project that imports the package, `stet release` can fail to
+repeat some of them, and then builds nothing. It does so for all three programs above, and
+REVIEWS.md has the details.
 
 The claims are on `Heap` and its methods, and in proved.stet. `stet prove --list-claims`
 lists them. promises.stet and work.stet define the words in the ones that callers rely on, and
