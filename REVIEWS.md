@@ -57,3 +57,70 @@ passes here, both for the package and for demo/main.stet. So only an importer se
 - Copies of up to 2^24 elements in both directions, contiguous, scattered and in shuffled pieces.
   Numbers always beat the loop, by 2.3 times or more, and 40 of them took under 25 ns at any size.
 - Four tasks that copy, write and step through one `locked` heap. No write was lost.
+
+## 2027-01-09, at ab9f726
+A second review, of what the first didn't try: other kinds of build, slices, other ways to own a
+heap, and long runs. I found one small bug, and no call gave a wrong answer. The first review's bug
+is still there, and is the worse of the two.
+
+### Bug: `Frozen.of` copies a whole heap in an isolated task or a worker
+**Input.** Save this as src/main.stet in a project that has added the package, run `stet build`, and
+measure the peak memory of tmp/main. `Frozen.of` is how Stet shares a large value that no longer
+changes, such as a finished archive.
+
+```stet
+import kiln/arraylets { Heap }
+import tasks
+
+fn job() -> Int {
+  var heap = Heap.new(1 << 20)
+  log = heap.allocate(100)
+  heap.set(log, 7, 1180)
+  archive = Frozen.of(heap)
+  archive.get(log, 7)
+}
+
+fn main() { Console.print("{tasks.isolated(job)}") }
+```
+
+**The right answer** is a peak of about 310 MiB, or a program that doesn't build. Rule 8 in NOTES.md
+says that a heap never needs more memory once it's made, and README.md says that a program that
+would copy one doesn't build. Both allow for a `shared` or `locked` type's port, but no heap crosses
+one here.
+
+**What it did.** It built with no warning, printed 1180, and peaked at 619 MiB. With 2^22 pieces it
+peaked at 2,470 MiB, which is again twice the heap. With 2^20, `Frozen.of` took 76 to 383 ms. The
+memory doubles too in a job of `tasks.workers`, and for a record that holds the heap. It stays at
+310 MiB without `Frozen.of`, or if `main` calls `job` itself. So a controller with room for just one
+heap could run out when it freezes it.
+
+### A known gap, for the owner to decide
+The first review's four still stand. This is a fifth:
+
+5. **A controller that says `must not panic` can't be released,** even if it uses the heap
+   correctly. I tried one that calls only `Heap.new`, `allocate`, `set`, `step` and `get`, in a
+   subfolder of a scratch clone, where the first review's bug doesn't get in the way. `stet prove`
+   proved the caller's own guards and claim, but said that a release rejects three of the package's:
+   the count of 2^56 allocations or holds (allocation.stet:102), and two in the check for another
+   heap's links (copying.stet:68 and 69). README.md names both gaps, but not this effect.
+
+### What else I tried, from another project
+- 300 random programs of 2,000 actions beside a model of my own, each built four ways: optimized,
+  `--dev`, JavaScript and Wasm. They wrote, sorted and reversed through slices in mid-cycle, with
+  numbers near 2^53 and both ends of Int. All four matched the model and each other, and got all
+  their space back.
+- Sixteen kinds of call on small and large heaps, from JavaScript and Wasm, and on a large one from
+  Python. None took longer for the heap's size, and the Python process didn't grow.
+- Keeping a slice across a collection, writing through a read-only or frozen heap, forging an
+  `Array`, and giving a list's heap as its own `source_heap`. None of them builds. Copies between
+  two heaps in one list or record, or from an optional one, were right.
+- Peak memory with a heap in a Box or a failure, read from other cores, handed to a worker, folded
+  over, or kept in a `shared` or `locked` type as README.md advises. None of those copied it.
+- A link to another heap's array among 3 to 4 million nones, in development builds, which may skip
+  long checks. The copy always panicked, even after many good ones.
+- Ten years of daily logs, each appended to, cut to its last hour and finished, with README.md's
+  plan for spine entries and only steps to collect. Nothing was refused, misread or leaked.
+- A checkerboard heap, a ring of arrays and an array of 2^26 links, on up to 2^22 pieces. Time grew
+  about in step with size, and the cycles that I counted kept to their limit. A log that's resized
+  after every unit didn't stop a cycle from ending.
+- `stet publish` passes, and bench/main.stet gives up to about twice README.md's times here.
