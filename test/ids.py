@@ -1,6 +1,7 @@
 #!/usr/bin/env python3
 # Checks that a program has to choose each heap's id, and is then stopped if it mixes two heaps up.
 
+import itertools
 import sys
 
 from importer import errors_in, new_project
@@ -23,6 +24,15 @@ fn main() {
 }
 """
 
+MAKING = """
+import kiln/arraylets { Heap }
+
+fn main() {
+  heap = CALL
+  Console.print("{heap.id}: {heap.free_space()}")
+}
+"""
+
 
 def outcome(source):
     """Returns the errors that refuse a program, or else "panic", or else what it prints."""
@@ -40,9 +50,24 @@ def filing(live, archive):
     return FILING.replace("LIVE", live).replace("ARCHIVE", archive)
 
 
+def ways_to_make_a_heap():
+    """Each way to write the call builds exactly if it gives an id, and the heap has that one."""
+    for maker, spines, id_label, heap_id in itertools.product(
+        ["Heap.new", "Heap"], [None, "3", "spine_entries: 3"], ["", "id: "], [None, 0, 2**32 - 1]
+    ):
+        # A second argument with no label is the spine entries.
+        if not id_label and (heap_id is None or spines is None):
+            continue
+        arguments = ["8", spines, None if heap_id is None else f"{id_label}{heap_id}"]
+        call = f"{maker}({', '.join(filter(None, arguments))})"
+        described = f"{heap_id}: 8 pieces and {3 if spines else 8} spine entries"
+        yield call, MAKING.replace("CALL", call), {"arg-count"} if heap_id is None else described
+
+
 CASES = [
     ("filing a log without ids", filing("8", "8"), {"arg-count"}),
     ("filing a log with ids", filing("8, id: 1", "8, id: 2"), "panic"),
+    *ways_to_make_a_heap(),
 ]
 
 
