@@ -14,7 +14,7 @@ Add the package with `stet add DIR kiln/arraylets`, where DIR is this folder.
 import kiln/arraylets { Heap, space_needed }
 
 fn main() {
-  var heap = Heap.new(4096)  // 4,096 pieces hold 1 MiB.
+  var heap = Heap.new(4096, id: 1)  // 4,096 pieces hold 1 MiB.
   zones = heap.allocate(12, :links)  // A new array is held until you release it.
 
   readings = heap.allocate(86_400)
@@ -40,7 +40,7 @@ demo/main.stet fragments a heap, and then fits a long array into it. Build it wi
 
 | Call | What it does |
 |-|-|
-| `Heap.new(pieces, spine_entries, id)` | Makes a heap. Leave out `spine_entries`, and they never run out before the pieces do, unless the heap has had an array with a maximum. `id` is from 0 (the default) to 2^32 - 1. |
+| `Heap.new(pieces, spine_entries, id)` | Makes a heap. Leave out `spine_entries`, and they never run out before the pieces do, unless the heap has had an array with a maximum. You have to give an `id`, from 0 to 2^32 - 1. |
 | `allocate(length, kind, maximum)` | Makes a held array of `:numbers` (Ints, the default) or `:links`, or fails with `OutOfSpace`. Give it a `maximum` if it's to grow or shrink. |
 | `resize(array, length)` | Sets the length of an array that has a maximum, or fails with `PastMaximum` or else `OutOfSpace`. |
 | `append(array, number)`, `append_link(array, link)` | Grow it by one element and write there, or fail as `resize` does. |
@@ -59,10 +59,10 @@ demo/main.stet fragments a heap, and then fits a long array into it. Build it wi
 step.
 
 **Give each heap in a program its own id,** including one that replaces another, as in
-`Heap.new(4096, id: 2)`. `has` is false for an array that was made by a heap with another id, and
-every other call panics if it's given one, except as a copy's source along with its heap. Arrays
-from heaps with different ids are never equal. Heaps with the same id can't be told apart, so one
-may take the other's array for its own.
+`Heap.new(4096, id: 2)`. A program that makes a heap without one doesn't build. `has` is false for
+an array that was made by a heap with another id, and every other call panics if it's given one,
+except as a copy's source along with its heap. Arrays from heaps with different ids are never equal.
+Heaps with the same id can't be told apart, so one may take the other's array for its own.
 
 **A heap is never copied.** You can lend it, return it, move it into a record or replace it with a
 new one. A program that would copy it, or anything that holds it, doesn't build. Stet makes one
@@ -80,7 +80,7 @@ links to it, and its elements are never copied.
 import kiln/arraylets { Heap }
 
 fn main() {
-  var heap = Heap.new(4096)
+  var heap = Heap.new(4096, id: 1)
   log = heap.allocate(0, maximum: 86_400)  // It takes 1 piece and 2,700 spine entries.
 
   for second in 0..30_000 {
@@ -111,7 +111,8 @@ the end of the first cycle that begins afterwards. Your other arrays never need 
 for each piece, so add the heap's pieces to be sure. For three logs of up to 86,400 readings:
 
 ```stet
-var heap = Heap.new(4096, 3 * space_needed(0, 86_400).spine_entries + 4096)  // 8,100 + 4,096
+spine_entries = 3 * space_needed(0, 86_400).spine_entries + 4096  // 8,100 + 4,096
+var heap = Heap.new(4096, spine_entries, id: 1)
 ```
 
 ## Copying a stretch
@@ -213,8 +214,8 @@ These are proved, for a heap of any size and in every state of the collector:
   to a collected array, and `has` never turns true again for one.
 - **No array is in two heaps with different ids.** A heap keeps the id that you gave it. `has` is
   never true of an array that a heap with another id made, and their arrays are never equal. Heaps
-  with the same id, as any two have by default, aren't protected: a copy between them that leaves
-  out `source_heap` may silently read the wrong array.
+  that you give the same id aren't protected: a copy between them that leaves out `source_heap` may
+  silently read the wrong array.
 - **All other space comes back.** After `collect`, the heap has exactly the arrays that could be
   reached. Whenever a cycle ends, all the space that the remaining arrays don't use is free,
   apart from the spine entries of any that you finished during its sweep.
@@ -254,7 +255,7 @@ and 120 for a unit of collection, or 1,500 in a cycle that frees pieces. It allo
 may take 20 for each number, or 100 for each link. It needs valgrind, and is skipped without it.
 
 The compiler refuses a copy of a heap, since `Heap` is a `unique type`. test/copies.py checks that
-programs that try it don't build.
+programs that try it don't build, and test/ids.py does the same for a heap without an id.
 
 These are checked on every call, and panic: an index out of range, an array that has been collected,
 an array from a heap with another id, an array of the wrong kind, a `release` without a hold, a

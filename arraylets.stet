@@ -191,7 +191,7 @@ pub fn space_needed(length: Size, maximum: Size? = none) -> Space {
 //
 // Give each heap in a program its own `id`, including one that replaces another. Heaps with the
 // same id can't tell their arrays apart.
-pub fn Heap.new(pieces: Capacity, spine_entries: Capacity? = none, id: HeapId = 0) -> Heap {
+pub fn Heap.new(pieces: Capacity, spine_entries: Capacity? = none, id: HeapId) -> Heap {
   claim result.free_space() == Space { pieces, spine_entries: spine_entries else pieces }
   claim result.capacity == result.free_space() and every array: Array { not result.has(array) }
   claim result.id == id and not result.has_had_maximum

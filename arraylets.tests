@@ -32,7 +32,7 @@ fn Heap.expect_same_as(self, other: Heap) {
 }
 
 test "neighboring arrays keep their own elements" {
-  var heap = Heap.new(8)
+  var heap = Heap.new(8, id: 0)
   arrays = [0, 1, 32, 33, 96].map(length => heap.allocate(length))
   for array in arrays { heap.stamp(array) }
   for array in arrays { heap.expect_stamped(array) }
@@ -41,7 +41,7 @@ test "neighboring arrays keep their own elements" {
 }
 
 test "an array that's too long is refused, and nothing changes" {
-  var heap = Heap.new(each(0, 4))
+  var heap = Heap.new(each(0, 4), id: 0)
   length = each(129, 1 << 56)
   before = copy heap
   expect heap.allocate(length) fails OutOfSpace { .. }
@@ -50,7 +50,7 @@ test "an array that's too long is refused, and nothing changes" {
 
 // A heap in which just these pieces are free.
 fn heap_with_holes(pieces: Capacity, holes: [Int], spine_entries: Capacity? = none) -> Heap {
-  var heap = Heap.new(pieces, spine_entries)
+  var heap = Heap.new(pieces, spine_entries, id: 0)
   singles = List.filled_by(pieces, _ => heap.allocate(32))
   for array in singles { heap.slice_from(array, 0).fill(-1) }
   for piece in holes { heap.release(singles[piece]) }
@@ -105,7 +105,7 @@ test "a bad index, kind or handle panics, and doesn't reach another array" {
   sim.allow_panics(1)
   misuse = each(0..12)
   expect tasks.isolated(() => {
-    var heap = Heap.new(4)
+    var heap = Heap.new(4, id: 0)
     links = heap.allocate(5, :links)
     numbers = heap.allocate(5)
     stale = heap.allocate(5)
@@ -190,7 +190,7 @@ test "an array can be resized to any length at every point in its spine's copy" 
 }
 
 test "growth that's refused changes nothing, at any point in a cycle" {
-  var heap = Heap.new(3, 8)
+  var heap = Heap.new(3, 8, id: 0)
   array = heap.allocate(40, each(Kind.all), maximum: 200)
   _ = heap.step(each(0..60))
   before = copy heap
@@ -200,7 +200,7 @@ test "growth that's refused changes nothing, at any point in a cycle" {
 }
 
 test "a link that can't be appended doesn't mark its target" {
-  var heap = Heap.new(2)
+  var heap = Heap.new(2, id: 0)
   links = heap.allocate(32, :links, maximum: each(32, 33))
   target = heap.allocate(1)
   _ = heap.step(1)
@@ -258,7 +258,7 @@ test "a step copies just the entries that its budget covers" {
 }
 
 test "a step follows just the links that its budget covers" {
-  var heap = Heap.new(13)
+  var heap = Heap.new(13, id: 0)
   links = heap.allocate(12, :links)
   targets = List.filled_by(12, _ => heap.allocate(1))
   for target in targets { heap.release(target) }

@@ -20,7 +20,7 @@ fn allocate(edit heap: Heap, length: Size) -> Array {
 
 // A heap in which every other piece is free.
 fn checkered_heap() -> Heap {
-  var heap = Heap.new(pieces)
+  var heap = Heap.new(pieces, id: 0)
   for piece in 0..pieces {
     array = allocate(edit heap, 1)
     if piece % 2 == 0 { heap.release(array) }
@@ -66,7 +66,7 @@ fn time_list() {
 
 // Replaces random arrays of up to `max_pieces` pieces, in a heap that's about a quarter live.
 fn time_turnover(max_pieces: Int) {
-  var heap = Heap.new(pieces), rng = random.new(1)
+  var heap = Heap.new(pieces, id: 0), rng = random.new(1)
   var held = List.filled_by(pieces / 2 / (max_pieces + 1), _ => allocate(edit heap, 1))
   rounds = 4_000_000
   time("allocate and collect, up to {max_pieces.with_noun("piece", "pieces")}", rounds, () => {
@@ -96,7 +96,7 @@ fn time_longest_array(edit heap: Heap) {
 }
 
 fn time_log() {
-  var heap = Heap.new(pieces)
+  var heap = Heap.new(pieces, id: 0)
   length = pieces * piece_length
   log = heap.allocate(0, maximum: length) catch _ { panic("the benchmark leaves enough room") }
   time("append", length, () => {
@@ -117,7 +117,7 @@ fn time_log() {
 
 // Copies a stretch that fits in the cache, or one that doesn't, to a place that's a little off.
 fn time_copy(length: Size, maximum: Size?) {
-  var heap = Heap.new(pieces), other = Heap.new(pieces, id: 1)
+  var heap = Heap.new(pieces, id: 0), other = Heap.new(pieces, id: 1)
   array = heap.allocate(length, :numbers, maximum) catch _ { panic("the heap has room") }
   archive = other.allocate(length, :numbers, maximum) catch _ { panic("the heap has room") }
   for index in 0..length { heap.set(array, index, index) }
@@ -149,7 +149,7 @@ fn time_copy(length: Size, maximum: Size?) {
 }
 
 fn time_link_copy() {
-  var heap = Heap.new(pieces)
+  var heap = Heap.new(pieces, id: 0)
   length = access_length
   array = heap.allocate(length, :links, length) catch _ { panic("the heap has room") }
   for index in 0..length { heap.set_link(array, index, allocate(edit heap, 1)) }
@@ -171,7 +171,7 @@ fn time_link_copy() {
 
 fn main() {
   time_list()
-  var heap = Heap.new(pieces)
+  var heap = Heap.new(pieces, id: 0)
   time_access("contiguous", edit heap)
   heap = checkered_heap()
   time_access("scattered", edit heap)

@@ -19,8 +19,8 @@ fn allocate(edit heap: Heap, pieces: Size, kind: Kind = :numbers) -> Array {
 
 // An empty heap with room for an array of this many pieces, either in one run or in two.
 fn heap_for(pieces: Size, is_contiguous: Bool) -> Heap {
-  if is_contiguous { return Heap.new(pieces) }
-  var heap = Heap.new(pieces + 1)
+  if is_contiguous { return Heap.new(pieces, id: 0) }
+  var heap = Heap.new(pieces + 1, id: 0)
   half = allocate(edit heap, pieces / 2)
   _ = allocate(edit heap, 1)
   heap.release(half)
@@ -76,7 +76,7 @@ fn measure_life(kind: Kind, is_contiguous: Bool, size: Size) {
 
 // A cycle over this many small arrays, each of which links to the one before it.
 fn measure_chain(size: Size) {
-  var heap = Heap.new(size)
+  var heap = Heap.new(size, id: 0)
   var head = allocate(edit heap, 1, :links)
   for _ in 1..size {
     next = allocate(edit heap, 1, :links)
@@ -109,7 +109,7 @@ fn measure_marking_link(size: Size) {
 
 // Changes the end of a log that has `size` pieces, and room for twice as many, in mid-cycle.
 fn measure_log(kind: Kind, size: Size) {
-  var heap = Heap.new(size + 4, 2 * size)
+  var heap = Heap.new(size + 4, 2 * size, id: 0)
   length = size * piece_length
   log = heap.allocate(length, kind, maximum: 2 * length) catch _ { panic("the heap has room") }
   _ = heap.step(size / 2)

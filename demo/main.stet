@@ -20,7 +20,7 @@ fn record_car(edit heap: Heap, sample: Array, slot: Int, car: Int) {
 }
 
 fn main() {
-  var heap = Heap.new(560), rng = random.new(1)
+  var heap = Heap.new(560, id: 1), rng = random.new(1)
   sample = heap.allocate(sample_size, :links)
   for car in 0..cars {
     record_car(edit heap, sample, rng.below(sample_size), car)

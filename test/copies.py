@@ -23,29 +23,32 @@ fn duplicate<T: Copy>(value: T) -> T { copy value }
 # Each is the error that refuses a program, and the lines of its main.
 SLIPS = [
     ("use-after-move", [
-        "var heap = Heap.new(8)",
+        "var heap = Heap.new(8, id: 0)",
         "controller = Controller { heap }",
         "_ = heap.allocate(100)",
         "_ = controller.heap.free_space()",
     ]),
-    ("unmet-trait", ["heap = Heap.new(8)", "_ = copy heap"]),
-    ("unmet-trait", ["controller = Controller { heap: Heap.new(8) }", "_ = copy controller"]),
+    ("unmet-trait", ["heap = Heap.new(8, id: 0)", "_ = copy heap"]),
+    ("unmet-trait", [
+        "controller = Controller { heap: Heap.new(8, id: 0) }",
+        "_ = copy controller",
+    ]),
     ("edit-overlap", [
-        "var heap = Heap.new(8)",
+        "var heap = Heap.new(8, id: 0)",
         "array = heap.allocate(4)",
         "heap.copy_elements(array, 0, array, 1, 2, source_heap: heap)",
     ]),
 ]
 
 HOLDERS = [
-    "Heap.new(8)",
-    "Controller { heap: Heap.new(8) }",
-    "Kiln.running(Heap.new(8))",
-    "(1, Heap.new(8))",
-    "Box.of(Heap.new(8))",
-    "List.filled_by(2, _ => Heap.new(8))",
-    "List.filled_by(2, _ => Heap.new(8)).pop()",
-    "Map.of([1, 2], key => (key, Heap.new(8)))",
+    "Heap.new(8, id: 0)",
+    "Controller { heap: Heap.new(8, id: 0) }",
+    "Kiln.running(Heap.new(8, id: 0))",
+    "(1, Heap.new(8, id: 0))",
+    "Box.of(Heap.new(8, id: 0))",
+    "List.filled_by(2, _ => Heap.new(8, id: 0))",
+    "List.filled_by(2, _ => Heap.new(8, id: 0)).pop()",
+    "Map.of([1, 2], key => (key, Heap.new(8, id: 0)))",
 ]
 
 # Ways to get a `second` value while `first` is still in use. The last stands for all generic code.

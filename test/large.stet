@@ -22,7 +22,7 @@ fn checker(edit heap: Heap) -> List<Array> {
 }
 
 fn fill_every_other_piece() {
-  var heap = Heap.new(pieces, spine_entries: pieces / 2)
+  var heap = Heap.new(pieces, spine_entries: pieces / 2, id: 0)
   singles = checker(edit heap)
   length = pieces / 2 * piece_length
   long = heap.allocate(length)
@@ -40,7 +40,7 @@ fn fill_every_other_piece() {
 }
 
 fn collect_the_longest_chain() {
-  var heap = Heap.new(pieces)
+  var heap = Heap.new(pieces, id: 0)
   var head = heap.allocate(1, :links)
   for _ in 1..pieces {
     next = heap.allocate(1, :links)
@@ -59,7 +59,7 @@ fn collect_the_longest_chain() {
 // The heap has just the room for its arrays at their longest, so any space that it lost would show.
 fn live_long() {
   longest = 500
-  var heap = Heap.new(8 * space_needed(longest).pieces), rng = random.new(1)
+  var heap = Heap.new(8 * space_needed(longest).pieces, id: 0), rng = random.new(1)
   var held = List.filled_by(8, _ => heap.allocate(longest))
   for _ in 0..2_000_000 {
     slot = rng.below(held.size)
@@ -80,7 +80,7 @@ fn live_long() {
 
 // The log takes every other piece, and the collector keeps copying its spine as it grows.
 fn append_until_full() {
-  var heap = Heap.new(pieces)
+  var heap = Heap.new(pieces, id: 0)
   singles = checker(edit heap)
   log = heap.allocate(0, maximum: pieces * piece_length)
   length = pieces / 2 * piece_length
@@ -107,7 +107,7 @@ fn append_until_full() {
 
 // The array takes every other piece, and is copied while its spine is half copied.
 fn copy_the_longest_stretch() {
-  var heap = Heap.new(pieces), other = Heap.new(pieces / 2, id: 1)
+  var heap = Heap.new(pieces, id: 0), other = Heap.new(pieces / 2, id: 1)
   singles = checker(edit heap)
   length = pieces / 2 * piece_length
   long = heap.allocate(length)

@@ -86,7 +86,7 @@ fn main() {
   }
 
   without_heap = memory_taken()
-  var heap = Heap.new(pieces)
+  var heap = Heap.new(pieces, id: 0)
   with_heap = memory_taken()
 
   var has_grown = false, most = with_heap

@@ -5,7 +5,7 @@ fn finish_cycle(edit heap: Heap) {
 }
 
 test "a ring of arrays lives while one is held, and no longer" {
-  var heap = Heap.new(8)
+  var heap = Heap.new(8, id: 0)
   ring = [1, 40, 70].map(length => heap.allocate(length, :links))
   for at, array in ring {
     heap.set_link(array, heap.length(array) - 1, ring[(at + 1) % 3])
@@ -23,7 +23,7 @@ test "a ring of arrays lives while one is held, and no longer" {
 }
 
 test "a reused piece is cleared, and its old handle stays dead" {
-  var heap = Heap.new(1)
+  var heap = Heap.new(1, id: 0)
   earlier = heap.allocate(32)
   heap.set(earlier, 31, 7)
   heap.release(earlier)
@@ -33,7 +33,7 @@ test "a reused piece is cleared, and its old handle stays dead" {
 }
 
 test "an array survives when its only link moves, at any point in a cycle" {
-  var heap = Heap.new(3)
+  var heap = Heap.new(3, id: 0)
   parents = [1, 1].map(length => heap.allocate(length, :links))
   child = heap.allocate(1)
   from = each(0, 1)
@@ -48,7 +48,7 @@ test "an array survives when its only link moves, at any point in a cycle" {
 }
 
 test "a dropped array is either gone or can be held again, with all that it links to" {
-  var heap = Heap.new(2)
+  var heap = Heap.new(2, id: 0)
   child = heap.allocate(1)
   parent = heap.allocate(1, :links)
   heap.set_link(parent, 0, child)
@@ -63,7 +63,7 @@ test "a dropped array is either gone or can be held again, with all that it link
 }
 
 test "a dead array's first piece can be reused while the rest are still being freed" {
-  var heap = Heap.new(4)
+  var heap = Heap.new(4, id: 0)
   heap.release(heap.allocate(128))
   while heap.free_space().pieces == 0 { _ = heap.step(1) }
   expect heap.free_space().pieces == 1
@@ -73,7 +73,7 @@ test "a dead array's first piece can be reused while the rest are still being fr
 }
 
 test "collect reclaims an array that the cycle under way has already marked" {
-  var heap = Heap.new(1)
+  var heap = Heap.new(1, id: 0)
   array = heap.allocate(1)
   _ = heap.step(each(0..6))
   heap.release(array)
@@ -82,20 +82,20 @@ test "collect reclaims an array that the cycle under way has already marked" {
 }
 
 test "a heap with no pieces can be collected" {
-  var heap = Heap.new(0)
+  var heap = Heap.new(0, id: 0)
   expect not heap.step(0) and heap.phase() == :idle
   expect heap.step(3)
 }
 
 test "a long array of links is scanned no faster than the budget allows" {
-  var heap = Heap.new(40)
+  var heap = Heap.new(40, id: 0)
   _ = heap.allocate(1000, :links)
   for _ in 0..100 { expect not heap.step(10) and heap.phase() == :marking }
   expect heap.step(10)
 }
 
 test "a heap full of links is collected within the work that README.md allows" {
-  var heap = Heap.new(100)
+  var heap = Heap.new(100, id: 0)
   for _ in 0..100 { _ = heap.allocate(32, :links) }
   expect heap.step(4 * 100 + 3200 + 3)
 }

@@ -28,7 +28,7 @@ fn counting(first: Int, last: Int) -> List<Int> {
 fn zeros(count: Size) -> List<Int> { List.filled(count, 0) }
 
 test "a copy changes just the target's stretch, and takes no space" {
-  var heap = Heap.new(8)
+  var heap = Heap.new(8, id: 0)
   a = counting_up(edit heap, 100)
   b = heap.allocate(70)
   expect heap.free_space() == space(1, 8)
@@ -38,7 +38,7 @@ test "a copy changes just the target's stretch, and takes no space" {
 }
 
 fn after_copy_within(from: Int, to: Int, count: Int, maximum: Size?) -> List<Int> {
-  var heap = Heap.new(8)
+  var heap = Heap.new(8, id: 0)
   a = counting_up(edit heap, 100, maximum)
   expect heap.is_contiguous(a) == (maximum is none)
   heap.copy_elements(a, from, a, to, count)
@@ -54,7 +54,7 @@ test "stretches may overlap in either direction" {
 
 // The array's pieces are the last two of the heap and then the first two.
 test "an overlap is copied right when the array's pieces are out of order" {
-  var heap = Heap.new(4)
+  var heap = Heap.new(4, id: 0)
   blocker = heap.allocate(64)
   a = heap.allocate(64, maximum: 128)
   heap.release(blocker)
@@ -74,7 +74,7 @@ test "an overlap is copied right when the array's pieces are out of order" {
 }
 
 test "a log keeps just its last hour" {
-  var heap = Heap.new(4096)
+  var heap = Heap.new(4096, id: 0)
   log = heap.allocate(0, maximum: 86_400)
   for second in 0..10_000 { heap.append(log, second) }
   heap.copy_elements(log, 6400, log, 0, 3600)
@@ -83,7 +83,7 @@ test "a log keeps just its last hour" {
 }
 
 test "a copy works at any point in a cycle" {
-  var heap = Heap.new(16)
+  var heap = Heap.new(16, id: 0)
   a = counting_up(edit heap, 100, 320)
   b = heap.allocate(100, maximum: 100)
   for _ in 0..each(0..=60) { _ = heap.step(1) }
@@ -96,7 +96,7 @@ test "a copy works at any point in a cycle" {
 }
 
 test "a copied link keeps its target alive, and an overwritten one doesn't" {
-  var heap = Heap.new(8)
+  var heap = Heap.new(8, id: 0)
   s = heap.allocate(3, :links)
   t = heap.allocate(3, :links)
   a = heap.allocate(4)
@@ -128,7 +128,7 @@ fn only_links(edit heap: Heap, length: Size, maximum: Size?) -> Array {
 }
 
 test "links that move to an array that marking has passed stay alive" {
-  var heap = Heap.new(48)
+  var heap = Heap.new(48, id: 0)
   target = heap.allocate(40, :links)
   source = only_links(edit heap, 40, each(none, 40))
   links = links_of(heap, source)
@@ -141,7 +141,7 @@ test "links that move to an array that marking has passed stay alive" {
 }
 
 test "links that move within an array that's half scanned stay alive" {
-  var heap = Heap.new(48)
+  var heap = Heap.new(48, id: 0)
   array = only_links(edit heap, 40, each(none, 40))
   links = links_of(heap, array)
   (from, to, count) = each((0, 5, 35), (5, 0, 35), (30, 0, 10))
@@ -160,7 +160,7 @@ test "links that move within an array that's half scanned stay alive" {
 }
 
 test "a copy from a dropped array spares only what the copied links lead to" {
-  var heap = Heap.new(8)
+  var heap = Heap.new(8, id: 0)
   target = heap.allocate(1, :links)
   source = only_links(edit heap, 2, none)
   [some(copied), some(other)] = links_of(heap, source) else panic("it has two links")
@@ -172,7 +172,7 @@ test "a copy from a dropped array spares only what the copied links lead to" {
 }
 
 test "a count of 0 does nothing, even at the end of an array" {
-  var heap = Heap.new(8)
+  var heap = Heap.new(8, id: 0)
   a = counting_up(edit heap, 40, 200)
   b = heap.allocate(40)
   empty = heap.allocate(0)
@@ -194,7 +194,7 @@ test "numbers are copied from another heap, which is left as it was" {
 
 // The two arrays are equal, since they have the same place in heaps with the same id.
 test "the source is read in the heap that's given for it, even if the ids are the same" {
-  var first = Heap.new(8), second = Heap.new(8)
+  var first = Heap.new(8, id: 0), second = Heap.new(8, id: 0)
   a = counting_up(edit first, 100, each(none, 100))
   b = second.allocate(100, maximum: each(none, 100))
   expect a == b
@@ -245,7 +245,7 @@ type Misuse =
 
 // Makes a copy that's wrong in this way, or else a right one.
 fn try_copy(misuse: Misuse?) {
-  var heap = Heap.new(8)
+  var heap = Heap.new(8, id: 0)
   a = heap.allocate(40, maximum: 200)
   b = heap.allocate(40)
   links = heap.allocate(4, :links)

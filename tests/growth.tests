@@ -12,13 +12,13 @@ expect space_needed(0, 32) == space(1, 0)
 expect space_needed(0, 33) == space(1, 2)
 
 test "an array has the maximum that it was given, or none" {
-  var heap = Heap.new(8)
+  var heap = Heap.new(8, id: 0)
   maximum = each(none, 0, 32, 33, 256)
   expect heap.maximum(heap.allocate(0, each(:numbers, :links), maximum)) == maximum
 }
 
 test "a maximum above 32 needs its spine entries, even if a run is free" {
-  var heap = Heap.new(8, 3)
+  var heap = Heap.new(8, 3, id: 0)
   expect heap.allocate(0, maximum: 97) fails OutOfSpace { needed: space(1, 4), free: space(8, 3) }
   expect heap.allocate(0, maximum: 1 << 56) fails OutOfSpace { .. }
   expect not heap.is_contiguous(heap.allocate(0, maximum: 96))
@@ -31,13 +31,13 @@ test "a length above the maximum panics" {
   sim.allow_panics(1)
   pieces = each(0, 8)
   expect tasks.isolated(() => {
-    var heap = Heap.new(pieces, 3)
+    var heap = Heap.new(pieces, 3, id: 0)
     _ = heap.allocate(5, maximum: 4) catch _ {}
   }) fails tasks.StopReport { reason: :panic, .. }
 }
 
 test "an array keeps its spine entries through every cycle, until it's collected" {
-  var heap = Heap.new(8)
+  var heap = Heap.new(8, id: 0)
   log = heap.allocate(40, maximum: 200)
   for _ in 0..60 {
     _ = heap.step(1)
@@ -57,7 +57,7 @@ fn units_in_cycle(edit heap: Heap) -> Int {
 
 test "room that an array hasn't grown into costs the collector nothing" {
   kind = each(Kind.all)
-  var tight = Heap.new(8, 1000), roomy = Heap.new(8, 1000)
+  var tight = Heap.new(8, 1000, id: 0), roomy = Heap.new(8, 1000, id: 0)
   a = tight.allocate(40, kind, maximum: 40)
   b = roomy.allocate(40, kind, maximum: 32_000)
   expect units_in_cycle(edit roomy) == units_in_cycle(edit tight)
@@ -67,7 +67,7 @@ test "room that an array hasn't grown into costs the collector nothing" {
 }
 
 test "resizing takes and frees just the pieces that make the difference" {
-  var heap = Heap.new(8)
+  var heap = Heap.new(8, id: 0)
   log = heap.allocate(40, maximum: 200)
   expect heap.free_space() == space(6, 1) and not heap.is_contiguous(log)
   heap.set(log, 39, 1180)
@@ -92,7 +92,7 @@ expect "{PastMaximum { length: 1001, maximum: 1000 }}"
   == "a length of 1,001 is past the array's maximum of 1,000"
 
 test "a log can grow into the last free pieces, when no spine entry is free" {
-  var heap = Heap.new(8)
+  var heap = Heap.new(8, id: 0)
   log = heap.allocate(0, maximum: 256)
   small = List.filled_by(7, _ => heap.allocate(4))
   for at in [1, 3, 5] { heap.release(small[at]) }
@@ -109,7 +109,7 @@ test "a log can grow into the last free pieces, when no spine entry is free" {
 }
 
 test "a contiguous array is resized within its piece, and leaves its neighbor alone" {
-  var heap = Heap.new(2, 0)
+  var heap = Heap.new(2, 0, id: 0)
   log = heap.allocate(32, maximum: 32)
   neighbor = heap.allocate(32)
   for array in [log, neighbor] { heap.slice_from(array, 0).fill(7) }
@@ -128,7 +128,7 @@ fn step_by_ones(edit heap: Heap, steps: Int) {
 }
 
 test "an array can shrink and then grow at any point in a cycle" {
-  var heap = Heap.new(16)
+  var heap = Heap.new(16, id: 0)
   log = heap.allocate(100, maximum: 320)
   for index in 0..100 { heap.set(log, index, index + 1) }
   step_by_ones(edit heap, each(0..=60))
@@ -145,7 +145,7 @@ test "an array can shrink and then grow at any point in a cycle" {
 }
 
 test "resizing doesn't disturb the freeing of a dead array that had the same first piece" {
-  var heap = Heap.new(8)
+  var heap = Heap.new(8, id: 0)
   heap.release(heap.allocate(256, maximum: each(none, 256)))
   while heap.free_space().pieces < 2 { _ = heap.step(1) }
   log = heap.allocate(0, maximum: 256)
@@ -156,7 +156,7 @@ test "resizing doesn't disturb the freeing of a dead array that had the same fir
 }
 
 test "a link that's cut off keeps nothing alive, and doesn't come back" {
-  var heap = Heap.new(8)
+  var heap = Heap.new(8, id: 0)
   t = heap.allocate(0, :links, maximum: 64)
   a = heap.allocate(4)
   b = heap.allocate(4)
@@ -177,7 +177,7 @@ test "a link that's cut off keeps nothing alive, and doesn't come back" {
 }
 
 test "an array survives when its only link is cut off and appended, at any point in a cycle" {
-  var heap = Heap.new(16)
+  var heap = Heap.new(16, id: 0)
   t = heap.allocate(70, :links, maximum: 100)
   a = heap.allocate(4)
   heap.set_link(t, 69, a)
@@ -193,7 +193,7 @@ test "an array survives when its only link is cut off and appended, at any point
 }
 
 test "a log can fill the heap, and the link to it still leads there" {
-  var heap = Heap.new(4096)
+  var heap = Heap.new(4096, id: 0)
   log = heap.allocate(0, maximum: 131_072)
   root = heap.allocate(1, :links)
   heap.set_link(root, 0, log)
@@ -210,7 +210,7 @@ test "a log can fill the heap, and the link to it still leads there" {
 
 test "a log can be finished at any point in a cycle" {
   (length, is_contiguous, free) = each((70, false, space(5, 5)), (32, true, space(7, 8)))
-  var heap = Heap.new(8)
+  var heap = Heap.new(8, id: 0)
   log = heap.allocate(length, maximum: 256)
   heap.set(log, length - 1, 1180)
   step_by_ones(edit heap, each(0..=30))
@@ -230,7 +230,7 @@ test "a log can be finished at any point in a cycle" {
 }
 
 test "finishing a contiguous log frees nothing, in either half of the spine area" {
-  var heap = Heap.new(8)
+  var heap = Heap.new(8, id: 0)
   log = heap.allocate(3, maximum: 32)
   _ = heap.allocate(0, maximum: 64)
   step_by_ones(edit heap, each(0..=30))
@@ -242,7 +242,7 @@ test "a finished log can't be resized, appended to or finished again" {
   sim.allow_panics(1)
   call = each(0..3)
   expect tasks.isolated(() => {
-    var heap = Heap.new(8)
+    var heap = Heap.new(8, id: 0)
     log = heap.allocate(70, maximum: 256)
     heap.finish(log)
     match call {
@@ -254,7 +254,7 @@ test "a finished log can't be resized, appended to or finished again" {
 }
 
 test "the log in README.md takes the space that it says" {
-  var heap = Heap.new(4096)
+  var heap = Heap.new(4096, id: 0)
   log = heap.allocate(0, maximum: 86_400)
   expect heap.free_space() == space(4096 - 1, 4096 - 2700)
   for second in 0..30_000 {
@@ -287,7 +287,7 @@ type Misuse =
   | finish_collected
 
 fn commit(misuse: Misuse, maximum: Size) {
-  var heap = Heap.new(8)
+  var heap = Heap.new(8, id: 0)
   numbers = heap.allocate(4, :numbers, maximum)
   links = heap.allocate(4, :links, maximum)
   fixed = heap.allocate(4)

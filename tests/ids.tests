@@ -4,10 +4,10 @@ import arraylets { Heap }
 import sim
 import tasks
 
-test "the id is 0 unless it's given" {
-  plain = Heap.new(8)
+test "a heap has the id that it's given" {
+  plain = Heap.new(8, id: 0)
   expect plain.id == 0 and plain.capacity.spine_entries == 8
-  with_spines = Heap.new(8, 3)
+  with_spines = Heap.new(8, 3, id: 0)
   expect with_spines.id == 0 and with_spines.capacity.spine_entries == 3
   highest = Heap.new(8, id: 4_294_967_295)
   expect highest.id == 4_294_967_295 and highest.capacity.spine_entries == 8

@@ -334,7 +334,7 @@ fn run_program(
   uses_maximums: Bool = false,
   makes_copies: Bool = false,
 ) {
-  heap = Heap.new(pieces, spine_entries)
+  heap = Heap.new(pieces, spine_entries, id: 0)
   var world = World { heap, rng: random.new(seed), uses_maximums, makes_copies }
   for _ in 0..3 {
     for _ in 0..700 { world.act(budget) }

@@ -5,7 +5,7 @@ import arraylets { Heap, Space }
 data Controller { heap: Heap }
 
 test "a heap that's moved into a record keeps its arrays" {
-  var heap = Heap.new(8)
+  var heap = Heap.new(8, id: 0)
   array = heap.allocate(100)
   heap.set(array, 99, 1180)
 
