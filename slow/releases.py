@@ -30,6 +30,65 @@ fn main() {
 }
 """
 
+# A release proves only what its program calls, and that changes how each proof is searched for. So
+# each of these jobs is released alone, and then all together.
+JOBS = {
+    "holding": ("""
+  held = heap.allocate(40)
+  heap.hold(held)
+  heap.release(held)
+  Console.print("{heap.is_held(held)} {heap.has(held)} {heap.length(held)} {heap.kind(held)}")
+""", "true true 40 numbers"),
+    "linking": ("""
+  zones = heap.allocate(2, :links)
+  heap.set_link(zones, 1, zones)
+  _ = heap.step(1)
+  Console.print("{heap.get_link(zones, 1) == zones} {heap.phase()}")
+""", "true marking"),
+    "slicing": ("""
+  sliced = heap.allocate(40)
+  heap.slice_from(sliced, 7)[0] = 1180
+  Console.print("{heap.as_slice(sliced)?.sum() else 0} {heap.is_contiguous(sliced)}")
+""", "1180 true"),
+    "resizing": ("""
+  resized = heap.allocate(0, maximum: 100)
+  heap.resize(resized, 70)
+  Console.print("{heap.length(resized)} {heap.maximum(resized) else 0}")
+""", "70 100"),
+    "appending": ("""
+  log = heap.allocate(0, maximum: 100)
+  logs = heap.allocate(0, :links, maximum: 100)
+  heap.append(log, 1180)
+  heap.append_link(logs, log)
+  Console.print("{heap.get(log, 0)} {heap.length(logs)}")
+""", "1180 1"),
+    "finishing": ("""
+  finished = heap.allocate(40, maximum: 100)
+  heap.finish(finished)
+  heap.collect()
+  Console.print("{heap.maximum(finished) is none}")
+""", "true"),
+    "copying": ("""
+  var other = Heap.new(8, 3, id: 2)
+  source = other.allocate(3)
+  target = heap.allocate(3)
+  other.set(source, 0, 1180)
+  heap.copy_elements(source, 0, target, 0, 3, source_heap: other)
+  heap.copy_elements(target, 0, target, 1, 2)
+  Console.print("{heap.get(target, 1)} {other.id} {other.capacity} {other.free_space()}")
+""", "1180 2 8 pieces and 3 spine entries 7 pieces and 3 spine entries"),
+    "planning": ("""
+  Console.print("{arraylets.space_needed(arraylets.piece_length + 1)} {heap.id}")
+""", "2 pieces and 2 spine entries 1"),
+}
+
+
+def doing(jobs):
+    """Returns a program that does these jobs, and the lines that it prints."""
+    body = "".join(JOBS[job][0] for job in jobs)
+    start = "import kiln/arraylets { Heap }\n\nfn main() {\n  var heap = Heap.new(32, id: 1)\n"
+    return f"{start}{body}}}\n", [JOBS[job][1] for job in jobs]
+
 
 def readme_programs():
     samples = re.findall(r"```stet\n(.*?)```", (PACKAGE / "README.md").read_text(), re.DOTALL)
@@ -42,6 +101,8 @@ def readme_programs():
 PROGRAMS = [
     *readme_programs(),
     ("collecting", COLLECTING, ["1180"]),
+    *((job, *doing([job])) for job in JOBS),
+    ("every call", *doing(JOBS)),
 ]
 
 
