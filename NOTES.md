@@ -30,6 +30,7 @@
 13. A copy changes no element outside the target's stretch.
 14. An overlap never garbles a copy: I get what I'd get if the stretch had first been set aside.
 15. No heap has an id that I didn't choose.
+16. A program that imports the package and uses it correctly can be released.
 
 ## Other rules
 - An array holds 64-bit integers or links, 32 to a piece.

@@ -264,9 +264,9 @@ array that has no maximum. A copy also panics for a negative count, a stretch th
 array's length, arrays of different kinds, or a link to another heap's array. It checks everything
 before it writes anything. No proof shows that these checks catch every misuse.
 
-The proofs pass in this project. In a project that imports the package, `stet release` can fail to
-repeat some of them, and then builds nothing. It does so for all three programs above, and
-REVIEWS.md has the details.
+A release of your program proves the claims that it depends on again, which adds up to about half a
+minute to the first one. That those proofs are found there is tested: slow/releases.py releases the
+programs above, one for each kind of job, and one that makes every call, each in a new project.
 
 The claims are on `Heap` and its methods, and in proved.stet. `stet prove --list-claims`
 lists them. promises.stet and work.stet define the words in the ones that callers rely on, and

@@ -45,7 +45,11 @@ fn Heap.allocate_run(edit self, length: Size, kind: Kind, maximum: Size?) -> Arr
 
   @has_had_maximum = proof_only(@has_had_maximum or maximum is not none)
   proof adding_keeps_links(old self, first, header, pieces, @words)
-  add_array(edit @headers, edit @first_pieces, @id, u32(first), header)
+  proof adding_keeps_claims(old self, u32(first), header, pieces, @spines, @collector)
+  array = add_array(edit @headers, edit @first_pieces, @id, u32(first), header)
+  prove arrays_are_listed(@headers, @first_pieces)
+  proof is_an_allocation(self, old self, array)
+  array
 }
 
 fn Heap.allocate_scattered(edit self, length: Size, kind: Kind, maximum: Size?) -> Array {
@@ -64,19 +68,16 @@ fn Heap.allocate_scattered(edit self, length: Size, kind: Kind, maximum: Size?) 
   room = maximum else length
   spec was_free = @free_pieces.is_free
   spine = @spines.add(pieces_for(room))
-  @spines.fill(spine, 0, size, (edit pieces) => @free_pieces.take_scattered(edit pieces))
+  fill_spine(edit @spines, edit @free_pieces, edit @words, spine, 0, size)
   first = @spines.piece(spine, 0)
 
   spec taken = @spines.entries[spine..spine + size]
-  prove free_map.were_taken(taken, was_free, @free_pieces.is_free)
   spec pieces = taken.map(piece => Int(piece))
   prove first == pieces[0] and not is_array(@headers, first)
   proof layout.takes(@layout, first, pieces, was_free, @free_pieces.is_free)
   @layout = proof_only(@layout.with_item_at(first, pieces))
   @links = proof_only(@links.with_item_at(first, no_links(if kind == :links { length } else { 0 })))
   proof relinking_adds_no_work(@collector, @links, old @links)
-
-  clear_scattered(edit @words, @spines.entries[spine..spine + size])
 
   // A new array is born marked.
   @collector.marked_spine_entries += pieces_for(room)
@@ -94,7 +95,12 @@ fn Heap.allocate_scattered(edit self, length: Size, kind: Kind, maximum: Size?) 
 
   @has_had_maximum = proof_only(@has_had_maximum or maximum is not none)
   proof adding_keeps_links(old self, first, header, pieces, @words)
-  add_array(edit @headers, edit @first_pieces, @id, first, header)
+  prove size_of(header) == size and spine_size(header) == pieces_for(room)
+  proof adding_keeps_claims(old self, first, header, pieces, @spines, @collector)
+  array = add_array(edit @headers, edit @first_pieces, @id, first, header)
+  prove arrays_are_listed(@headers, @first_pieces)
+  proof is_an_allocation(self, old self, array)
+  array
 }
 
 // A count of allocations or of holds could only overflow after 2^56 calls.
@@ -118,6 +124,35 @@ fn add_array(
   Array { heap_id: u32(heap_id), piece: first, serial: header.serial }
 }
 
+// Takes free pieces, wherever they are, clears them, and lists them in the entries from..to of a
+// spine.
+fn fill_spine(
+  edit spines: SpineArea,
+  edit free_pieces: FreeMap,
+  edit words: [Int],
+  spine: u32,
+  from: Size,
+  to: Size,
+) {
+  proved require from <= to <= from + free_pieces.count and spine + to <= spines.entries.size
+  proved require words.size == free_pieces.is_free.size * piece_length
+  spec was_free = old free_pieces.is_free
+
+  claim spines.differs_only_in(old spines, spine + from, spine + to)
+  claim free_map.were_taken(spines.entries[spine + from..spine + to], was_free, free_pieces.is_free)
+  claim free_pieces.count == old free_pieces.count - (to - from)
+  claim every at in 0..words.size { was_free[at / piece_length] or words[at] == (old words)[at] }
+  claim every index in from * piece_length..to * piece_length {
+    words[spines.entries[spine + index / piece_length] * piece_length + index % piece_length] == 0
+  }
+
+  claim never panics
+  claim terminates
+
+  spines.fill(spine, from, to, (edit pieces) => free_pieces.take_scattered(edit pieces))
+  clear_scattered(edit words, spines.entries[spine + from..spine + to])
+}
+
 fn clear_pieces(edit words: [Int], first: Size, count: Size) {
   claim every at in 0..words.size {
     words[at] == if first <= at / piece_length < first + count { 0 } else { (old words)[at] }
@@ -138,28 +173,4 @@ spec fn has_cleared(words: [Int], before: [Int], pieces: [u32]) -> Bool {
   words.size == before.size and every at in 0..words.size {
     words[at] == if any piece in pieces { piece == at / piece_length } { 0 } else { before[at] }
   }
-}
-
-// Clearing free pieces for a new array gives it no links, and damages no other array's.
-proof fn adding_keeps_links(
-  heap: Heap,
-  first: Int,
-  header: Header,
-  pieces: List<Int>,
-  words: [Int],
-) {
-  require 0 <= first < heap.headers.size, words.size == heap.words.size
-  require link_count(header) <= pieces.size * piece_length
-  require every piece in pieces { 0 <= piece < heap.headers.size }
-  require every at in 0..words.size {
-    heap.free_pieces.is_free[at / piece_length] or words[at] == heap.words[at]
-  }
-
-  require every index in 0..pieces.size * piece_length { words[place_of(pieces, index)] == 0 }
-  claim links_are_stored(
-    heap.headers.with_item_at(first, header),
-    heap.layout.with_item_at(first, pieces),
-    words,
-    heap.links.with_item_at(first, no_links(link_count(header))),
-  )
 }

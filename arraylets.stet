@@ -2,7 +2,17 @@
 
 pub module
 
-part allocation, collector, copying, invariants, promises, resizing, work, proofs/reaching
+part allocation
+part collector
+part copying
+part invariants
+part promises
+part resizing
+part work
+part proofs/adding
+part proofs/lengths
+part proofs/reaching
+part proofs/sweeping
 
 import ./heap/bits { is_set, next_set_bit, set_bit, word_bits }
 import ./heap/free_map { FreeMap, has_free_run }
@@ -418,24 +428,7 @@ fn Heap.side_by_side(self, array: Array, index: Size) -> (Int, Int) {
   rest = @length(array) - index
   from = @address(array.piece, index)
   count = if @is_contiguous(array) { rest } else { min(rest, piece_length - index % piece_length) }
-  prove every first in 0..@headers.size {
-    every other in 0..@layout[first].size * piece_length {
-      if from <= place_of(@layout[first], other) < from + count { first == array.piece }
-    }
-  } by {
-    at = place_of(@layout[first], other)
-    if from <= at < from + count {
-      layout.places_differ(
-        @layout,
-        @free_pieces.is_free,
-        first,
-        other,
-        array.piece,
-        index + at - from,
-      )
-    }
-  }
-
+  proof if count > 0 { run_is_apart(self, array, index, count) }
   (from, count)
 }
 

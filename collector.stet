@@ -37,6 +37,9 @@ data Job {
 
 // Moves the end of the job, if it's for an array that has just been resized.
 fn Job.fit_to(edit self, first: u32, edit header: Header) {
+  proved require @done <= @size
+  claim is_fitted(self, header, old self, old header, first)
+
   if @first != first or @done == @size { return }
   match @task {
     // New links are none, and `set_link` marks any target, so there's no need to follow them.
@@ -75,7 +78,7 @@ pub fn Heap.step(edit self, budget: Size) -> Bool {
     not result and identical(self, old self)
   }
 
-  claim if result { @wastes_no_space() }
+  claim if result { @wastes_no_space() } by { idle_wastes_no_space(self) }
 
   // The spine entries that finished arrays gave up are free once marking ends.
   claim if (old self).phase() != :sweeping and (result or @phase() == :sweeping) {
@@ -88,7 +91,7 @@ pub fn Heap.step(edit self, budget: Size) -> Bool {
   }
 
   // A cycle ends by the time that the budgets add up to `work_left`.
-  claim result or 0 < @work_left() <= (old self).work_left() - budget
+  claim result or 0 < @work_left() <= (old self).work_left() - budget by { some_work_is_left(self) }
   claim if (old self).phase() == :idle {
     (old self).work_left() == 4 * @capacity.pieces + 3 + (old self).link_elements()
   }
@@ -255,6 +258,10 @@ fn Heap.start_sweeping(edit self) {
   @spare_entries = proof_only(0)
   @collector.phase = :sweeping
   @collector.cursor = 0
+  prove @spines.reserved
+    == spines_to_copy(@headers, @collector.mark, @spines.start, @spines.capacity)
+  prove spines_are_safe(@headers, @spines, @collector)
+  prove links_lead_to_the_living(@headers, @links, @collector.phase, @collector.mark)
 }
 
 fn Heap.sweep_next(edit self) {
@@ -275,6 +282,8 @@ fn Heap.sweep_next(edit self) {
   }
 
   first = u32(next_set_bit(@first_pieces, edit @collector.cursor) else return)
+  prove is_array(@headers, first)
+  prove every other in old @collector.cursor..first { not is_array(@headers, other) }
   header = @headers[first]
   size = pieces_for(header.length)
   if @collector.is_dead(header) {
@@ -284,10 +293,18 @@ fn Heap.sweep_next(edit self) {
       proof_only(@layout.with_item_at(first, []).with_item_at(@headers.size, @layout[first]))
     @headers[first] = Header {}
     set_bit(edit @first_pieces, first, false)
-  } else if not header.is_contiguous and @spines.is_in_old_half(header.spine) {
+    proof totals_follow_header(old self, @headers, first)
+    prove arrays_are_listed(@headers, @first_pieces)
+    proof removing_keeps_claims(old self, first, @headers, @layout, @collector)
+    proof removing_only_collects(self, old self, first)
+    return
+  }
+
+  if not header.is_contiguous and @spines.is_in_old_half(header.spine) {
     // The new spine has the same room, but only the entries that are in use are copied.
     to = @spines.place_survivor(header.spine_entries())
     @collector.job = Job { task: :copy_spine_to(to), first, header, size }
+    prove job_is_sound(@headers, @spines, @collector, @layout)
   }
 }
 
@@ -308,6 +325,8 @@ fn Heap.continue_job(edit self, units: Size) {
     :free_pieces if job.header.is_contiguous => @free_run(job.first + job.done, units)
     :free_pieces => for position in job.done..job.done + units {
       invariant @collector.job == Job { ..job, done: position } and @has_only_collected(old self)
+      invariant @has_spines_of(old self)
+      invariant @free_pieces.count == old @free_pieces.count + position - job.done
 
       prove @layout[@headers.size][0] == @spines.piece(job.header.spine, position)
       @free_run(@spines.piece(job.header.spine, position), 1)
@@ -324,6 +343,8 @@ fn Heap.scan_links(edit self, units: Size) {
   claim @keeps_no_more(old self)
   claim @work_left() <= (old self).work_left() - units
 
+  claim @has_spines_of(old self) and @free_pieces.count == old @free_pieces.count
+
   // It really reads no more links than the units that it's given.
   claim Heap.address.calls.size <= units
 
@@ -332,15 +353,16 @@ fn Heap.scan_links(edit self, units: Size) {
     invariant @collector.job == job
       and @has_only_collected(old self)
       and @has_added_no_work(old self)
-    invariant @keeps_no_more(old self)
+    invariant @keeps_no_more(old self) and @has_spines_of(old self)
     invariant every at in job.done..index {
       if @links[job.first][at] is some(target) { is_marked(@headers, target, @collector.mark) }
     }
 
     if decode_link(@words[@address(job.first, index)]) is some(target) {
       prove @links[job.first][index] == target
-      proof paths_go_on(@links, job.first, target)
+      spec before = self
       @keep(target)
+      proof keeping_adds_no_array(self, before, job.first, target)
     }
   }
 
@@ -356,6 +378,7 @@ fn Heap.free_run(edit self, start: Size, size: Size) {
   claim @has_only_collected(old self)
   claim @keeps_no_more(old self)
   claim @work_left() <= (old self).work_left() - size
+  claim @has_spines_of(old self) and @free_pieces.count == old @free_pieces.count + size
 
   proof layout.gives_back(@layout, @headers.size, start, size, @free_pieces.is_free)
   @free_pieces.give_back(start, size)
@@ -372,6 +395,7 @@ fn Heap.copy_spine(edit self, to: u32, units: Size) {
   claim @work_left() <= (old self).work_left() - units
 
   // It really copies no more entries than the units that it's given.
+  claim @entries_in_place() == (old self).entries_in_place() + units
   claim SpineArea.continue_copy.calls.size <= 1
   claim before SpineArea.continue_copy(_, _, _, _, done, end) { end - done <= units }
 

@@ -78,12 +78,21 @@ fn Heap.keep_targets(edit self, array: Array, start: Size, count: Size) {
   claim never panics
 
   for index in start..start + count {
-    invariant @can_store(@links_in(array, start, index - start))
+    invariant every at in start..index {
+      if @links[array.piece][at] is some(target) { is_marked(@headers, target, @collector.mark) }
+    }
+
     invariant @has_only_kept_targets(old self, @links_in(array, start, count))
     invariant @has_added_no_work(old self)
 
-    if decode_link(@words[@address(array.piece, index)]) is some(target) { @keep(target) }
+    if decode_link(@words[@address(array.piece, index)]) is some(target) {
+      prove @links[array.piece][index] == target
+      prove @links_in(array, start, count)[index - start] == target
+      @keep(target)
+    }
   }
+
+  prove every at, link in @links_in(array, start, count) { link == @links[array.piece][start + at] }
 }
 
 // Copies as many elements at a time as lie side by side in both arrays.
@@ -126,8 +135,23 @@ fn Heap.copy_runs(
     }
 
     offset = if is_backwards { left - size } else { done }
+
+    // No part of this run has been overwritten yet.
+    prove every index in from + offset..from + offset + size {
+      origin.word(source.piece, index) == original.word(source.piece, index)
+    }
+
+    prove origin.links_in(source, from + offset, size)
+      == original.links_in(source, from + offset, size)
     @copy_run(source, from + offset, target, to + offset, size, source_heap)
     left -= size
+    prove if is_backwards {
+      @has_pasted(old self, original, source, from + left, target, to + left, count - left)
+    }
+
+    prove if not is_backwards {
+      @has_pasted(old self, original, source, from, target, to, count - left)
+    }
   }
 }
 
@@ -157,6 +181,8 @@ fn Heap.copy_run(
     @words.copy_items(@address(source.piece, from), start, count)
   }
 
+  prove pastes_words(old self, origin, source, from, target, to, count, @words)
+  proof pasting_keeps_links(old self, origin, source, from, target, to, count, @words)
   spec links = pasted_links(@links[target.piece], to, origin.links_in(source, from, count))
   @links = proof_only(@links.with_item_at(target.piece, links))
   proof relinking_adds_no_work(@collector, @links, old @links)
@@ -196,6 +222,65 @@ proof fn run_is_apart(heap: Heap, array: Array, start: Size, count: Size) {
     if base <= at < base + count {
       is_free = heap.free_pieces.is_free
       layout.places_differ(heap.layout, is_free, first, index, array.piece, start + at - base)
+    }
+  }
+}
+
+// Whether these words differ from the heap's elements only in a stretch, which has one of
+// `origin`'s.
+spec fn pastes_words(
+  heap: Heap,
+  origin: Heap,
+  source: Array,
+  from: Size,
+  target: Array,
+  to: Size,
+  count: Size,
+  words: [Int],
+) -> Bool {
+  require origin.has_stretch(source, from, count)
+
+  words.size == heap.words.size and every first in 0..heap.headers.size {
+    every index in 0..heap.layout[first].size * piece_length {
+      words[place_of(heap.layout[first], index)]
+        == if first == target.piece and to <= index < to + count {
+          origin.word(source.piece, index - to + from)
+        } else {
+          heap.word(first, index)
+        }
+    }
+  }
+}
+
+// The words that are pasted stand for the links that are, and the collector misses none of those.
+proof fn pasting_keeps_links(
+  heap: Heap,
+  origin: Heap,
+  source: Array,
+  from: Size,
+  target: Array,
+  to: Size,
+  count: Size,
+  words: [Int],
+) {
+  require heap.can_copy(origin, source, from, target, to, count)
+  require pastes_words(heap, origin, source, from, target, to, count, words)
+
+  spec pasted = pasted_links(heap.links[target.piece], to, origin.links_in(source, from, count))
+  spec links = heap.links.with_item_at(target.piece, pasted)
+
+  claim links_are_stored(heap.headers, heap.layout, words, links)
+  claim links_lead_to_the_living(heap.headers, links, heap.collector.phase, heap.collector.mark)
+  claim marking_misses_no_link(heap.headers, links, heap.collector)
+
+  prove every index, link in pasted {
+    is_stored_as(link, words[place_of(heap.layout[target.piece], index)])
+  } by {
+    if to <= index < to + count {
+      prove link == origin.links[source.piece][index - to + from]
+      prove is_stored_as(link, origin.word(source.piece, index - to + from))
+    } else {
+      prove is_stored_as(link, heap.word(target.piece, index))
     }
   }
 }

@@ -33,6 +33,9 @@ pub fn Heap.resize(edit self, array: Array, length: Int) fails PastMaximum | Out
   claim never panics
   claim terminates
 
+  // This is for the proof of `append_link`.
+  claim adds_only(@links, old @links, none) and @has_same_roots(old self)
+
   header = @headers[array.piece]
   if length > header.room { fail PastMaximum { length, maximum: header.room } }
 
@@ -147,6 +150,8 @@ pub fn Heap.finish(edit self, array: Array) {
     is_contiguous: header.length <= piece_length,
   }
 
+  prove spine_size(header) == space_needed(header.length, header.room).spine_entries
+  prove spine_size(finished) == space_needed(header.length).spine_entries
   @headers[array.piece] = finished
   spare = header.spine_entries() - finished.spine_entries()
   if header.mark == @collector.mark { @collector.marked_spine_entries -= spare }
@@ -154,13 +159,17 @@ pub fn Heap.finish(edit self, array: Array) {
   // If the spine already has a place in the current half, the spare entries are a gap there until
   // the halves swap.
   job = @collector.job
-  if job.task is :copy_spine_to(_) and job.first == array.piece and job.done < job.size {
-    if finished.is_contiguous { @collector.job = Job {} }
-  } else if @spines.is_in_old_half(header.spine) {
-    return @spines.unreserve(spare)
+  is_copying = job.task is :copy_spine_to(_) and job.first == array.piece and job.done < job.size
+  if is_copying and finished.is_contiguous { @collector.job = Job {} }
+  if is_copying or not @spines.is_in_old_half(header.spine) {
+    @spare_entries = proof_only(@spare_entries + spare)
+  } else {
+    @spines.unreserve(spare)
   }
 
-  @spare_entries = proof_only(@spare_entries + spare)
+  proof totals_follow_header(old self, @headers, array.piece)
+  proof finishing_keeps_claims(old self, array.piece, @headers, @spines, @collector)
+  proof is_a_finish(self, old self, array)
 }
 
 // Sets a length that needs the same number of pieces.
@@ -179,10 +188,14 @@ fn Heap.resize_last_piece(edit self, array: Array, length: Size) {
     @words[@address(first, base) + had - base..][..length - had].fill(0)
   }
 
+  prove keeps_words(old self, first, length, @layout[first], @words)
+
   @headers[first].length = length
   @collector.job.fit_to(first, edit @headers[first])
   @links = proof_only(@links.with_item_at(first, resized_links(@links[first], @headers[first])))
-  proof resizing_adds_its_work(old self, first, @headers[first], @links[first])
+  proof resizing_keeps_spines(old self, first, @headers, @layout, @spines, @collector)
+  proof resizing_keeps_links(old self, first, @headers, @layout, @words, @collector)
+  proof is_a_resize(self, old self, array)
 }
 
 // Grows an array whose last piece is full.
@@ -199,36 +212,25 @@ fn Heap.add_pieces(edit self, array: Array, length: Size) {
   from = pieces_for(@headers[first].length)
   to = pieces_for(length)
   spec was_free = @free_pieces.is_free
-  @spines.fill(spine, from, to, (edit pieces) => @free_pieces.take_scattered(edit pieces))
+  fill_spine(edit @spines, edit @free_pieces, edit @words, spine, from, to)
   spec taken = @spines.entries[spine + from..spine + to]
-  proof filling_keeps_spines(old self, first, @spines.entries)
   proof layout.takes_more(@layout, first, taken, was_free, @free_pieces.is_free)
   @layout = proof_only(@layout.with_item_at(first, @layout[first] + taken.map(piece => Int(piece))))
   prove finds(@headers[first], first, @spines.entries, 0, @layout[first])
-  clear_scattered(edit @words, @spines.entries[spine + from..spine + to])
-  prove every at in 0..@words.size {
-    was_free[at / piece_length] or @words[at] == (old @words)[at]
-  }
-
   prove every index in from * piece_length..to * piece_length {
     @words[place_of(@layout[first], index)] == 0
   } by {
     prove @layout[first][index / piece_length] == taken[index / piece_length - from]
   }
 
+  proof growing_keeps_words(old self, first, length, @layout[first], @words)
+
   @headers[first].length = length
   @collector.job.fit_to(first, edit @headers[first])
-  prove @headers[first] == Header { ..(old @headers)[first], length }
-  prove @collector.job
-    == if old @collector.job.is_copying(first) {
-      Job { ..old @collector.job, size: to }
-    } else {
-      old @collector.job
-    }
-
-  prove spine_size(@headers[first]) == spine_size((old @headers)[first])
   @links = proof_only(@links.with_item_at(first, resized_links(@links[first], @headers[first])))
-  proof resizing_adds_its_work(old self, first, @headers[first], @links[first])
+  proof resizing_keeps_spines(old self, first, @headers, @layout, @spines, @collector)
+  proof resizing_keeps_links(old self, first, @headers, @layout, @words, @collector)
+  proof is_a_resize(self, old self, array)
 }
 
 fn Heap.drop_pieces(edit self, array: Array, length: Size) {
@@ -246,24 +248,12 @@ fn Heap.drop_pieces(edit self, array: Array, length: Size) {
   @free_pieces.give_back_scattered(@spines.entries[spine + from..spine + to])
   proof layout.keeps_first(@layout, first, from, rest, was_free, @free_pieces.is_free)
   @layout = proof_only(@layout.with_item_at(first, @layout[first][..from]))
+  prove finds(@headers[first], first, @spines.entries, 0, @layout[first])
 
   @headers[first].length = length
   @collector.job.fit_to(first, edit @headers[first])
   @links = proof_only(@links.with_item_at(first, resized_links(@links[first], @headers[first])))
-  proof resizing_adds_its_work(old self, first, @headers[first], @links[first])
-}
-
-// Writing in the room at the end of one spine changes no array's pieces.
-proof fn filling_keeps_spines(heap: Heap, first: u32, entries: [u32]) {
-  require is_array(heap.headers, first), not heap.headers[first].is_contiguous
-
-  spec header = heap.headers[first]
-
-  require entries.size == heap.spines.entries.size
-  require every at in 0..entries.size {
-    size_of(header) <= at - header.spine < spine_size(header)
-      or entries[at] == heap.spines.entries[at]
-  }
-
-  claim headers_lead_to_pieces(heap.headers, entries, heap.layout)
+  proof resizing_keeps_spines(old self, first, @headers, @layout, @spines, @collector)
+  proof resizing_keeps_links(old self, first, @headers, @layout, @words, @collector)
+  proof is_a_resize(self, old self, array)
 }

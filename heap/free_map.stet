@@ -272,5 +272,6 @@ fn FreeMap.set_range(edit self, start: Size, end: Size, is_free: Bool) {
 
   @is_free = proof_only(with_range(@is_free, start, end, is_free))
   @count += if is_free { end - start } else { start - end }
+  prove stands_for(@words, @is_free)
   run_tree.refresh(edit @tree, @words, first, last, proof_only(earlier))
 }

@@ -106,4 +106,39 @@ pub proof fn gives_back(layout: [List<Int>], owner: Int, start: Int, size: Int, 
 
   prove layout[owner][0] == start and layout[owner][size - 1] == start + size - 1
   prove every piece in start..start + size { layout[owner][piece - start] == piece }
+
+  // No piece that still has an owner is among them.
+  spec rest = layout.with_item_at(owner, layout[owner][size..])
+  prove every a in 0..rest.size {
+    every i in 0..rest[a].size { not start <= rest[a][i] < start + size }
+  } by {
+    piece = rest[a][i]
+    if start <= piece < start + size {
+      pieces_differ(layout, is_free, a, if a == owner { size + i } else { i }, owner, piece - start)
+    }
+  }
+
+  drops_first(layout, owner, size, is_free)
+  stay_apart(rest, is_free, with_range(is_free, start, start + size, true))
+}
+
+proof fn pieces_differ(layout: [List<Int>], is_free: [Bool], a: Int, i: Int, b: Int, j: Int) {
+  require are_apart(layout, is_free), 0 <= a < layout.size, 0 <= b < layout.size
+  require 0 <= i < layout[a].size, 0 <= j < layout[b].size
+  claim if layout[a][i] == layout[b][j] { a == b and i == j }
+}
+
+proof fn drops_first(layout: [List<Int>], owner: Int, size: Int, is_free: [Bool]) {
+  require are_apart(layout, is_free), 0 <= owner < layout.size, 0 <= size <= layout[owner].size
+  claim are_apart(layout.with_item_at(owner, layout[owner][size..]), is_free)
+}
+
+// Only pieces that have no owner are freed.
+proof fn stay_apart(layout: [List<Int>], before: [Bool], after: [Bool]) {
+  require are_apart(layout, before), after.size == before.size
+  require every a in 0..layout.size {
+    every i in 0..layout[a].size { after[layout[a][i]] == before[layout[a][i]] }
+  }
+
+  claim are_apart(layout, after)
 }

@@ -119,3 +119,13 @@ pub spec fn SpineArea.is_placed(self, spine: Int, size: Int) -> Bool {
 pub spec fn SpineArea.is_left_behind(self, spine: Int, size: Int) -> Bool {
   @capacity - @start <= spine and spine + size <= 2 * @capacity - @start
 }
+
+// Whether all that has changed is among the entries from..to.
+pub spec fn SpineArea.differs_only_in(self, before: SpineArea, from: Int, to: Int) -> Bool {
+  @capacity == before.capacity
+    and @start == before.start
+    and @used == before.used
+    and @reserved == before.reserved
+    and @entries.size == before.entries.size
+    and every at in 0..@entries.size { from <= at < to or @entries[at] == before.entries[at] }
+}

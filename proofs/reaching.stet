@@ -239,3 +239,17 @@ proof fn collecting_takes_only_garbage(after: Heap, before: Heap) {
     if after.has(array) { after.leaves_alone(before, array) }
   }
 }
+
+// Marking the target of a marked array's link keeps nothing that wasn't going to be kept.
+proof fn keeping_adds_no_array(after: Heap, before: Heap, first: u32, target: u32) {
+  require before.phase() == :marking, is_marked(before.headers, first, before.collector.mark)
+  require links_to(before.links[first], target)
+  require after.has_only_marked(before, target), after.links == before.links
+  claim after.keeps_no_more(before)
+
+  paths_go_on(before.links, first, target)
+  prove before.is_root(first)
+  prove every root in 0..after.headers.size {
+    root == target or after.is_root(root) == before.is_root(root)
+  }
+}
