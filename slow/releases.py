@@ -4,13 +4,12 @@
 # words to run only the programs that have one in their names.
 
 import pathlib
-import re
 import sys
 import time
 
 sys.path.insert(0, str(pathlib.Path(__file__).resolve().parent.parent / "test"))
 
-from importer import PACKAGE, new_project
+from importer import new_project, readme_programs
 
 README_PRINTS = [
     ["1180", "2,700 pieces and 2,700 spine entries", "false"],
@@ -90,16 +89,12 @@ def doing(jobs):
     return f"{start}{body}}}\n", [JOBS[job][1] for job in jobs]
 
 
-def readme_programs():
-    samples = re.findall(r"```stet\n(.*?)```", (PACKAGE / "README.md").read_text(), re.DOTALL)
-    sources = [sample for sample in samples if "fn main" in sample]
-    for number, (source, lines) in enumerate(zip(sources, README_PRINTS, strict=True), 1):
-        yield f"README.md's program {number}", source, lines
-
-
 # Each is a name, a main program, and the lines that its release prints.
 PROGRAMS = [
-    *readme_programs(),
+    *(
+        (f"README.md's program {at + 1}", *program)
+        for at, program in enumerate(zip(readme_programs(), README_PRINTS, strict=True))
+    ),
     ("collecting", COLLECTING, ["1180"]),
     *((job, *doing([job])) for job in JOBS),
     ("every call", *doing(JOBS)),
