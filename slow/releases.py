@@ -9,7 +9,7 @@ import time
 
 sys.path.insert(0, str(pathlib.Path(__file__).resolve().parent.parent / "test"))
 
-from importer import new_project, readme_programs
+from importer import new_project, readme_programs, warnings_in
 
 README_PRINTS = [
     ["1180", "2,700 pieces and 2,700 spine entries", "false"],
@@ -106,6 +106,8 @@ def problem_with(source, lines):
         was_released, printed = project.run("stet", "release", "--fresh")
         if not was_released:
             return printed
+        if warnings := warnings_in(printed):
+            return ", ".join(warnings)
         got = project.must_run("out/main").splitlines()
         return None if got == lines else f"expected {lines}, but got {got}"
 

@@ -24,10 +24,40 @@ fn main() {
 }
 """
 
+# Every call, in a function that knows nothing of its arguments, so that each check has to run.
+CALLS = [
+    "_ = Heap.new(n, n, id: n)", "_ = space_needed(n, n)", "_ = heap.allocate(n, :links, n)",
+    "heap.resize(a, n)", "heap.append(a, n)", "heap.append_link(a, b)", "heap.finish(a)",
+    "_ = heap.get(a, n)", "heap.set(a, n, n)", "_ = heap.get_link(a, n)", "heap.set_link(a, n, b)",
+    "heap.copy_elements(a, n, b, n, n)", "heap.copy_elements(a, n, b, n, n, source_heap: other)",
+    "_ = heap.as_slice(a)", "_ = heap.slice_from(a, n)", "heap.hold(a)", "heap.release(a)",
+    "_ = heap.step(n)", "heap.collect()", "_ = heap.has(a)", "_ = heap.length(a)",
+    "_ = heap.maximum(a)", "_ = heap.kind(a)", "_ = heap.is_contiguous(a)", "_ = heap.is_held(a)",
+    "_ = heap.free_space()", "_ = heap.phase()",
+]
+
+ANY_CALL = """
+import kiln/arraylets { Array, Heap, space_needed }
+
+pub fn call(which: Int, edit heap: Heap, other: Heap, a: Array, b: Array, n: Int) {
+  match which {
+    ARMS
+    else => {}
+  }
+}
+
+fn main() {
+  var heap = Heap.new(8, id: 1), other = Heap.new(8, id: 2)
+  (a, b) = (heap.allocate(3), other.allocate(3))
+  call(Env.args().size, edit heap, other, a, b, 3)
+}
+""".replace("ARMS", "\n    ".join(f"{at} => {call}" for at, call in enumerate(CALLS)))
+
 # Each is a name, a main program, and what it prints, if that's checked here.
 PROGRAMS = [
     *((f"README.md's program {at + 1}", text, None) for at, text in enumerate(readme_programs())),
     ("filing a log", FILING, "1180 900\n1181 901\n1182 902\n"),
+    ("any call", ANY_CALL, None),
 ]
 
 
