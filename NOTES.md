@@ -1,12 +1,7 @@
 # Notes
 
 ## Open questions
-- **What should a copy of links from another heap do?** The ticket lets the source be links, and
-  lets it be in another heap. But a link can only lead to an array of its own heap, so the copy
-  would lead to the wrong array here and keep it alive, against rule 10. For now the call panics,
-  before it writes anything, if any link in that stretch isn't none, even if the heaps have the same
-  id. A stretch that's all none, or empty, is copied. Copying the arrays that the links lead to
-  would take space, which the ticket rules out.
+None.
 
 ## Rules that must always hold
 1. If enough pieces and spine space are free, I get my array, however scattered the pieces are. If
@@ -31,6 +26,7 @@
 14. An overlap never garbles a copy: I get what I'd get if the stretch had first been set aside.
 15. No heap has an id that I didn't choose.
 16. A program that imports the package and uses it correctly can be released.
+17. A copy from another heap panics if any link in the stretch isn't none, whatever the ids.
 
 ## Other rules
 - An array holds 64-bit integers or links, 32 to a piece.

@@ -207,6 +207,7 @@ These are proved, for a heap of any size and in every state of the collector:
 - **A copy gives you the source's stretch as it was,** even if the stretches overlap or the source
   is in another heap. It changes no element outside the target's stretch, and no length, hold or
   free space. It collects nothing, and keeps no garbage alive but what the copied links lead to.
+  One from another heap never returns if a link in the stretch isn't none, whatever the ids.
 - **A slice is the array's own elements,** in order, up to its end, or to the end of a piece if it's
   scattered. `as_slice` lends one exactly when the array is contiguous. A write through a slice
   changes that one element, as `set` does.
@@ -225,7 +226,7 @@ These are proved, for a heap of any size and in every state of the collector:
 - **A cycle ends** once its steps' budgets add up to the limit under "Planning space and time". Only
   growing an array during the cycle can raise that limit.
 - **Correct use never panics** in `Heap.new`, `allocate`, `hold`, `release`, `step`, `collect`,
-  resizing, appending, finishing, copying within a heap, reading or writing an element, or lending a
+  resizing, appending, finishing, copying, reading or writing an element, or lending a
   slice. The one exception is after 2^56 allocations, or that many holds on one array. Running out
   of memory in `Heap.new` isn't covered.
 
@@ -239,9 +240,6 @@ These are proved only in part, and the rest is tested:
   writing an element never call the system's allocator. That doesn't cover a JavaScript build. That
   the process doesn't grow after `Heap.new` is only tested, by test/memory.stet, which is skipped
   except on Linux.
-- **A copy from another heap is accepted** unless it's one of the misuses listed below. It's proved
-  that no link to another heap's array gets through. That the check for such links never panics on a
-  good copy is only tested.
 
 That resizing, appending and copying take no time for the rest of the array is only tested. So are
 the fixed few steps of `finish`, and that unused room costs the collector no units.

@@ -146,22 +146,30 @@ pub unique type Heap {
   claim links_lead_to_the_living(@headers, @links, @collector.phase, @collector.mark)
   claim marking_misses_no_link(@headers, @links, @collector)
   claim unscanned_are_marked(@headers, @collector)
-  // A heap keeps its id for life.
-  claim every pub method except [as_slice, slice_from] { @id == old @id }
+  // Three calls can't have claims, so proved.stet has theirs. A heap keeps its id for life.
+  claim every pub method except [as_slice, slice_from, copy_elements] { @id == old @id }
   // Only `allocate` brings in a maximum, and only `finish` leaves spare spine entries.
-  claim every pub method except [as_slice, slice_from, allocate] {
+  claim every pub method except [as_slice, slice_from, copy_elements, allocate] {
     @has_had_maximum == old @has_had_maximum
   }
-  claim every pub method except [as_slice, slice_from, finish] {
+  claim every pub method except [as_slice, slice_from, copy_elements, finish] {
     @spare_entries <= old @spare_entries
   }
   // No call takes away or moves an array that can be reached, and only four change its shape.
-  claim every pub method except [as_slice, slice_from] {
+  claim every pub method except [as_slice, slice_from, copy_elements] {
     every array: Array {
       if (old self).can_reach(array) { @has_unmoved(old self, array) }
     }
   }
-  claim every pub method except [as_slice, slice_from, resize, append, append_link, finish] {
+  claim every pub method except [
+    as_slice,
+    slice_from,
+    copy_elements,
+    resize,
+    append,
+    append_link,
+    finish,
+  ] {
     every array: Array {
       if (old self).can_reach(array) { @has_in_place(old self, array) }
     }
@@ -171,7 +179,7 @@ pub unique type Heap {
     @spares_only(old self, none)
   }
   // No call brings back an array that has been collected.
-  claim every pub method except [as_slice, slice_from] {
+  claim every pub method except [as_slice, slice_from, copy_elements] {
     every array: Array {
       if (old self).has_collected(array) { @has_collected(array) }
     }

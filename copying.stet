@@ -7,8 +7,7 @@ part of arraylets
 //
 // If the source is in another heap, give that as `source_heap`. A link can't lead out of its heap,
 // so any links in that stretch have to be none.
-// allow(slow-guard): Checking those links takes no longer than copying them.
-pub fn Heap.copy_elements(
+pub inline fn Heap.copy_elements(
   edit self,
   source: Array,
   from: Int,
@@ -20,14 +19,62 @@ pub fn Heap.copy_elements(
   require @has_stretch(target, to, count)
   require (source_heap else self).has_stretch(source, from, count)
   require (source_heap else self).kind(source) == @kind(target)
+
+  // A `require` that loops would get every importer a warning. A caller that must not panic can
+  // still rule this out, so long as the function is `inline` and has no claims of its own. So its
+  // claims are on `try_copy`, and on `copy_stretch` in proved.stet.
+  if not @try_copy(source, from, target, to, count, source_heap) {
+    panic("a link can't lead to another heap's array")
+  }
+}
+
+// A law: a correct copy never panics.
+fn copy_correctly(
+  edit heap: Heap,
+  source: Array,
+  from: Int,
+  target: Array,
+  to: Int,
+  count: Int,
+  source_heap: read Heap?,
+) {
+  require heap.has_stretch(target, to, count)
+  require (source_heap else heap).has_stretch(source, from, count)
+  require (source_heap else heap).kind(source) == heap.kind(target)
   require if source_heap is some(other) { not other.has_link_in(source, from, count) }
+  claim never allocates
+  claim never panics
+  claim terminates
+
+  heap.copy_elements(source, from, target, to, count, source_heap)
+}
+
+// Returns false, and changes nothing, if the stretch has a link to another heap's array.
+fn Heap.try_copy(
+  edit self,
+  source: Array,
+  from: Int,
+  target: Array,
+  to: Int,
+  count: Int,
+  source_heap: read Heap?,
+) -> Bool {
+  require @has_stretch(target, to, count)
+  require (source_heap else self).has_stretch(source, from, count)
+  require (source_heap else self).kind(source) == @kind(target)
   spec origin = source_heap else old self
 
-  // `origin` is as it was before the call, so an overlap can't garble the copy.
-  claim @has_copy(origin, source, from, target, to, count)
-  claim @differs_only_in_stretch(old self, target, to, count)
+  claim result == (source_heap is none or origin.is_unlinked(source, from, count))
 
-  claim @has_taken(old self, 0)
+  // `origin` is as it was before the call, so an overlap can't garble the copy.
+  claim if result {
+    @has_copy(origin, source, from, target, to, count)
+  } else {
+    identical(self, old self)
+  }
+
+  claim @differs_only_in_stretch(old self, target, to, count)
+  claim @has_taken(old self, 0) and @keeps_records(old self)
   claim if source_heap is none {
     @spares_only_targets(old self, (old self).links_in(source, from, count))
   } else {
@@ -38,6 +85,8 @@ pub fn Heap.copy_elements(
   claim never allocates
   claim never panics
   claim terminates
+
+  if source_heap is some(other) and other.has_link_in(source, from, count) { return false }
 
   proof links_read_as_listed(origin, source, from, count)
 
@@ -54,6 +103,7 @@ pub fn Heap.copy_elements(
   @copy_runs(source, from, target, to, count, source_heap)
   prove @has_pasted(marked, origin, source, from, target, to, count)
   proof pasting_is_copying(self, marked, old self, origin, source, from, target, to, count)
+  true
 }
 
 fn Heap.has_stretch(self, array: Array, start: Int, count: Int) -> Bool {
@@ -65,6 +115,10 @@ fn Heap.has_stretch(self, array: Array, start: Int, count: Int) -> Bool {
 
 // Whether any element of a stretch leads to an array.
 fn Heap.has_link_in(self, array: Array, start: Size, count: Size) -> Bool {
+  require @has_stretch(array, start, count)
+  claim result == not @is_unlinked(array, start, count)
+  claim never panics
+
   @kind(array) == :links
     and any index in start..start + count { @get_link(array, index) is not none }
 }
@@ -289,7 +343,7 @@ proof fn links_read_as_listed(heap: Heap, array: Array, start: Size, count: Size
   require heap.has_stretch(array, start, count)
   claim every link in heap.links_in(array, start, count) {
     if link is some(target) {
-      heap.is_alive(target) and heap.has_link_in(array, start, count)
+      heap.is_alive(target) and not heap.is_unlinked(array, start, count)
     }
   }
 

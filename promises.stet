@@ -101,6 +101,22 @@ pub spec fn Heap.has_copy(
     }
 }
 
+// Whether a stretch is numbers, or links that are all none.
+pub spec fn Heap.is_unlinked(self, array: Array, start: Int, count: Int) -> Bool {
+  require @has(array), 0 <= start, start + count <= @length(array)
+
+  @kind(array) == :numbers
+    or every index in start..start + count { @get_link(array, index) is none }
+}
+
+// Whether the heap's id and its own counts are as they were.
+pub spec fn Heap.keeps_records(self, before: Heap) -> Bool {
+  @id == before.id
+    and @last_serial == before.last_serial
+    and @has_had_maximum == before.has_had_maximum
+    and @spare_entries <= before.spare_entries
+}
+
 // Whether all that has changed, in any array, is the number of this one's holds.
 pub spec fn Heap.differs_only_in_holds(self, before: Heap, array: Array, change: Int) -> Bool {
   @has_intact(before, array)

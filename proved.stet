@@ -1,4 +1,4 @@
-// Laws that fit on no method. Most are about those that lend a slice, which can't have claims.
+// Laws that fit on no method. Most are about those that copy or lend a slice, which have no claims.
 
 import ./arraylets { Array, Heap }
 
@@ -14,6 +14,48 @@ pub proof fn heaps_share_no_array(x: Heap, y: Heap, a: Array, b: Array) {
   require x.id != y.id, x.has(a)
   claim not y.has(a)
   claim if y.has(b) { a != b }
+}
+
+// What a copy does, if it returns.
+pub fn copy_stretch(
+  edit heap: Heap,
+  source: Array,
+  from: Int,
+  target: Array,
+  to: Int,
+  count: Int,
+  source_heap: read Heap?,
+) {
+  spec origin = source_heap else old heap
+
+  // `origin` is as it was before the call, so an overlap can't garble the copy.
+  claim heap.has_copy(origin, source, from, target, to, count)
+  claim heap.differs_only_in_stretch(old heap, target, to, count)
+
+  // No link to another heap's array gets through, whatever the ids.
+  claim source_heap is none or origin.is_unlinked(source, from, count)
+
+  claim heap.has_taken(old heap, 0) and heap.keeps_records(old heap)
+  claim if source_heap is none {
+    heap.spares_only_targets(old heap, (old heap).links_in(source, from, count))
+  } else {
+    heap.spares_only(old heap, none)
+  }
+
+  claim heap.has_added_no_work(old heap)
+
+  // It takes away, moves and brings back no array.
+  claim every array: Array {
+    if (old heap).has(array) {
+      heap.has_in_place(old heap, array) and heap.has_unmoved(old heap, array)
+    }
+  }
+
+  claim every array: Array {
+    if (old heap).has_collected(array) { heap.has_collected(array) }
+  }
+
+  heap.copy_elements(source, from, target, to, count, source_heap)
 }
 
 // A slice has the array's elements from `index`, up to the end of the array or of a piece.

@@ -229,6 +229,22 @@ test "a link to an array in another heap panics" {
   }
 }
 
+// Only the second of the source's three links isn't none.
+fn copy_first_links(count: Int, second_id: Int) {
+  var first = Heap.new(8, id: 1), second = Heap.new(8, id: second_id)
+  s = first.allocate(3, :links)
+  first.set_link(s, 1, first.allocate(1))
+  t = second.allocate(3, :links)
+  second.copy_elements(s, 0, t, 0, count, source_heap: first)
+}
+
+test "only the links in the stretch count, whatever the ids" {
+  id = each(1, 2)
+  copy_first_links(1, id)
+  sim.allow_panics(1)
+  expect tasks.isolated(() => copy_first_links(3, id)) fails tasks.StopReport { reason: :panic, .. }
+}
+
 type Misuse =
   | source_index_past_end
   | target_index_past_end
