@@ -29,6 +29,40 @@ fn main() {
 }
 """
 
+STEPPING = """
+must not panic
+
+import kiln/arraylets { Heap }
+
+fn main() {
+  var heap = Heap.new(8, id: 1)
+  readings = heap.allocate(100)
+  heap.set(readings, 7, 1180)
+  _ = heap.step(50)
+  Console.print("{heap.get(readings, 7)}")
+}
+"""
+
+FILING = """
+must not panic
+
+import kiln/arraylets { Heap }
+
+fn main() {
+  var live = Heap.new(8, id: 1), archive = Heap.new(8, id: 2)
+  log = live.allocate(3)
+  earlier = archive.allocate(3)
+  firing = archive.allocate(3)
+  for index in 0..3 {
+    live.set(log, index, 1180 + index)
+    archive.set(earlier, index, 900 + index)
+  }
+
+  archive.copy_elements(log, 0, firing, 0, 3, source_heap: live)
+  for index in 0..3 { Console.print("{archive.get(firing, index)} {archive.get(earlier, index)}") }
+}
+"""
+
 # A release proves only what its program calls, and that changes how each proof is searched for. So
 # each of these jobs is released alone, and then all together.
 JOBS = {
@@ -96,6 +130,8 @@ PROGRAMS = [
         for at, program in enumerate(zip(readme_programs(), README_PRINTS, strict=True))
     ),
     ("collecting", COLLECTING, ["1180"]),
+    ("stepping, with no panic", STEPPING, ["1180"]),
+    ("filing, with no panic", FILING, ["1180 900", "1181 901", "1182 902"]),
     *((job, *doing([job])) for job in JOBS),
     ("every call", *doing(JOBS)),
 ]
