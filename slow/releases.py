@@ -9,7 +9,7 @@ import time
 
 sys.path.insert(0, str(pathlib.Path(__file__).resolve().parent.parent / "test"))
 
-from importer import new_project, readme_programs, warnings_in
+from importer import PACKAGE, new_project, readme_programs, warnings_in
 
 README_PRINTS = [
     ["1180", "2,700 pieces and 2,700 spine entries", "false"],
@@ -63,6 +63,18 @@ fn main() {
 }
 """
 
+CONTROLLER = (PACKAGE / "test/controller.stet").read_text().replace(
+    "import arraylets", "import kiln/arraylets"
+)
+
+CONTROLLER_PRINTS = [
+    "1181 3",
+    "40",
+    "true true numbers false",
+    "4 idle 1 32 pieces and 32 spine entries",
+    "29 pieces and 30 spine entries, 2 pieces and 2 spine entries",
+]
+
 # A release proves only what its program calls, and that changes how each proof is searched for. So
 # each of these jobs is released alone, and then all together.
 JOBS = {
@@ -81,8 +93,9 @@ JOBS = {
     "slicing": ("""
   sliced = heap.allocate(40)
   heap.slice_from(sliced, 7)[0] = 1180
-  Console.print("{heap.as_slice(sliced)?.sum() else 0} {heap.is_contiguous(sliced)}")
-""", "1180 true"),
+  Console.print("{heap.get(sliced, 7)} {heap.as_slice(sliced)?.size else 0}")
+  Console.print("{heap.is_contiguous(sliced)}")
+""", "1180 40\ntrue"),
     "resizing": ("""
   resized = heap.allocate(0, maximum: 100)
   heap.resize(resized, 70)
@@ -116,11 +129,11 @@ JOBS = {
 }
 
 
-def doing(jobs):
+def doing(jobs, first_line=""):
     """Returns a program that does these jobs, and the lines that it prints."""
     body = "".join(JOBS[job][0] for job in jobs)
     start = "import kiln/arraylets { Heap }\n\nfn main() {\n  var heap = Heap.new(32, id: 1)\n"
-    return f"{start}{body}}}\n", [JOBS[job][1] for job in jobs]
+    return f"{first_line}{start}{body}}}\n", "\n".join(JOBS[job][1] for job in jobs).splitlines()
 
 
 # Each is a name, a main program, and the lines that its release prints.
@@ -133,7 +146,9 @@ PROGRAMS = [
     ("stepping, with no panic", STEPPING, ["1180"]),
     ("filing, with no panic", FILING, ["1180 900", "1181 901", "1182 902"]),
     *((job, *doing([job])) for job in JOBS),
+    *((f"{job}, with no panic", *doing([job], "must not panic\n\n")) for job in JOBS),
     ("every call", *doing(JOBS)),
+    ("the controller, with no panic", CONTROLLER, CONTROLLER_PRINTS),
 ]
 
 
