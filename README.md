@@ -53,6 +53,7 @@ demo/main.stet fragments a heap, and then fits a long array into it. Build it wi
 | `step(budget)` | Does at most that many units of collection, and returns true if a cycle ended. |
 | `collect()` | Reclaims all garbage, in one pause. |
 | `has`, `length`, `maximum`, `kind`, `is_contiguous`, `is_held` | Describe an array. |
+| `allocations_left()`, `holds_left(array)` | Say how far the heap's allocations, or an array's holds, are from the limit of 2^56. |
 | `free_space()`, `capacity`, `id`, `phase()` | Describe the heap. |
 
 **An `Array` in a variable of yours doesn't keep it alive.** Hold it, or link to it, before the next
@@ -151,6 +152,34 @@ collects. Copying a link counts as linking to its target. A `source_heap` is onl
 **A link can't lead to another heap's array.** So a copy of links from another heap panics, unless
 all those in the stretch are none.
 
+## A controller that must not panic
+With `must not panic` at the top of your program, a release has to prove that each call is correct.
+A heap can make 2^56 allocations in its life, and an array can have 2^56 holds, and one more panics.
+So where Stet can't count them for itself, check `allocations_left()` or `holds_left(array)` first:
+
+```stet
+must not panic
+
+import kiln/arraylets { Heap }
+
+fn main() {
+  passes = Env.args().first()?.to_int() else return Log.line("Give the number of passes.")
+  var heap = Heap.new(8, id: 1)
+  for _ in 0..passes {
+    if heap.allocations_left() == 0 { return Log.line("It's time for a new heap.") }
+    readings = heap.allocate(100)
+    heap.hold(readings)  // A new array has just one hold, so this needs no check.
+    heap.release(readings)
+    heap.release(readings)
+    heap.collect()
+  }
+
+  Console.print("{heap.free_space()}")  // 8 pieces and 8 spine entries
+}
+```
+
+The same goes for `must only panic explicitly`. A program with neither line needs no such check.
+
 ## Planning space and time
 - **An array** of length n takes ⌈n / 32⌉ pieces, and at least one. If they're scattered, it also
   takes a spine entry for each. `space_needed(n)` gives both numbers.
@@ -227,8 +256,10 @@ These are proved, for a heap of any size and in every state of the collector:
   growing an array during the cycle can raise that limit.
 - **Correct use never panics** in `Heap.new`, `allocate`, `hold`, `release`, `step`, `collect`,
   resizing, appending, finishing, copying, reading or writing an element, or lending a
-  slice. The one exception is after 2^56 allocations, or that many holds on one array. Running out
-  of memory in `Heap.new` isn't covered.
+  slice. Running out of memory in `Heap.new` isn't covered.
+- **The limit of 2^56 can be checked for.** `allocations_left()` starts there, and falls by one for
+  each array that's allocated, and for nothing else. `holds_left` is 2^56 less the array's holds.
+  Allocating or holding is only correct use, here and above, while there's one left.
 
 These are proved only in part, and the rest is tested:
 - **The budget.** The arrays that a step visits, the links that it reads, the pieces that it frees
@@ -257,10 +288,11 @@ programs that try it don't build, and test/ids.py does the same for a heap witho
 
 These are checked on every call, and panic: an index out of range, an array that has been collected,
 an array from a heap with another id, an array of the wrong kind, a `release` without a hold, a
-negative length, allocating a length above the maximum, and resizing, appending to or finishing an
-array that has no maximum. A copy also panics for a negative count, a stretch that ends past its
-array's length, arrays of different kinds, or a link to another heap's array. It checks everything
-before it writes anything. No proof shows that these checks catch every misuse.
+negative length, allocating a length above the maximum, allocating or holding with none left, and
+resizing, appending to or finishing an array that has no maximum. A copy also panics for a negative
+count, a stretch that ends past its array's length, arrays of different kinds, or a link to another
+heap's array. It checks everything before it writes anything. No proof shows that these checks catch
+every misuse.
 
 A release of your program proves the claims that it depends on again, which adds up to about half a
 minute to the first one. That those proofs are found there is tested: slow/releases.py releases the

@@ -4,6 +4,7 @@ part of arraylets
 
 // Returns none, and changes nothing, if no free run is long enough.
 fn Heap.allocate_run(edit self, length: Size, kind: Kind, maximum: Size?) -> Array? {
+  proved require @last_serial < max_count
   proved require if maximum is some(most) { length <= most <= piece_length }
   claim (result is not none) == (old self).has_free_run(pieces_for(length))
   claim if result is some(array) {
@@ -13,12 +14,13 @@ fn Heap.allocate_run(edit self, length: Size, kind: Kind, maximum: Size?) -> Arr
       and @is_contiguous(array)
       and @free_pieces.count == old @free_pieces.count - pieces_for(length)
       and @spines.free() == (old @spines).free()
+      and @last_serial == old @last_serial + 1
   } else {
     identical(self, old self) and (length > piece_length or @free_pieces.count == 0)
   }
 
   claim @has_added_no_work(old self)
-  claim never panics except [count_one_more]
+  claim never panics
   claim terminates
 
   size = pieces_for(length)
@@ -33,8 +35,9 @@ fn Heap.allocate_run(edit self, length: Size, kind: Kind, maximum: Size?) -> Arr
   proof relinking_adds_no_work(@collector, @links, old @links)
 
   clear_pieces(edit @words, first, size)
+  @last_serial += 1
   header = Header {
-    serial: count_one_more(edit @last_serial),
+    serial: @last_serial,
     length,
     room: maximum else length,
     kind,
@@ -53,15 +56,17 @@ fn Heap.allocate_run(edit self, length: Size, kind: Kind, maximum: Size?) -> Arr
 }
 
 fn Heap.allocate_scattered(edit self, length: Size, kind: Kind, maximum: Size?) -> Array {
+  proved require @last_serial < max_count
   proved require pieces_for(length) <= @free_pieces.count and (maximum else length) > piece_length
   proved require length <= (maximum else length)
     and pieces_for(maximum else length) <= @spines.free()
   claim @has_only_added(old self, result, length, kind) and not @is_contiguous(result)
   claim @differs_only_in_new(old self, result.piece) and @maximum(result) == maximum
   claim @free_pieces.count == old @free_pieces.count - pieces_for(length)
+  claim @last_serial == old @last_serial + 1
   claim @spines.free() == (old @spines).free() - pieces_for(maximum else length)
   claim @has_added_no_work(old self)
-  claim never panics except [count_one_more]
+  claim never panics
   claim terminates
 
   size = pieces_for(length)
@@ -81,8 +86,9 @@ fn Heap.allocate_scattered(edit self, length: Size, kind: Kind, maximum: Size?) 
 
   // A new array is born marked.
   @collector.marked_spine_entries += pieces_for(room)
+  @last_serial += 1
   header = Header {
-    serial: count_one_more(edit @last_serial),
+    serial: @last_serial,
     length,
     room,
     kind,
@@ -101,12 +107,6 @@ fn Heap.allocate_scattered(edit self, length: Size, kind: Kind, maximum: Size?) 
   prove arrays_are_listed(@headers, @first_pieces)
   proof is_an_allocation(self, old self, array)
   array
-}
-
-// A count of allocations or of holds could only overflow after 2^56 calls.
-fn count_one_more(edit count: Size) -> Size {
-  count += 1
-  count
 }
 
 fn add_array(

@@ -24,6 +24,9 @@ import ./heap/spines { SpineArea }
 // The number of elements in a piece. An element takes eight bytes.
 pub const piece_length = space.piece_length
 
+// The most allocations in a heap's life, and the most holds on one array.
+const max_count = 1 << 56
+
 // A number of `pieces` and a number of `spine_entries`.
 pub type Space = space.Space
 
@@ -148,6 +151,10 @@ pub unique type Heap {
   claim unscanned_are_marked(@headers, @collector)
   // Three calls can't have claims, so proved.stet has theirs. A heap keeps its id for life.
   claim every pub method except [as_slice, slice_from, copy_elements] { @id == old @id }
+  // Only `allocate` uses up an allocation.
+  claim every pub method except [as_slice, slice_from, copy_elements, allocate] {
+    @allocations_left() == (old self).allocations_left()
+  }
   // Only `allocate` brings in a maximum, and only `finish` leaves spare spine entries.
   claim every pub method except [as_slice, slice_from, copy_elements, allocate] {
     @has_had_maximum == old @has_had_maximum
@@ -212,7 +219,7 @@ pub fn space_needed(length: Size, maximum: Size? = none) -> Space {
 pub fn Heap.new(pieces: Capacity, spine_entries: Capacity? = none, id: HeapId) -> Heap {
   claim result.free_space() == Space { pieces, spine_entries: spine_entries else pieces }
   claim result.capacity == result.free_space() and every array: Array { not result.has(array) }
-  claim result.id == id and not result.has_had_maximum
+  claim result.id == id and not result.has_had_maximum and result.allocations_left() == 1 << 56
   claim never panics
 
   entries = spine_entries else pieces
@@ -243,6 +250,13 @@ pub fn Heap.free_space(self) -> Space {
   Space { pieces: @free_pieces.count, spine_entries: @spines.free() }
 }
 
+// How many more arrays the heap can allocate in its life. It starts at 2^56.
+pub fn Heap.allocations_left(self) -> Size {
+  claim never panics
+
+  max_count - @last_serial
+}
+
 // Allocates an array of zeros, or of links that are none. It's contiguous if a long enough run of
 // pieces is free. With a `maximum` it can be resized, and is contiguous only if that's 32 or less.
 //
@@ -250,7 +264,7 @@ pub fn Heap.free_space(self) -> Space {
 // never collects, so after a failure it may be worth calling `collect` and asking again.
 pub fn Heap.allocate(edit self, length: Size, kind: Kind = :numbers, maximum: Size? = none) -> Array
     fails OutOfSpace {
-  require length <= (maximum else length)
+  require length <= (maximum else length), @allocations_left() > 0
   spec wanted = space_needed(length, maximum)
   spec gets_run = (maximum else 0) <= 32 and (old self).has_free_run(wanted.pieces)
   spec before = (old self).free_space()
@@ -265,6 +279,7 @@ pub fn Heap.allocate(edit self, length: Size, kind: Kind = :numbers, maximum: Si
     @has_only_added(old self, result, length, kind) and @maximum(result) == maximum
   }
 
+  claim if succeeds { @allocations_left() == (old self).allocations_left() - 1 }
   claim if maximum is none { @has_had_maximum == old @has_had_maximum }
 
   // If a long enough run is free, the array is contiguous, and needs no spine space, unless it has
@@ -284,7 +299,7 @@ pub fn Heap.allocate(edit self, length: Size, kind: Kind = :numbers, maximum: Si
 
   claim @has_added_no_work(old self)
   claim never allocates
-  claim never panics except [count_one_more]
+  claim never panics
   claim terminates
 
   needed = space_needed(length, maximum)
@@ -313,14 +328,14 @@ pub fn Heap.has(self, array: Array) -> Bool {
 
 // Keeps an array alive, with all that its links lead to, until a matching `release`.
 pub fn Heap.hold(edit self, array: Array) {
-  require @has(array)
+  require @has(array), @holds_left(array) > 0
   claim @differs_only_in_holds(old self, array, 1)
   claim @spares_only(old self, array)
   claim @has_added_no_work(old self)
-  claim never panics except [count_one_more]
+  claim never panics
 
   @keep(array.piece)
-  _ = count_one_more(edit @headers[array.piece].holds)
+  @headers[array.piece].holds += 1
 }
 
 // Gives up one hold. Any later step may collect an array that no held array leads to.
@@ -331,6 +346,15 @@ pub fn Heap.release(edit self, array: Array) {
   claim never panics
 
   @headers[array.piece].holds -= 1
+}
+
+// How many more holds an array can have, out of 2^56.
+pub fn Heap.holds_left(self, array: Array) -> Size {
+  require @has(array)
+  claim result == (1 << 56) - @holds_on(array)
+  claim never panics
+
+  max_count - @headers[array.piece].holds
 }
 
 pub fn Heap.is_held(self, array: Array) -> Bool {

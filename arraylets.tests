@@ -277,3 +277,39 @@ test "a step follows just the links that its budget covers" {
       == (done <= index < done + budget)
   }
 }
+
+test "the last of a heap's allocations is made, and the next panics" {
+  expect Heap.new(8, id: 0).allocations_left() == 1 << 56
+  expect left_after_allocating(1) == 0
+  sim.allow_panics(1)
+  expect tasks.isolated(() => left_after_allocating(2)) fails tasks.StopReport {
+    reason: :panic,
+    ..,
+  }
+}
+
+// Starts with one allocation left.
+fn left_after_allocating(count: Int) -> Int {
+  var heap = Heap.new(8, id: 0)
+  heap.last_serial = (1 << 56) - 1
+  expect heap.allocate(1000) fails OutOfSpace { .. }
+  for _ in 0..count { expect heap.has(heap.allocate(100)) }
+  heap.allocations_left()
+}
+
+test "the last of an array's holds is added, and the next panics" {
+  expect left_after_holding(0) == 1 and left_after_holding(1) == 0
+  sim.allow_panics(1)
+  expect tasks.isolated(() => left_after_holding(2)) fails tasks.StopReport { reason: :panic, .. }
+}
+
+// Starts with one hold left.
+fn left_after_holding(count: Int) -> Int {
+  var heap = Heap.new(8, id: 0)
+  array = heap.allocate(1)
+  expect heap.holds_left(array) == (1 << 56) - 1
+  heap.headers[array.piece].holds = 1 << 56
+  heap.release(array)
+  for _ in 0..count { heap.hold(array) }
+  heap.holds_left(array)
+}

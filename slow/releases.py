@@ -15,6 +15,7 @@ README_PRINTS = [
     ["1180", "2,700 pieces and 2,700 spine entries", "false"],
     ["1179", "3,189 pieces and 3,189 spine entries"],
     ["6400", "9999"],
+    ["8 pieces and 8 spine entries"],
 ]
 
 COLLECTING = """
@@ -72,6 +73,7 @@ CONTROLLER_PRINTS = [
     "40",
     "true true numbers false",
     "4 idle 1 32 pieces and 32 spine entries",
+    f"{2**56 - 2} {2**56 - 1}",
     "29 pieces and 30 spine entries, 2 pieces and 2 spine entries",
 ]
 
@@ -83,7 +85,8 @@ JOBS = {
   heap.hold(held)
   heap.release(held)
   Console.print("{heap.is_held(held)} {heap.has(held)} {heap.length(held)} {heap.kind(held)}")
-""", "true true 40 numbers"),
+  Console.print("{heap.allocations_left() > 0} {heap.holds_left(held) > 0}")
+""", "true true 40 numbers\ntrue true"),
     "linking": ("""
   zones = heap.allocate(2, :links)
   heap.set_link(zones, 1, zones)
@@ -159,7 +162,9 @@ def problem_with(source, lines):
             return printed
         if warnings := warnings_in(printed):
             return ", ".join(warnings)
-        got = project.must_run("out/main").splitlines()
+
+        # README.md's fourth program takes a number of passes.
+        got = project.must_run("out/main", "1000").splitlines()
         return None if got == lines else f"expected {lines}, but got {got}"
 
 

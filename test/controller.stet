@@ -39,5 +39,6 @@ fn main() {
   if live.get_link(zones, 2) is some(found) { Console.print("{live.length(found)}") }
   Console.print("{live.has(log)} {live.is_held(log)} {live.kind(log)} {live.is_contiguous(log)}")
   Console.print("{live.maximum(zones) else 0} {live.phase()} {live.id} {live.capacity}")
+  Console.print("{live.allocations_left()} {live.holds_left(log)}")
   Console.print("{live.free_space()}, {space_needed(piece_length + 1)}")
 }

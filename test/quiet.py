@@ -33,7 +33,8 @@ CALLS = [
     "_ = heap.as_slice(a)", "_ = heap.slice_from(a, n)", "heap.hold(a)", "heap.release(a)",
     "_ = heap.step(n)", "heap.collect()", "_ = heap.has(a)", "_ = heap.length(a)",
     "_ = heap.maximum(a)", "_ = heap.kind(a)", "_ = heap.is_contiguous(a)", "_ = heap.is_held(a)",
-    "_ = heap.free_space()", "_ = heap.phase()",
+    "_ = heap.free_space()", "_ = heap.phase()", "_ = heap.allocations_left()",
+    "_ = heap.holds_left(a)",
 ]
 
 ANY_CALL = """
