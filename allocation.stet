@@ -57,9 +57,9 @@ fn Heap.allocate_run(edit self, length: Size, kind: Kind, maximum: Size?) -> Arr
 
 fn Heap.allocate_scattered(edit self, length: Size, kind: Kind, maximum: Size?) -> Array {
   proved require @last_serial < max_count
-  proved require pieces_for(length) <= @free_pieces.count and (maximum else length) > piece_length
+  proved require piece_count(length) <= @free_pieces.count and (maximum else length) > piece_length
   proved require length <= (maximum else length)
-    and pieces_for(maximum else length) <= @spines.free()
+    and piece_count(maximum else length) <= @spines.capacity - @spines.used - @spines.reserved
   claim @has_only_added(old self, result, length, kind) and not @is_contiguous(result)
   claim @differs_only_in_new(old self, result.piece) and @maximum(result) == maximum
   claim @free_pieces.count == old @free_pieces.count - pieces_for(length)

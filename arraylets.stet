@@ -310,7 +310,6 @@ pub fn Heap.allocate(edit self, length: Size, kind: Kind = :numbers, maximum: Si
   // A run that grew past one piece might find the next one taken.
   if maximum is none or needed.spine_entries == 0 {
     if @allocate_run(length, kind, maximum) is some(array) { return array }
-    if needed.pieces == 1 { panic("any free piece is a run of one") }
   }
 
   if needed.spine_entries > free.spine_entries { fail OutOfSpace { needed, free } }
@@ -438,14 +437,15 @@ pub fn Heap.slice_from(self, array: Array, index: Int) -> edit [Int] {
 
 // Where an element is in `words`, and how many lie side by side from there.
 fn Heap.side_by_side(self, array: Array, index: Size) -> (Int, Int) {
-  proved require @has(array) and @kind(array) == :numbers
-  proved require index < @length(array) or index == 0
+  proved require @is_stretch(array, 0, 0) and @headers[array.piece].kind == :numbers
+  proved require index < @headers[array.piece].length or index == 0
   spec start = result.0
   spec size = result.1
   spec pieces = @layout[array.piece]
 
   // A slice has this array's elements in order, and nothing else.
-  claim 0 <= size <= @length(array) - index and 0 <= start <= @words.size - size
+  claim 0 <= result.0 <= result.0 + result.1 <= @words.size
+  claim size <= @length(array) - index
   claim every at in start..start + size { place_of(pieces, index + at - start) == at }
   claim size == @length(array) - index
     or not @is_contiguous(array) and size > 0 and (index + size) % piece_length == 0
@@ -461,6 +461,12 @@ fn Heap.side_by_side(self, array: Array, index: Size) -> (Int, Int) {
   from = @address(array.piece, index)
   count = if @is_contiguous(array) { rest } else { min(rest, piece_length - index % piece_length) }
   proof if count > 0 { run_is_apart(self, array, index, count) }
+
+  // This can't fail. It stands in for the slice's own guard, which an importer couldn't prove.
+  if not (0 <= from <= @words.size and 0 <= count <= @words.size - from) {
+    panic("an array's elements are among the words")
+  }
+
   (from, count)
 }
 

@@ -124,7 +124,7 @@ fn Heap.has_link_in(self, array: Array, start: Size, count: Size) -> Bool {
 }
 
 fn Heap.keep_targets(edit self, array: Array, start: Size, count: Size) {
-  proved require @has_stretch(array, start, count) and @kind(array) == :links
+  proved require @is_stretch(array, start, count) and @headers[array.piece].kind == :links
   proved require @collector.phase == :marking
   claim @can_store(@links_in(array, start, count))
   claim @has_only_kept_targets(old self, @links_in(array, start, count))

@@ -377,9 +377,28 @@ spec fn Heap.has_only_marked(self, before: Heap, first: u32) -> Bool {
       or @collector.phase == :marking and @headers[first].mark == @collector.mark)
 }
 
-spec fn Heap.can_have_length(self, array: Array, length: Int) -> Bool {
-  @has(array) and @maximum(array) is some(maximum) and length <= maximum
+// The words in a `proved require` read only fields. If one calls a method such as `has`, an
+// importer that says `must not panic` can't use the proofs that rest on it.
+spec fn Heap.is_stretch(self, array: Array, start: Int, count: Int) -> Bool {
+  array.heap_id == @id
+    and @is_alive(array.piece)
+    and @headers[array.piece].serial == array.serial
+    and 0 <= start <= start + count <= @headers[array.piece].length
 }
+
+spec fn Heap.can_have_length(self, array: Array, length: Int) -> Bool {
+  @is_stretch(array, 0, 0)
+    and @headers[array.piece].has_maximum
+    and length <= @headers[array.piece].room
+}
+
+spec fn Heap.pieces_to_add(self, array: Array, length: Int) -> Int {
+  require array.piece < @headers.size
+
+  piece_count(length) - size_of(@headers[array.piece])
+}
+
+spec fn piece_count(length: Int) -> Int { max(1, (length + piece_length - 1) / piece_length) }
 
 spec fn Heap.has_same_roots(self, before: Heap) -> Bool {
   @headers.size == before.headers.size
@@ -398,7 +417,8 @@ spec fn Heap.has_resized(self, before: Heap, array: Array, length: Int) -> Bool 
 
 // Whether a stretch lies side by side in `words`.
 spec fn Heap.is_run(self, array: Array, start: Int, count: Int) -> Bool {
-  @has(array) and (@is_contiguous(array) or start % piece_length + count <= piece_length)
+  array.piece < @headers.size
+    and (@headers[array.piece].is_contiguous or start % piece_length + count <= piece_length)
 }
 
 spec fn pasted_links(links: List<u32?>, start: Int, stretch: List<u32?>) -> List<u32?> {
@@ -419,7 +439,8 @@ spec fn pasted_links(links: List<u32?>, start: Int, stretch: List<u32?>) -> List
 spec fn Heap.can_store(self, links: [u32?]) -> Bool {
   every link in links {
     if link is some(target) {
-      @is_alive(target) and (@phase() != :marking or is_marked(@headers, target, @collector.mark))
+      @is_alive(target)
+        and (@collector.phase != :marking or is_marked(@headers, target, @collector.mark))
     }
   }
 }
@@ -433,9 +454,9 @@ spec fn Heap.can_copy(
   to: Size,
   count: Size,
 ) -> Bool {
-  origin.has_stretch(source, from, count)
-    and @has_stretch(target, to, count)
-    and origin.kind(source) == @kind(target)
+  origin.is_stretch(source, from, count)
+    and @is_stretch(target, to, count)
+    and origin.headers[source.piece].kind == @headers[target.piece].kind
     and @can_store(origin.links_in(source, from, count))
 }
 

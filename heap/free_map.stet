@@ -114,7 +114,7 @@ pub fn FreeMap.take_run(edit self, size: Size) -> Size? {
 
 // Takes the lowest free pieces, wherever they are, and fills `pieces` with their numbers.
 pub fn FreeMap.take_scattered(edit self, edit pieces: [u32]) {
-  require pieces.size <= @count
+  proved require pieces.size <= @count
   claim @count == old @count - pieces.size
   claim were_taken(pieces, old @is_free, @is_free)
   claim never panics

@@ -43,7 +43,11 @@ pub fn SpineArea.fill(edit self, spine: u32, from: Size, to: Size, write: fn(edi
   write(edit @entries[spine + from..spine + to])
 }
 
-pub fn SpineArea.piece(self, spine: u32, position: Size) -> u32 { @entries[spine + position] }
+pub fn SpineArea.piece(self, spine: u32, position: Size) -> u32 {
+  proved require spine + position < @entries.size
+
+  @entries[spine + position]
+}
 
 // Abandons all the spines, apart from `surviving` entries that have to be copied before the next
 // swap. The space of the others is free at once.
