@@ -299,5 +299,5 @@ minute to the first one. That those proofs are found there is tested: slow/relea
 programs above, one for each kind of job, and one that makes every call, each in a new project.
 
 The claims are on `Heap` and its methods, and in proved.stet. `stet prove --list-claims`
-lists them. promises.stet and work.stet define the words in the ones that callers rely on, and
-invariants.stet the rest.
+lists them. promises.stet, shapes.stet and work.stet define the words in the ones that callers rely
+on, and invariants.stet the rest.

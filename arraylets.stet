@@ -8,6 +8,7 @@ part copying
 part invariants
 part promises
 part resizing
+part shapes
 part work
 part proofs/adding
 part proofs/lengths
@@ -297,6 +298,19 @@ pub fn Heap.allocate(edit self, length: Size, kind: Kind = :numbers, maximum: Si
     adding_spares_nothing(self, old self, result.piece)
   }
 
+  claim if succeeds {
+    not (old self).shape(result).is_there and @reshapes_only(old self, result, Shape {
+      is_there: true,
+      length,
+      kind,
+      has_maximum: maximum is not none,
+      room: maximum else length,
+      holds: 1,
+    })
+  } by {
+    shapes_follow(self, old self)
+  }
+
   claim @has_added_no_work(old self)
   claim never allocates
   claim never panics
@@ -319,6 +333,7 @@ pub fn Heap.allocate(edit self, length: Size, kind: Kind = :numbers, maximum: Si
 // Whether the array was made by a heap with this id, and is still alive. Once it has been collected
 // this is false for good, even if its pieces are reused.
 pub fn Heap.has(self, array: Array) -> Bool {
+  claim result == @shape(array).is_there
   claim never panics
 
   header = @headers.get(array.piece) else return false
@@ -330,6 +345,13 @@ pub fn Heap.hold(edit self, array: Array) {
   require @has(array), @holds_left(array) > 0
   claim @differs_only_in_holds(old self, array, 1)
   claim @spares_only(old self, array)
+  claim @reshapes_only(old self, array, Shape {
+    ..(old self).shape(array),
+    holds: (old self).shape(array).holds + 1,
+  }) by {
+    shapes_follow(self, old self)
+  }
+
   claim @has_added_no_work(old self)
   claim never panics
 
@@ -341,6 +363,13 @@ pub fn Heap.hold(edit self, array: Array) {
 pub fn Heap.release(edit self, array: Array) {
   require @has(array), @is_held(array)
   claim @differs_only_in_holds(old self, array, -1)
+  claim @reshapes_only(old self, array, Shape {
+    ..(old self).shape(array),
+    holds: (old self).shape(array).holds - 1,
+  }) by {
+    shapes_follow(self, old self)
+  }
+
   claim @has_added_no_work(old self)
   claim never panics
 
@@ -351,6 +380,7 @@ pub fn Heap.release(edit self, array: Array) {
 pub fn Heap.holds_left(self, array: Array) -> Size {
   require @has(array)
   claim result == (1 << 56) - @holds_on(array)
+  claim result == (1 << 56) - @shape(array).holds
   claim never panics
 
   max_count - @headers[array.piece].holds
@@ -359,6 +389,7 @@ pub fn Heap.holds_left(self, array: Array) -> Size {
 pub fn Heap.is_held(self, array: Array) -> Bool {
   require @has(array)
   claim result == (@holds_on(array) > 0)
+  claim result == (@shape(array).holds > 0)
   claim never panics
 
   @headers[array.piece].holds > 0
@@ -366,6 +397,7 @@ pub fn Heap.is_held(self, array: Array) -> Bool {
 
 pub fn Heap.length(self, array: Array) -> Size {
   require @has(array)
+  claim result == @shape(array).length
   claim never panics
 
   @headers[array.piece].length
@@ -375,6 +407,12 @@ pub fn Heap.length(self, array: Array) -> Size {
 pub fn Heap.maximum(self, array: Array) -> Size? {
   require @has(array)
   claim if result is some(maximum) { @length(array) <= maximum }
+  claim if result is some(maximum) {
+    @shape(array).has_maximum and maximum == @shape(array).room
+  } else {
+    not @shape(array).has_maximum
+  }
+
   claim never panics
 
   header = @headers[array.piece]
@@ -383,6 +421,7 @@ pub fn Heap.maximum(self, array: Array) -> Size? {
 
 pub fn Heap.kind(self, array: Array) -> Kind {
   require @has(array)
+  claim result == @shape(array).kind
   claim never panics
 
   @headers[array.piece].kind
@@ -409,6 +448,7 @@ pub fn Heap.set(edit self, array: Array, index: Int, value: Int) {
   require @has(array), @kind(array) == :numbers, 0 <= index < @length(array)
   claim @get(array, index) == value
   claim @differs_only_at(old self, array, index)
+  claim @has_shapes_of(old self)
   claim @has_added_no_work(old self)
   claim never allocates
   claim never panics
@@ -488,6 +528,7 @@ pub fn Heap.set_link(edit self, array: Array, index: Int, link: Array?) {
   claim @get_link(array, index) == link
   claim @differs_only_at(old self, array, index)
   claim @spares_only(old self, link) by { relinking_adds_no_path(@links, old @links, link?.piece) }
+  claim @has_shapes_of(old self)
   claim @has_added_no_work(old self)
   claim never allocates
   claim never panics

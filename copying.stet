@@ -81,6 +81,7 @@ fn Heap.try_copy(
     @spares_only(old self, none)
   }
 
+  claim @has_shapes_of(old self) by { shapes_follow(self, old self) }
   claim @has_added_no_work(old self)
   claim never allocates
   claim never panics

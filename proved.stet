@@ -42,7 +42,7 @@ pub fn copy_stretch(
     heap.spares_only(old heap, none)
   }
 
-  claim heap.has_added_no_work(old heap)
+  claim heap.has_added_no_work(old heap) and heap.has_shapes_of(old heap)
 
   // It takes away, moves and brings back no array.
   claim every array: Array {

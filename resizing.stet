@@ -28,6 +28,12 @@ pub fn Heap.resize(edit self, array: Array, length: Int) fails PastMaximum | Out
 
   claim @is_blank_from(array, (old self).length(array))
   claim @spares_only(old self, none) by { relinking_adds_no_path(@links, old @links, none) }
+  claim if succeeds {
+    @reshapes_only(old self, array, Shape { ..(old self).shape(array), length })
+  } by {
+    shapes_follow(self, old self)
+  }
+
   claim @has_added_only_growth(old self, array)
   claim never allocates
   claim never panics
@@ -74,6 +80,12 @@ pub fn Heap.append(edit self, array: Array, value: Int) fails PastMaximum | OutO
   }
 
   claim if succeeds { @get(array, length - 1) == value }
+  claim if succeeds {
+    @reshapes_only(old self, array, Shape { ..(old self).shape(array), length })
+  } by {
+    shapes_follow(self, old self)
+  }
+
   claim @has_added_only_growth(old self, array)
   claim never allocates
   claim never panics
@@ -110,6 +122,12 @@ pub fn Heap.append_link(edit self, array: Array, link: Array?) fails PastMaximum
 
   claim if succeeds { @get_link(array, length - 1) == link }
   claim @spares_only(old self, link)
+  claim if succeeds {
+    @reshapes_only(old self, array, Shape { ..(old self).shape(array), length })
+  } by {
+    shapes_follow(self, old self)
+  }
+
   claim @has_added_only_growth(old self, array)
   claim never allocates
   claim never panics
@@ -137,6 +155,14 @@ pub fn Heap.finish(edit self, array: Array) {
   claim @free_space().spine_entries >= (old self).free_space().spine_entries
   claim @free_space().spine_entries + @spare_entries
     == (old self).free_space().spine_entries + old @spare_entries + given_up
+  claim @reshapes_only(old self, array, Shape {
+    ..(old self).shape(array),
+    has_maximum: false,
+    room: length,
+  }) by {
+    shapes_follow(self, old self)
+  }
+
   claim @has_added_no_work(old self)
   claim never allocates
   claim never panics
