@@ -294,9 +294,11 @@ count, a stretch that ends past its array's length, arrays of different kinds, o
 heap's array. It checks everything before it writes anything. No proof shows that these checks catch
 every misuse.
 
-A release of your program proves the claims that it depends on again, which adds up to about half a
-minute to the first one. That those proofs are found there is tested: slow/releases.py releases the
-programs above, one for each kind of job, and one that makes every call, each in a new project.
+A release of your program proves the claims that it depends on again, which takes up to about 40 s
+the first time. That those proofs are found there is only tested. slow/releases.py releases the
+programs above, one for each kind of job, and one that makes every call, with and without
+`must not panic`. Each is in a new project, and has to get no warning and need no long search for
+any of the package's proofs. test/release.sh does that for test/controller.stet alone.
 
 The claims are on `Heap` and its methods, and in proved.stet. `stet prove --list-claims`
 lists them. promises.stet, shapes.stet and work.stet define the words in the ones that callers rely

@@ -31,8 +31,6 @@ fn Heap.allocate_run(edit self, length: Size, kind: Kind, maximum: Size?) -> Arr
   prove not is_array(@headers, first)
   proof layout.takes(@layout, first, pieces, was_free, @free_pieces.is_free)
   @layout = proof_only(@layout.with_item_at(first, pieces))
-  @links = proof_only(@links.with_item_at(first, no_links(if kind == :links { length } else { 0 })))
-  proof relinking_adds_no_work(@collector, @links, old @links)
 
   clear_pieces(edit @words, first, size)
   @last_serial += 1
@@ -46,11 +44,17 @@ fn Heap.allocate_run(edit self, length: Size, kind: Kind, maximum: Size?) -> Arr
     has_maximum: maximum is not none,
   }
 
+  @links = proof_only(@links.with_item_at(first, no_links(link_count(header))))
+  proof relinking_adds_no_work(@collector, @links, old @links)
   @has_had_maximum = proof_only(@has_had_maximum or maximum is not none)
   proof adding_keeps_links(old self, first, header, pieces, @words)
   proof adding_keeps_claims(old self, u32(first), header, pieces, @spines, @collector)
   array = add_array(edit @headers, edit @first_pieces, @id, u32(first), header)
-  prove arrays_are_listed(@headers, @first_pieces)
+  prove are_apart(@layout, @free_pieces.is_free)
+  prove links_are_stored(@headers, @layout, @words, @links)
+  prove headers_lead_to_pieces(@headers, @spines.entries, @layout)
+  prove job_is_sound(@headers, @spines, @collector, @layout)
+  prove @free_pieces.count + pieces_in(@headers) + @layout[@headers.size].size == @capacity.pieces
   proof is_an_allocation(self, old self, array)
   array
 }
@@ -79,10 +83,9 @@ fn Heap.allocate_scattered(edit self, length: Size, kind: Kind, maximum: Size?) 
   spec taken = @spines.entries[spine..spine + size]
   spec pieces = taken.map(piece => Int(piece))
   prove first == pieces[0] and not is_array(@headers, first)
-  proof layout.takes(@layout, first, pieces, was_free, @free_pieces.is_free)
+  proof layout.takes_scattered(@layout, first, taken, was_free, @free_pieces.is_free)
+  prove size == piece_count(length) and pieces_for(room) == piece_count(room)
   @layout = proof_only(@layout.with_item_at(first, pieces))
-  @links = proof_only(@links.with_item_at(first, no_links(if kind == :links { length } else { 0 })))
-  proof relinking_adds_no_work(@collector, @links, old @links)
 
   // A new array is born marked.
   @collector.marked_spine_entries += pieces_for(room)
@@ -99,12 +102,24 @@ fn Heap.allocate_scattered(edit self, length: Size, kind: Kind, maximum: Size?) 
     spine,
   }
 
+  @links = proof_only(@links.with_item_at(first, no_links(link_count(header))))
+  proof relinking_adds_no_work(@collector, @links, old @links)
   @has_had_maximum = proof_only(@has_had_maximum or maximum is not none)
-  proof adding_keeps_links(old self, first, header, pieces, @words)
   prove size_of(header) == size and spine_size(header) == pieces_for(room)
+  prove finds(header, first, @spines.entries, 0, pieces)
+  prove every index in 0..size * piece_length { @words[place_of(pieces, index)] == 0 } by {
+    prove pieces[index / piece_length] == @spines.entries[spine + index / piece_length]
+  }
+
+  proof adding_keeps_links(old self, first, header, pieces, @words)
   proof adding_keeps_claims(old self, first, header, pieces, @spines, @collector)
   array = add_array(edit @headers, edit @first_pieces, @id, first, header)
-  prove arrays_are_listed(@headers, @first_pieces)
+  prove are_apart(@layout, @free_pieces.is_free)
+  prove links_are_stored(@headers, @layout, @words, @links)
+  prove headers_lead_to_pieces(@headers, @spines.entries, @layout)
+  prove job_is_sound(@headers, @spines, @collector, @layout)
+  prove @free_pieces.count + pieces_in(@headers) + @layout[@headers.size].size == @capacity.pieces
+  prove @differs_only_in_new(old self, first)
   proof is_an_allocation(self, old self, array)
   array
 }
@@ -117,7 +132,11 @@ fn add_array(
   header: Header,
 ) -> Array {
   proved require header.serial >= 1 and headers.size <= first_pieces.size * word_bits
-  claim marked_count(headers, header.mark) >= marked_count(old headers, header.mark)
+  proved require first < headers.size and arrays_are_listed(headers, first_pieces)
+  claim headers == (old headers).with_item_at(first, header)
+  claim arrays_are_listed(headers, first_pieces)
+  claim result.heap_id == heap_id and result.piece == first and result.serial == header.serial
+  claim never panics
 
   headers[first] = header
   set_bit(edit first_pieces, first, true)

@@ -308,7 +308,7 @@ pub fn Heap.allocate(edit self, length: Size, kind: Kind = :numbers, maximum: Si
       holds: 1,
     })
   } by {
-    shapes_follow(self, old self)
+    adding_gives_shape(self, old self, result, length, kind)
   }
 
   claim @has_added_no_work(old self)
@@ -528,18 +528,55 @@ pub fn Heap.set_link(edit self, array: Array, index: Int, link: Array?) {
   claim @get_link(array, index) == link
   claim @differs_only_at(old self, array, index)
   claim @spares_only(old self, link) by { relinking_adds_no_path(@links, old @links, link?.piece) }
-  claim @has_shapes_of(old self)
+  claim @has_shapes_of(old self) by { marking_keeps_shapes(self, old self) }
   claim @has_added_no_work(old self)
   claim never allocates
   claim never panics
   claim SpineArea.piece.calls.size <= 1
 
   if link is some(target) { @keep(target.piece) }
+  spec marked = self
   @words[@address(array.piece, index)] = encode_link(link?.piece)
+  proof linking_keeps_links(marked, array.piece, index, link?.piece, @words)
   @links = proof_only(
     @links.with_item_at(array.piece, @links[array.piece].with_item_at(index, link?.piece))
   )
   proof relinking_adds_no_work(@collector, @links, old @links)
+  proof others_are_left_alone(self, old self, array)
+}
+
+// The word that's written stands for the new link, and for no other element.
+proof fn linking_keeps_links(heap: Heap, first: u32, index: Int, link: u32?, words: [Int]) {
+  require heap.is_alive(first), 0 <= index < link_count(heap.headers[first]), heap.can_store([link])
+
+  spec place = place_of(heap.layout[first], index)
+  spec links = heap.links.with_item_at(first, heap.links[first].with_item_at(index, link))
+
+  require 0 <= place < heap.words.size == words.size, is_stored_as(link, words[place])
+  require every at in 0..words.size { at == place or words[at] == heap.words[at] }
+
+  claim links_are_stored(heap.headers, heap.layout, words, links)
+  claim links_lead_to_the_living(heap.headers, links, heap.collector.phase, heap.collector.mark)
+  claim marking_misses_no_link(heap.headers, links, heap.collector)
+  claim changes_one_element(heap, first, index, words)
+
+  prove every other in 0..heap.headers.size {
+    every at in 0..heap.layout[other].size * piece_length {
+      other == first and at == index
+        or words[place_of(heap.layout[other], at)] == heap.word(other, at)
+    }
+  } by {
+    layout.places_differ(heap.layout, heap.free_pieces.is_free, other, at, first, index)
+  }
+}
+
+spec fn changes_one_element(heap: Heap, first: u32, index: Int, words: [Int]) -> Bool {
+  words.size == heap.words.size and every other in 0..heap.headers.size {
+    every at in 0..heap.layout[other].size * piece_length {
+      other == first and at == index
+        or words[place_of(heap.layout[other], at)] == heap.word(other, at)
+    }
+  }
 }
 
 // A link is stored as its target's first piece plus one, so that a cleared word is none.

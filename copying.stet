@@ -81,7 +81,7 @@ fn Heap.try_copy(
     @spares_only(old self, none)
   }
 
-  claim @has_shapes_of(old self) by { shapes_follow(self, old self) }
+  claim @has_shapes_of(old self) by { marking_keeps_shapes(self, old self) }
   claim @has_added_no_work(old self)
   claim never allocates
   claim never panics
@@ -191,22 +191,33 @@ fn Heap.copy_runs(
 
     offset = if is_backwards { left - size } else { done }
 
+    spec before = self
+    spec (start, end) = if is_backwards { (left, count) } else { (0, done) }
+    prove @has_pasted(old self, original, source, from + start, target, to + start, end - start)
+    prove origin.is_run(source, from + offset, size) and @is_run(target, to + offset, size)
+
     // No part of this run has been overwritten yet.
-    prove every index in from + offset..from + offset + size {
-      origin.word(source.piece, index) == original.word(source.piece, index)
-    }
-
-    prove origin.links_in(source, from + offset, size)
-      == original.links_in(source, from + offset, size)
+    prove origin.has_stretch_of(original, source, from + offset, size)
+    proof part_can_be_stored(old self, original, source, from, count, offset, size)
+    prove @can_store(origin.links_in(source, from + offset, size))
     @copy_run(source, from + offset, target, to + offset, size, source_heap)
+    spec now = source_heap else before
+    proof pastes_join(
+      self,
+      before,
+      old self,
+      now,
+      original,
+      source,
+      from,
+      target,
+      to,
+      start,
+      end,
+      offset,
+      size,
+    )
     left -= size
-    prove if is_backwards {
-      @has_pasted(old self, original, source, from + left, target, to + left, count - left)
-    }
-
-    prove if not is_backwards {
-      @has_pasted(old self, original, source, from, target, to, count - left)
-    }
   }
 }
 
@@ -255,6 +266,86 @@ fn Heap.last_run(self, array: Array, start: Size, count: Size) -> Size {
   min(count, (start + count - 1) % piece_length + 1)
 }
 
+// Whether a stretch has the words and links that it has in another heap.
+spec fn Heap.has_stretch_of(self, other: Heap, array: Array, start: Int, count: Int) -> Bool {
+  @is_stretch(array, start, count)
+    and other.is_stretch(array, start, count)
+    and @headers[array.piece].kind == other.headers[array.piece].kind
+    and @links_in(array, start, count) == other.links_in(array, start, count)
+    and every index in start..start + count {
+      @word(array.piece, index) == other.word(array.piece, index)
+    }
+}
+
+proof fn part_can_be_stored(
+  heap: Heap,
+  origin: Heap,
+  source: Array,
+  from: Size,
+  count: Size,
+  offset: Int,
+  size: Int,
+) {
+  spec whole = origin.links_in(source, from, count)
+  spec part = origin.links_in(source, from + offset, size)
+
+  require origin.is_stretch(source, from, count), 0 <= offset <= offset + size <= count
+  require heap.can_store(whole)
+
+  claim heap.can_store(part)
+
+  prove every at, link in part { link == whole[offset + at] }
+}
+
+// Pasting start..end of a stretch, and then a run at either end of that, pastes both.
+proof fn pastes_join(
+  after: Heap,
+  between: Heap,
+  before: Heap,
+  origin: Heap,
+  original: Heap,
+  source: Array,
+  from: Int,
+  target: Array,
+  to: Int,
+  start: Int,
+  end: Int,
+  offset: Int,
+  size: Int,
+) {
+  spec low = min(start, offset)
+
+  require 0 <= start <= end, offset == end or offset + size == start
+  require original.is_stretch(source, from + start, end - start)
+  require origin.has_stretch_of(original, source, from + offset, size)
+  require between.has_pasted(
+    before,
+    original,
+    source,
+    from + start,
+    target,
+    to + start,
+    end - start,
+  )
+  require after.has_pasted(between, origin, source, from + offset, target, to + offset, size)
+
+  claim after.has_pasted(before, original, source, from + low, target, to + low, end - start + size)
+
+  prove origin.links[source.piece].size >= from + offset + size
+    or origin.links[source.piece].size == 0
+  prove every index in from + offset..from + offset + size {
+    if index < origin.links[source.piece].size {
+      index < original.links[source.piece].size
+        and origin.links[source.piece][index] == original.links[source.piece][index]
+    }
+  } by {
+    if index < origin.links[source.piece].size {
+      prove origin.links[source.piece][index]
+        == origin.links_in(source, from + offset, size)[index - from - offset]
+    }
+  }
+}
+
 // A run's words are its own elements, in order, and no others of any array.
 proof fn run_is_apart(heap: Heap, array: Array, start: Size, count: Size) {
   require heap.has_stretch(array, start, count), count > 0, heap.is_run(array, start, count)
@@ -279,6 +370,10 @@ proof fn run_is_apart(heap: Heap, array: Array, start: Size, count: Size) {
       layout.places_differ(heap.layout, is_free, first, index, array.piece, start + at - base)
     }
   }
+
+  prove start + count <= heap.layout[array.piece].size * piece_length
+  element_is_in_words(heap, array.piece, start)
+  element_is_in_words(heap, array.piece, start + count - 1)
 }
 
 // Whether these words differ from the heap's elements only in a stretch, which has one of
@@ -376,10 +471,57 @@ proof fn pasting_is_copying(
   claim after.spares_only_targets(before, copied)
 
   prove every array: Array { after.has(array) == before.has(array) }
-  prove every array: Array { array == target or after.leaves_alone(before, array) }
+  others_are_left_alone(after, before, target)
+  prove after.has_in_place(before, target)
+  prove every at in 0..after.length(target) {
+    to <= at < to + count or after.word(target.piece, at) == before.word(target.piece, at)
+  }
+
+  prove every at in 0..after.length(target) {
+    to <= at < to + count or after.reads_alike(before, target, at)
+  }
+
+  prove after.links.size == before.links.size and marked.links == before.links
+  pasting_adds_only_copies(after, marked, origin, source, from, target, to, count)
+  copying_adds_no_path(after.links, before.links, copied)
+}
+
+proof fn pasting_adds_only_copies(
+  after: Heap,
+  before: Heap,
+  origin: Heap,
+  source: Array,
+  from: Size,
+  target: Array,
+  to: Size,
+  count: Size,
+) {
+  spec copied = origin.links_in(source, from, count)
+
+  require origin.has_stretch(source, from, count), before.has_stretch(target, to, count)
+  require origin.kind(source) == before.kind(target)
+  require after.has_pasted(before, origin, source, from, target, to, count)
+
+  claim adds_only_copies(after.links, before.links, copied)
+
   prove every at in to..to + count {
     if at < after.links[target.piece].size { after.links[target.piece][at] == copied[at - to] }
   }
 
-  copying_adds_no_path(after.links, before.links, copied)
+  prove every first in 0..after.links.size {
+    every at, link in after.links[first] {
+      if first == target.piece and to <= at < to + count {
+        link == copied[at - to]
+      } else {
+        link == before.links[first][at]
+      }
+    }
+  }
+}
+
+proof fn element_is_in_words(heap: Heap, first: u32, index: Int) {
+  require first < heap.headers.size, 0 <= index < heap.layout[first].size * piece_length
+  claim 0 <= place_of(heap.layout[first], index) < heap.words.size
+
+  prove 0 <= heap.layout[first][index / piece_length] < heap.headers.size
 }

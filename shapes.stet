@@ -71,3 +71,22 @@ proof fn collecting_keeps_shapes(after: Heap, before: Heap) {
     if after.headers[first].holds > 0 { after.is_alive(first) }
   }
 }
+
+proof fn marking_keeps_shapes(after: Heap, before: Heap) {
+  require after.id == before.id, after.headers.size == before.headers.size
+  require every first in 0..after.headers.size {
+    after.is_alive(first) == before.is_alive(first)
+      and after.headers[first]
+        == Header { ..before.headers[first], mark: after.headers[first].mark }
+  }
+
+  claim after.has_shapes_of(before)
+}
+
+proof fn adding_gives_shape(after: Heap, before: Heap, array: Array, length: Int, kind: Kind) {
+  require after.has_only_added(before, array, length, kind)
+  claim not before.shape(array).is_there
+  claim after.reshapes_only(before, array, after.shape(array))
+
+  shapes_follow(after, before)
+}

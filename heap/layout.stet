@@ -57,6 +57,19 @@ pub proof fn takes(
   claim are_apart(layout.with_item_at(owner, pieces), after)
 }
 
+pub proof fn takes_scattered(
+  layout: [List<Int>],
+  owner: Int,
+  pieces: [u32],
+  before: [Bool],
+  after: [Bool],
+) {
+  require are_apart(layout, before), 0 <= owner < layout.size, were_taken(pieces, before, after)
+  claim are_apart(layout.with_item_at(owner, pieces.map(piece => Int(piece))), after)
+
+  takes(layout, owner, pieces.map(piece => Int(piece)), before, after)
+}
+
 // An owner gets more pieces, which were free.
 pub proof fn takes_more(
   layout: [List<Int>],

@@ -35,6 +35,7 @@ pub fn empty(bits: Int) -> (List<u64>, List<Runs>) {
 
   words = written_list(size, u64(0))
   tree = written_list(2 * size, Runs {})
+  proof clear_tree_is_current(tree, words)
   (words, tree)
 }
 

@@ -68,6 +68,10 @@ proof fn adding_keeps_claims(
   claim spines_in(headers) == spines_in(heap.headers) + spine_size(header)
   claim marked_spines_in(headers, collector.mark)
     == marked_spines_in(heap.headers, collector.mark) + spine_size(header)
+  claim unmarked_work(headers, collector.mark) == unmarked_work(heap.headers, collector.mark)
+  claim dead_pieces_in(headers, collector.mark) == dead_pieces_in(heap.headers, collector.mark)
+  claim entries_to_copy(headers, collector.mark, spines.start, spines.capacity)
+    == entries_to_copy(heap.headers, collector.mark, spines.start, spines.capacity)
   claim spines.reserved + collector.job.copy_room(headers)
     == spines_to_copy(headers, collector.mark, spines.start, spines.capacity)
 
@@ -82,7 +86,9 @@ proof fn is_an_allocation(after: Heap, before: Heap, array: Array) {
   spec first = array.piece
   spec header = after.headers[first]
 
-  require after.has(array), after.differs_only_in_new(before, first), after.id == before.id
+  require after.is_stretch(array, 0, 0),
+    after.differs_only_in_new(before, first),
+    after.id == before.id
   require header.holds == 1, header.serial == after.last_serial > before.last_serial
   require after.layout == before.layout.with_item_at(first, after.layout[first])
   require every at in 0..after.words.size {
@@ -93,6 +99,41 @@ proof fn is_an_allocation(after: Heap, before: Heap, array: Array) {
 
   claim after.has_only_added(before, array, header.length, header.kind)
 
+  others_are_left_alone(after, before, array)
+}
+
+// An array that has the same header, pieces, words and links reads as it did.
+proof fn others_are_left_alone(after: Heap, before: Heap, array: Array) {
+  require after.id == before.id, after.headers.size == before.headers.size
+  require after.is_stretch(array, 0, 0)
+  require before.has(array) or not is_array(before.headers, array.piece)
+  require every first in 0..after.headers.size {
+    first == array.piece or after.is_alive(first) == before.is_alive(first)
+  }
+
+  require every first in 0..after.headers.size {
+    if first != array.piece and before.is_alive(first) {
+      is_same_array(after.headers[first], before.headers[first])
+        and after.headers[first].holds == before.headers[first].holds
+        and after.layout[first] == before.layout[first]
+        and after.links[first] == before.links[first]
+        and every index in 0..before.headers[first].length {
+          after.word(first, index) == before.word(first, index)
+        }
+    }
+  }
+
+  claim every other: Array { other == array or after.has(other) == before.has(other) }
+  claim every other: Array { other == array or after.leaves_alone(before, other) }
+
   prove every other: Array { other == array or after.has(other) == before.has(other) }
-  prove every other: Array { other == array or after.leaves_alone(before, other) }
+  prove every first in 0..after.headers.size {
+    if before.is_alive(first) { after.headers[first].serial == before.headers[first].serial }
+  }
+
+  prove every other: Array {
+    if other != array and before.has(other) {
+      other.piece != array.piece and after.has_in_place(before, other)
+    }
+  }
 }

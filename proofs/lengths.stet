@@ -180,13 +180,33 @@ proof fn is_a_resize(after: Heap, before: Heap, array: Array) {
   claim after.has_added_only_growth(before, array)
   claim after.has_same_roots(before) and adds_only(after.links, before.links, none)
 
-  resizing_adds_its_work(before, first, after.headers[first], after.links[first])
+  resizing_adds_only_growth(after, before, array)
   prove every index in 0..min(length, before.length(array)) {
     after.word(first, index) == before.word(first, index)
   }
 
-  prove every other: Array { after.has(other) == before.has(other) }
-  prove every other: Array { other == array or after.leaves_alone(before, other) }
+  others_are_left_alone(after, before, array)
+  prove every index in 0..min(length, before.length(array)) {
+    after.reads_alike(before, array, index)
+  }
+}
+
+proof fn resizing_adds_only_growth(after: Heap, before: Heap, array: Array) {
+  spec first = array.piece
+  spec length = after.headers[first].length
+
+  require before.has(array), after.has(array)
+  require after.spines.start == before.spines.start, after.spines.capacity == before.spines.capacity
+  require has_new_length(before, first, after.headers, after.layout, after.collector)
+  require after.links == before.links.with_item_at(first, after.links[first])
+
+  claim after.has_added_only_growth(before, array)
+
+  resizing_adds_its_work(before, first, after.headers[first], after.links[first])
+  prove before.extra_pieces(array, length)
+    == size_of(after.headers[first]) - size_of(before.headers[first])
+  prove if after.phase() == :marking { after.has_added_only_growth(before, array) }
+  prove if after.phase() == :sweeping { after.has_added_only_growth(before, array) }
 }
 
 // What a change to one header does to the totals of pieces and spine entries.
@@ -280,6 +300,5 @@ proof fn is_a_finish(after: Heap, before: Heap, array: Array) {
     == entries_to_copy(before.headers, mark, start, size)
       - used_size_to_copy(before.headers[first], mark, start, size)
   prove after.has_same_roots(before)
-  prove every other: Array { after.has(other) == before.has(other) }
-  prove every other: Array { other == array or after.leaves_alone(before, other) }
+  others_are_left_alone(after, before, array)
 }

@@ -163,6 +163,11 @@ def problem_with(source, lines):
         if warnings := warnings_in(printed):
             return ", ".join(warnings)
 
+        # A proof that only just passes here may be lost in another program. Give it a step.
+        saved = [file.name for file in project.folder.glob("proofs/found/*")]
+        if slow := [name for name in saved if not name.startswith("main-")]:
+            return f"these proofs of the package's took a long search: {slow}"
+
         # README.md's fourth program takes a number of passes.
         got = project.must_run("out/main", "1000").splitlines()
         return None if got == lines else f"expected {lines}, but got {got}"
