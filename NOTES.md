@@ -14,8 +14,10 @@ None.
 6. If a long enough run of pieces is free, my array is contiguous. This doesn't cover an array with
    a maximum above 32, which always has a spine.
 7. A read or a write takes a fixed few steps, and the collector does no more work than I allow it.
-8. Once I have my heap, it never needs more of the system's memory. The limit is a heap that's
-   passed through a `shared` or `locked` type's port, where Stet may copy its memory.
+8. Once I have my heap, it never needs more of the system's memory. The limit is that Stet may
+   copy a heap's memory when I give it away to be shared, by freezing it or by passing it through a
+   `shared` or `locked` type's port. I avoid that by lending it, by having that type hold it from
+   the start, or by freezing it only in `main`'s own task.
 9. There's only ever one of each heap that I make, so a write can't go to a copy.
 10. An array from a heap with another id never reads, changes or keeps alive anything in this one.
 11. Resizing, appending and finishing never change or move an element that the array keeps, or any
@@ -52,4 +54,6 @@ None.
 - Copying a link counts as linking to its target, even onto itself, and one that's overwritten
   counts as set to none. A copy doesn't keep its source or its target alive.
 - A copy of 0 elements is checked for misuse like any other.
+- With no allocations left, `allocate` panics even if it would have been refused. A refused
+  allocation doesn't use one up.
 - A step stops when its cycle ends, even with budget left. A budget of 0 does nothing.

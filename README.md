@@ -65,13 +65,17 @@ an array that was made by a heap with another id, and every other call panics if
 except as a copy's source along with its heap. Arrays from heaps with different ids are never equal.
 Heaps with the same id can't be told apart, so one may take the other's array for its own.
 
-**A heap is never copied.** You can lend it, return it, move it into a record or replace it with a
-new one. A program that would copy it, or anything that holds it, doesn't build. Stet makes one
-exception, for a test that says `copy`. An `Array` can be copied and compared.
+**There's only ever one of each heap.** You can lend it, return it, move it into a record or replace
+it with a new one. A program that would copy it, or anything that holds it, doesn't build. Stet makes
+one exception, for a test that says `copy`. An `Array` can be copied and compared.
 
-If tasks share a heap, keep it inside the `shared` or `locked` type, and pass only arrays and numbers
-through its port. Stet may copy the memory of whatever crosses such a port. Your program still sees
-one heap and loses no write, but needs room for two.
+**Stet may copy a heap's memory when you give the heap away to be shared,** by freezing it or by
+passing it through a `shared` or `locked` type's port, in either direction. That goes for anything
+that holds a heap too. Your program still sees one heap and loses no write, but needs room for two.
+
+To avoid it, leave the heap where it is. Lend it to the tasks that read it, or have the `shared` or
+`locked` type hold it from the start, and pass only arrays and numbers through its port. If you do
+freeze one, do that in `main`'s own task, and not in an isolated task, a worker's job or a request.
 
 ## A log that grows
 An array with a maximum grows and shrinks in place. It stays the same array, with its holds and the
@@ -270,7 +274,8 @@ These are proved only in part, and the rest is tested:
 - **No more memory.** `allocate`, `step`, resizing, appending, finishing, copying, and reading or
   writing an element never call the system's allocator. That doesn't cover a JavaScript build. That
   the process doesn't grow after `Heap.new` is only tested, by test/memory.stet, which is skipped
-  except on Linux.
+  except on Linux. So is test/peaks.py, which checks that the ways to share a heap that are advised
+  above don't copy its memory.
 
 That resizing, appending and copying take no time for the rest of the array is only tested. So are
 the fixed few steps of `finish`, and that unused room costs the collector no units.

@@ -89,7 +89,7 @@ fn Header.spine_entries(self) -> Size {
 }
 
 // A heap can be lent or moved but never copied, since a copy would take all its memory again, and
-// miss every later write.
+// miss every later write. README.md says where Stet may still copy its memory.
 pub unique type Heap {
   pub readonly id: HeapId,
   pub readonly capacity: Space,
