@@ -134,6 +134,7 @@ fn add_array(
   proved require header.serial >= 1 and headers.size <= first_pieces.size * word_bits
   proved require first < headers.size and arrays_are_listed(headers, first_pieces)
   claim headers == (old headers).with_item_at(first, header)
+  claim marked_count(headers, header.mark) >= marked_count(old headers, header.mark)
   claim arrays_are_listed(headers, first_pieces)
   claim result.heap_id == heap_id and result.piece == first and result.serial == header.serial
   claim never panics
