@@ -299,7 +299,7 @@ count, a stretch that ends past its array's length, arrays of different kinds, o
 heap's array. It checks everything before it writes anything. No proof shows that these checks catch
 every misuse.
 
-A release of your program proves the claims that it depends on again, which takes up to about 40 s
+A release of your program proves the claims that it depends on again, which takes up to about a minute
 the first time. That those proofs are found there is only tested. slow/releases.py releases the
 programs above, one for each kind of job, and one that makes every call, with and without
 `must not panic`. Each is in a new project, and has to get no warning and need no long search for

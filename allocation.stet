@@ -50,6 +50,8 @@ fn Heap.allocate_run(edit self, length: Size, kind: Kind, maximum: Size?) -> Arr
   proof adding_keeps_links(old self, first, header, pieces, @words)
   proof adding_keeps_claims(old self, u32(first), header, pieces, @spines, @collector)
   array = add_array(edit @headers, edit @first_pieces, @id, u32(first), header)
+
+  // The heap's hardest claims are proved one at a time, which keeps each search short.
   prove are_apart(@layout, @free_pieces.is_free)
   prove links_are_stored(@headers, @layout, @words, @links)
   prove headers_lead_to_pieces(@headers, @spines.entries, @layout)
@@ -105,6 +107,8 @@ fn Heap.allocate_scattered(edit self, length: Size, kind: Kind, maximum: Size?) 
   @links = proof_only(@links.with_item_at(first, no_links(link_count(header))))
   proof relinking_adds_no_work(@collector, @links, old @links)
   @has_had_maximum = proof_only(@has_had_maximum or maximum is not none)
+
+  // The new spine leads to the pieces that were taken, and they're blank.
   prove size_of(header) == size and spine_size(header) == pieces_for(room)
   prove finds(header, first, @spines.entries, 0, pieces)
   prove every index in 0..size * piece_length { @words[place_of(pieces, index)] == 0 } by {
@@ -114,6 +118,8 @@ fn Heap.allocate_scattered(edit self, length: Size, kind: Kind, maximum: Size?) 
   proof adding_keeps_links(old self, first, header, pieces, @words)
   proof adding_keeps_claims(old self, first, header, pieces, @spines, @collector)
   array = add_array(edit @headers, edit @first_pieces, @id, first, header)
+
+  // The heap's hardest claims are proved one at a time, which keeps each search short.
   prove are_apart(@layout, @free_pieces.is_free)
   prove links_are_stored(@headers, @layout, @words, @links)
   prove headers_lead_to_pieces(@headers, @spines.entries, @layout)

@@ -559,15 +559,6 @@ proof fn linking_keeps_links(heap: Heap, first: u32, index: Int, link: u32?, wor
   claim links_lead_to_the_living(heap.headers, links, heap.collector.phase, heap.collector.mark)
   claim marking_misses_no_link(heap.headers, links, heap.collector)
   claim changes_one_element(heap, first, index, words)
-
-  prove every other in 0..heap.headers.size {
-    every at in 0..heap.layout[other].size * piece_length {
-      other == first and at == index
-        or words[place_of(heap.layout[other], at)] == heap.word(other, at)
-    }
-  } by {
-    layout.places_differ(heap.layout, heap.free_pieces.is_free, other, at, first, index)
-  }
 }
 
 spec fn changes_one_element(heap: Heap, first: u32, index: Int, words: [Int]) -> Bool {

@@ -327,6 +327,8 @@ fn Heap.continue_job(edit self, units: Size) {
     :free_pieces if job.header.is_contiguous => @free_run(job.first + job.done, units)
     :free_pieces => for position in job.done..job.done + units {
       invariant @collector.job == Job { ..job, done: position } and @has_only_collected(old self)
+
+      // Each pass is one unit, which frees one piece.
       invariant @has_spines_of(old self)
       invariant @free_pieces.count == old @free_pieces.count + position - job.done
 
@@ -352,6 +354,7 @@ fn Heap.scan_links(edit self, units: Size) {
 
   job = @collector.job
   for index in job.done..job.done + units {
+    // Following a link only marks its target.
     invariant @collector.job == job
       and @has_only_collected(old self)
       and @has_added_no_work(old self)

@@ -137,6 +137,7 @@ fn Heap.keep_targets(edit self, array: Array, start: Size, count: Size) {
       if @links[array.piece][at] is some(target) { is_marked(@headers, target, @collector.mark) }
     }
 
+    // Only marks change, and only those of this stretch's targets.
     invariant @has_only_kept_targets(old self, @links_in(array, start, count))
     invariant @has_added_no_work(old self)
 
@@ -293,8 +294,6 @@ proof fn part_can_be_stored(
   require heap.can_store(whole)
 
   claim heap.can_store(part)
-
-  prove every at, link in part { link == whole[offset + at] }
 }
 
 // Pasting start..end of a stretch, and then a run at either end of that, pastes both.
@@ -331,17 +330,10 @@ proof fn pastes_join(
 
   claim after.has_pasted(before, original, source, from + low, target, to + low, end - start + size)
 
-  prove origin.links[source.piece].size >= from + offset + size
-    or origin.links[source.piece].size == 0
   prove every index in from + offset..from + offset + size {
     if index < origin.links[source.piece].size {
       index < original.links[source.piece].size
         and origin.links[source.piece][index] == original.links[source.piece][index]
-    }
-  } by {
-    if index < origin.links[source.piece].size {
-      prove origin.links[source.piece][index]
-        == origin.links_in(source, from + offset, size)[index - from - offset]
     }
   }
 }
@@ -371,8 +363,6 @@ proof fn run_is_apart(heap: Heap, array: Array, start: Size, count: Size) {
     }
   }
 
-  prove start + count <= heap.layout[array.piece].size * piece_length
-  element_is_in_words(heap, array.piece, start)
   element_is_in_words(heap, array.piece, start + count - 1)
 }
 
@@ -522,6 +512,4 @@ proof fn pasting_adds_only_copies(
 proof fn element_is_in_words(heap: Heap, first: u32, index: Int) {
   require first < heap.headers.size, 0 <= index < heap.layout[first].size * piece_length
   claim 0 <= place_of(heap.layout[first], index) < heap.words.size
-
-  prove 0 <= heap.layout[first][index / piece_length] < heap.headers.size
 }

@@ -214,6 +214,7 @@ fn Heap.resize_last_piece(edit self, array: Array, length: Size) {
     @words[@address(first, base) + had - base..][..length - had].fill(0)
   }
 
+  // No element that an array already had was cleared.
   prove keeps_words(old self, first, length, @layout[first], @words)
 
   @headers[first].length = length
@@ -243,6 +244,8 @@ fn Heap.add_pieces(edit self, array: Array, length: Size) {
   spec taken = @spines.entries[spine + from..spine + to]
   proof layout.takes_more(@layout, first, taken, was_free, @free_pieces.is_free)
   @layout = proof_only(@layout.with_item_at(first, @layout[first] + taken.map(piece => Int(piece))))
+
+  // The spine leads to the new pieces too, and they're blank.
   prove finds(@headers[first], first, @spines.entries, 0, @layout[first])
   prove every index in from * piece_length..to * piece_length {
     @words[place_of(@layout[first], index)] == 0

@@ -66,10 +66,6 @@ proof fn shapes_follow(after: Heap, before: Heap) {
 proof fn collecting_keeps_shapes(after: Heap, before: Heap) {
   require after.has_only_collected(before)
   claim after.keeps_shapes(before)
-
-  prove every first in 0..after.headers.size {
-    if after.headers[first].holds > 0 { after.is_alive(first) }
-  }
 }
 
 proof fn marking_keeps_shapes(after: Heap, before: Heap) {
@@ -87,6 +83,4 @@ proof fn adding_gives_shape(after: Heap, before: Heap, array: Array, length: Int
   require after.has_only_added(before, array, length, kind)
   claim not before.shape(array).is_there
   claim after.reshapes_only(before, array, after.shape(array))
-
-  shapes_follow(after, before)
 }

@@ -211,6 +211,5 @@ proof fn whole_sweep_is_bounded(headers: [Header], mark: Bool, start: Int, size:
 proof fn some_work_is_left(heap: Heap) {
   claim heap.work_left() > 0
 
-  prove heap.link_elements() >= 0
   prove heap.collector.job.done <= heap.collector.job.size
 }

@@ -66,8 +66,6 @@ pub proof fn takes_scattered(
 ) {
   require are_apart(layout, before), 0 <= owner < layout.size, were_taken(pieces, before, after)
   claim are_apart(layout.with_item_at(owner, pieces.map(piece => Int(piece))), after)
-
-  takes(layout, owner, pieces.map(piece => Int(piece)), before, after)
 }
 
 // An owner gets more pieces, which were free.

@@ -126,11 +126,6 @@ proof fn others_are_left_alone(after: Heap, before: Heap, array: Array) {
   claim every other: Array { other == array or after.has(other) == before.has(other) }
   claim every other: Array { other == array or after.leaves_alone(before, other) }
 
-  prove every other: Array { other == array or after.has(other) == before.has(other) }
-  prove every first in 0..after.headers.size {
-    if before.is_alive(first) { after.headers[first].serial == before.headers[first].serial }
-  }
-
   prove every other: Array {
     if other != array and before.has(other) {
       other.piece != array.piece and after.has_in_place(before, other)

@@ -130,7 +130,6 @@ proof fn resizing_keeps_spines(
     prove spines.spines_agree(job.header.spine, to, job.done)
   }
 
-  prove finds(header, first, spines.entries, 0, layout[first])
   prove every other in 0..headers.size {
     if other != first and is_array(headers, other) {
       finds(headers[other], other, spines.entries, 0, layout[other])

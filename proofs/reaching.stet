@@ -248,8 +248,4 @@ proof fn keeping_adds_no_array(after: Heap, before: Heap, first: u32, target: u3
   claim after.keeps_no_more(before)
 
   paths_go_on(before.links, first, target)
-  prove before.is_root(first)
-  prove every root in 0..after.headers.size {
-    root == target or after.is_root(root) == before.is_root(root)
-  }
 }

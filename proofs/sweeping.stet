@@ -5,12 +5,6 @@ part of arraylets
 proof fn idle_wastes_no_space(heap: Heap) {
   require heap.phase() == :idle
   claim heap.wastes_no_space()
-
-  prove every header in heap.headers {
-    marked_spine_size(header, heap.collector.mark) == spine_size(header)
-  }
-
-  prove heap.layout[heap.headers.size].size == 0
 }
 
 // The sweep takes out a dead array, and makes a job of freeing its pieces.
@@ -61,6 +55,4 @@ proof fn removing_only_collects(after: Heap, before: Heap, first: u32) {
     after.is_alive(other) == before.is_alive(other)
       and after.headers[other].holds == before.headers[other].holds
   }
-
-  prove after.has_same_roots(before)
 }

@@ -178,13 +178,4 @@ proof fn clear_tree_is_current(tree: [Runs], words: [u64]) {
   require every word in words { word == 0 }
   require every runs in tree { runs == Runs {} }
   claim describes(tree, words)
-
-  prove has_ones(0, 0, 0)
-  prove describes_word(Runs {}, 0)
-  prove every node in 1..tree.size { span_of(node, words.size) > 0 } by {
-    has_level(node, words.size)
-  }
-
-  prove has_shape(tree, words.size)
-  prove every node in 1..tree.size { is_current(tree, words, node) }
 }
