@@ -66,8 +66,8 @@ except as a copy's source along with its heap. Arrays from heaps with different 
 Heaps with the same id can't be told apart, so one may take the other's array for its own.
 
 **There's only ever one of each heap.** You can lend it, return it, move it into a record or replace
-it with a new one. A program that would copy it, or anything that holds it, doesn't build. Stet makes
-one exception, for a test that says `copy`. An `Array` can be copied and compared.
+it with a new one. A program that would copy it, or anything that holds it, doesn't build. Stet
+makes one exception, for a test that says `copy`. An `Array` can be copied and compared.
 
 **Stet may copy a heap's memory when you give the heap away to be shared,** by freezing it or by
 passing it through a `shared` or `locked` type's port, in either direction. That goes for anything
@@ -184,6 +184,10 @@ fn main() {
 
 The same goes for `must only panic explicitly`. A program with neither line needs no such check.
 
+Stet follows a held array, with its kind and length, from one call to the next. For one that only a
+link keeps alive, test `has` after a step. Give a function of your own a `require` for what it needs
+of its arrays, as test/controller.stet does.
+
 ## Planning space and time
 - **An array** of length n takes ⌈n / 32⌉ pieces, and at least one. If they're scattered, it also
   takes a spine entry for each. `space_needed(n)` gives both numbers.
@@ -259,8 +263,8 @@ These are proved, for a heap of any size and in every state of the collector:
 - **A cycle ends** once its steps' budgets add up to the limit under "Planning space and time". Only
   growing an array during the cycle can raise that limit.
 - **Correct use never panics** in `Heap.new`, `allocate`, `hold`, `release`, `step`, `collect`,
-  resizing, appending, finishing, copying, reading or writing an element, or lending a
-  slice. Running out of memory in `Heap.new` isn't covered.
+  resizing, appending, finishing, copying, reading or writing an element, or lending a slice.
+  Running out of memory in `Heap.new` isn't covered.
 - **The limit of 2^56 can be checked for.** `allocations_left()` starts there, and falls by one for
   each array that's allocated, and for nothing else. `holds_left` is 2^56 less the array's holds.
   Allocating or holding is only correct use, here and above, while there's one left.
@@ -299,12 +303,12 @@ count, a stretch that ends past its array's length, arrays of different kinds, o
 heap's array. It checks everything before it writes anything. No proof shows that these checks catch
 every misuse.
 
-A release of your program proves the claims that it depends on again, which takes up to about a minute
-the first time. That those proofs are found there is only tested. slow/releases.py releases the
-programs above, one for each kind of job, and one that makes every call, with and without
-`must not panic`. Each is in a new project, and has to get no warning and need no long search for
-any of the package's proofs. test/release.sh does that for test/controller.stet alone.
+A release of your program proves the claims that it depends on again, which takes up to about a
+minute the first time. That those proofs are found there is only tested. slow/releases.py releases
+the programs above. It also releases one for each kind of job and one that makes every call, with
+and without `must not panic`. Each is in a new project, and has to get no warning and need no long
+search for any of the package's proofs. test/release.sh does that for test/controller.stet alone.
 
-The claims are on `Heap` and its methods, and in proved.stet. `stet prove --list-claims`
-lists them. promises.stet, shapes.stet and work.stet define the words in the ones that callers rely
-on, and invariants.stet the rest.
+The claims are on `Heap` and its methods, and in copying.stet and proved.stet.
+`stet prove --list-claims` lists them. promises.stet, shapes.stet and work.stet define the words in
+the ones that callers rely on, and invariants.stet the rest.

@@ -28,7 +28,8 @@ pub inline fn Heap.copy_elements(
   }
 }
 
-// A law: a correct copy never panics.
+// A correct copy never panics. This law isn't in proved.stet because `must not panic` in this
+// project would reject the panic above if the module had no call of `copy_elements`.
 fn copy_correctly(
   edit heap: Heap,
   source: Array,

@@ -97,6 +97,7 @@ pub fn write_in_slice(edit heap: Heap, array: Array, index: Int, at: Size, value
   }
 
   claim heap.spares_only(old heap, none) and heap.has_added_no_work(old heap)
+  claim heap.keeps_records(old heap)
 
   edit elements = heap.slice_from(array, index)
   if at >= elements.size { return false }
@@ -110,6 +111,7 @@ pub fn write_in_whole(edit heap: Heap, array: Array, index: Int, value: Int) {
   claim heap.get(array, index) == value
   claim heap.differs_only_at(old heap, array, index)
   claim heap.spares_only(old heap, none) and heap.has_added_no_work(old heap)
+  claim heap.keeps_records(old heap)
 
   if edit heap.as_slice(array) is some(elements) { elements[index] = value }
 }
