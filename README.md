@@ -186,7 +186,18 @@ The same goes for `must only panic explicitly`. A program with neither line need
 
 Stet follows a held array, with its kind and length, from one call to the next. For one that only a
 link keeps alive, test `has` after a step. Give a function of your own a `require` for what it needs
-of its arrays, as test/controller.stet does.
+of its arrays, as test/controller.stet does. A loop that steps, or changes which arrays there are or
+their lengths, has to say what stays true of an array from before it:
+
+```stet
+for second in 0..86_400 {
+  invariant heap.has(readings), heap.is_held(readings)
+  invariant heap.kind(readings) == :numbers, heap.length(readings) == 86_400
+
+  heap.set(readings, second, 1180)
+  _ = heap.step(50)
+}
+```
 
 ## Planning space and time
 - **An array** of length n takes ⌈n / 32⌉ pieces, and at least one. If they're scattered, it also

@@ -44,6 +44,30 @@ fn main() {
 }
 """
 
+LOOPING = """
+must not panic
+
+import kiln/arraylets { Heap }
+
+fn main() {
+  var heap = Heap.new(8192, id: 1)
+  zones = heap.allocate(1, :links)
+  readings = heap.allocate(86_400)
+  heap.set_link(zones, 0, readings)
+  for second in 0..86_400 {
+    invariant heap.has(readings), heap.is_held(readings)
+    invariant heap.kind(readings) == :numbers, heap.length(readings) == 86_400
+
+    heap.set(readings, second, 1180)
+    _ = heap.step(50)
+  }
+
+  heap.release(readings)
+  _ = heap.step(50)
+  if heap.has(readings) { Console.print("{heap.get(readings, 86_399)}") }
+}
+"""
+
 FILING = """
 must not panic
 
@@ -147,6 +171,7 @@ PROGRAMS = [
     ),
     ("collecting", COLLECTING, ["1180"]),
     ("stepping, with no panic", STEPPING, ["1180"]),
+    ("looping, with no panic", LOOPING, ["1180"]),
     ("filing, with no panic", FILING, ["1180 900", "1181 901", "1182 902"]),
     *((job, *doing([job])) for job in JOBS),
     *((f"{job}, with no panic", *doing([job], "must not panic\n\n")) for job in JOBS),
