@@ -1,8 +1,5 @@
 import arraylets { Heap }
-
-fn finish_cycle(edit heap: Heap) {
-  while heap.phase() != :idle { _ = heap.step(1) }
-}
+import ./helpers { step_until_idle }
 
 test "a ring of arrays lives while one is held, and no longer" {
   var heap = Heap.new(8, id: 0)
@@ -43,7 +40,7 @@ test "an array survives when its only link moves, at any point in a cycle" {
   _ = heap.step(each(0..16))
   if each(true, false) { heap.set_link(parents[1 - from], 0, child) } else { heap.hold(child) }
   heap.set_link(parents[from], 0, none)
-  finish_cycle(edit heap)
+  step_until_idle(edit heap)
   expect heap.has(child)
 }
 
@@ -58,7 +55,7 @@ test "a dropped array is either gone or can be held again, with all that it link
   _ = heap.step(each(0..12))
   was_in_time = heap.has(parent)
   if was_in_time { heap.hold(parent) }
-  finish_cycle(edit heap)
+  step_until_idle(edit heap)
   expect heap.has(parent) == was_in_time and heap.has(child) == was_in_time
 }
 
@@ -68,7 +65,7 @@ test "a dead array's first piece can be reused while the rest are still being fr
   while heap.free_space().pieces == 0 { _ = heap.step(1) }
   expect heap.free_space().pieces == 1
   newcomer = heap.allocate(1)
-  finish_cycle(edit heap)
+  step_until_idle(edit heap)
   expect heap.has(newcomer) and heap.free_space().pieces == 3
 }
 

@@ -1,10 +1,9 @@
 // Copies of a stretch of elements.
 
-import arraylets { Array, Heap, Space }
+import arraylets { Array, Heap }
 import sim
 import tasks
-
-fn space(pieces: Size, spine_entries: Size) -> Space { Space { pieces, spine_entries } }
+import ./helpers { space }
 
 // Allocates an array that reads i + 1 at each element i.
 fn counting_up(edit heap: Heap, length: Size, maximum: Size? = none) -> Array {
@@ -229,20 +228,14 @@ test "a link to an array in another heap panics" {
   }
 }
 
-// Only the second of the source's three links isn't none.
-fn copy_first_links(count: Int, second_id: Int) {
-  var first = Heap.new(8, id: 1), second = Heap.new(8, id: second_id)
-  s = first.allocate(3, :links)
-  first.set_link(s, 1, first.allocate(1))
-  t = second.allocate(3, :links)
-  second.copy_elements(s, 0, t, 0, count, source_heap: first)
-}
-
 test "only the links in the stretch count, whatever the ids" {
   id = each(1, 2)
-  copy_first_links(1, id)
+  _ = copy_foreign_links(1, 1, id)
   sim.allow_panics(1)
-  expect tasks.isolated(() => copy_first_links(3, id)) fails tasks.StopReport { reason: :panic, .. }
+  expect tasks.isolated(() => copy_foreign_links(1, 3, id)) fails tasks.StopReport {
+    reason: :panic,
+    ..,
+  }
 }
 
 type Misuse =
@@ -260,7 +253,7 @@ type Misuse =
   | collected_target
 
 // Makes a copy that's wrong in this way, or else a right one.
-fn try_copy(misuse: Misuse?) {
+fn copy_with_misuse(misuse: Misuse?) {
   var heap = Heap.new(8, id: 0)
   a = heap.allocate(40, maximum: 200)
   b = heap.allocate(40)
@@ -285,10 +278,13 @@ fn try_copy(misuse: Misuse?) {
 }
 
 test "misuse panics" {
-  try_copy(none)
+  copy_with_misuse(none)
   misuse = each(Misuse.all)
   sim.allow_panics(1)
-  expect tasks.isolated(() => try_copy(misuse)) fails tasks.StopReport { reason: :panic, .. }
+  expect tasks.isolated(() => copy_with_misuse(misuse)) fails tasks.StopReport {
+    reason: :panic,
+    ..,
+  }
 }
 
 type Mixup =
@@ -300,7 +296,7 @@ type Mixup =
   | collected_source
 
 // Makes a copy between heaps that's wrong in this way, or else a right one.
-fn try_import(mixup: Mixup?) {
+fn copy_with_mixup(mixup: Mixup?) {
   var first = Heap.new(8, id: 1), second = Heap.new(8, id: 2)
   log = first.allocate(70, maximum: 256)
   gone = first.allocate(4)
@@ -319,8 +315,8 @@ fn try_import(mixup: Mixup?) {
 }
 
 test "misuse of a copy between heaps panics" {
-  try_import(none)
+  copy_with_mixup(none)
   mixup = each(Mixup.all)
   sim.allow_panics(1)
-  expect tasks.isolated(() => try_import(mixup)) fails tasks.StopReport { reason: :panic, .. }
+  expect tasks.isolated(() => copy_with_mixup(mixup)) fails tasks.StopReport { reason: :panic, .. }
 }

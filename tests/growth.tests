@@ -1,10 +1,9 @@
 // Arrays that have a maximum.
 
-import arraylets { Heap, Kind, OutOfSpace, PastMaximum, Space, space_needed }
+import arraylets { Heap, Kind, OutOfSpace, PastMaximum, space_needed }
 import sim
 import tasks
-
-fn space(pieces: Size, spine_entries: Size) -> Space { Space { pieces, spine_entries } }
+import ./helpers { space, step_until_idle }
 
 expect space_needed(40, 200) == space(2, 7)
 expect space_needed(0, 0) == space(1, 0)
@@ -221,7 +220,7 @@ test "a log can be finished at any point in a cycle" {
   if each(true, false) {
     heap.collect()
   } else {
-    while heap.phase() != :idle { _ = heap.step(1) }
+    step_until_idle(edit heap)
     while not heap.step(1) {}
   }
 

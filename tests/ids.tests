@@ -56,6 +56,7 @@ type Use =
   | hold
   | release
   | is_held
+  | holds_left
   | length
   | maximum
   | kind
@@ -89,6 +90,7 @@ fn make_use(use: Use, is_own: Bool) {
     :hold => y.hold(numbers)
     :release => y.release(numbers)
     :is_held => _ = y.is_held(numbers)
+    :holds_left => _ = y.holds_left(numbers)
     :length => _ = y.length(numbers)
     :maximum => _ = y.maximum(numbers)
     :kind => _ = y.kind(numbers)

@@ -22,12 +22,14 @@ fn pieces_in(length: Int) -> Int {
   if length == 0 { 1 } else { (length + 31) / 32 }
 }
 
+// What a program does besides allocating, writing, holding, releasing and stepping. With `growth`
+// it gives some of its arrays a maximum, and resizes, appends to and finishes those.
+type Feature = growth | copies
+
 data World {
   heap: Heap,
   rng: random.Rng,
-  // Whether the program gives some of its arrays a maximum.
-  uses_maximums: Bool = false,
-  makes_copies: Bool = false,
+  features: List<Feature> = [],
   arrays: List<ModelArray> = [],
   // The arrays that the heap still has, which may include some that can't be reached.
   alive: List<Int> = [],
@@ -65,7 +67,7 @@ fn World.allocate(edit self) {
   length = @rng.below(if @rng.below(3) == 0 { 260 } else { 40 })
   kind = if @rng.below(2) == 0 { Kind.numbers } else { Kind.links }
   pieces = pieces_in(length)
-  maximum: Size? = if @uses_maximums and @rng.below(3) != 0 {
+  maximum: Size? = if @features.has(:growth) and @rng.below(3) != 0 {
     length + @rng.below(if @rng.below(3) == 0 { 10 } else { 200 })
   } else {
     none
@@ -291,7 +293,7 @@ fn World.act(edit self, budget: Size) {
   if @alive.is_empty() { return @allocate() }
   id = @alive[@rng.below(@alive.size)]
   if @arrays[id].maximum is some(maximum) and @rng.below(3) == 0 { return @reshape(id, maximum) }
-  if @makes_copies and @rng.below(5) == 0 { return @copy_to(id) }
+  if @features.has(:copies) and @rng.below(5) == 0 { return @copy_to(id) }
   match @rng.below(20) {
     0..=2 => @allocate()
     3..=7 => @overwrite(id)
@@ -331,11 +333,10 @@ fn run_program(
   spine_entries: Size,
   budget: Size,
   seed: u64,
-  uses_maximums: Bool = false,
-  makes_copies: Bool = false,
+  take features: List<Feature> = [],
 ) {
   heap = Heap.new(pieces, spine_entries, id: 0)
-  var world = World { heap, rng: random.new(seed), uses_maximums, makes_copies }
+  var world = World { heap, rng: random.new(seed), features }
   for _ in 0..3 {
     for _ in 0..700 { world.act(budget) }
     world.collect_and_compare()
@@ -353,24 +354,25 @@ test "a crowded heap agrees with the model" {
 }
 
 test "arrays that grow agree with the model" (pieces: u8, entries: u8, budget: Budget, seed: u64) {
-  run_program(pieces, entries, budget, seed, uses_maximums: true)
+  run_program(pieces, entries, budget, seed, features: [:growth])
 }
 
 // Short steps leave the collector in the middle of the array that's resized more often.
 test "arrays that grow in a crowded heap agree with the model" {
-  run_program(each(10, 24, 70), each(12, 70), each(1, 3, 40), u64(each(0..8)), uses_maximums: true)
+  run_program(each(10, 24, 70), each(12, 70), each(1, 3, 40), u64(each(0..8)), features: [:growth])
 }
 
 test "copies agree with the model" (pieces: u8, entries: u8, budget: Budget, seed: u64) {
-  run_program(pieces, entries, budget, seed, uses_maximums: true, makes_copies: true)
+  run_program(pieces, entries, budget, seed, features: [:growth, :copies])
 }
 
 test "copies in a crowded heap agree with the model" {
-  run_program(each(10, 24, 70), 70, each(1, 3, 40), u64(each(0..8)), each(false, true), true)
+  features: List<Feature> = each([:copies], [:growth, :copies])
+  run_program(each(10, 24, 70), 70, each(1, 3, 40), u64(each(0..8)), features)
 }
 
 test "copies between two heaps agree with the model" (seed: u64) {
-  var x = World { heap: Heap.new(24, id: 1), rng: random.new(seed), uses_maximums: true }
+  var x = World { heap: Heap.new(24, id: 1), rng: random.new(seed), features: [:growth] }
   var y = World { heap: Heap.new(40, id: 2), rng: random.new(seed +% 1) }
   for _ in 0..300 {
     x.act(3)
