@@ -48,6 +48,14 @@ test "an array that's too long is refused, and nothing changes" {
   heap.expect_same_as(before)
 }
 
+test "a refusal says what was needed, and what was free" {
+  var heap = Heap.new(8, id: 0)
+  expect heap.allocate(257) fails refusal
+    and "{refusal}"
+      == "the array needs 9 pieces and 9 spine entries, "
+        + "but the heap has 8 pieces and 8 spine entries free"
+}
+
 // A heap in which just these pieces are free.
 fn heap_with_holes(pieces: Capacity, holes: [Int], spine_entries: Capacity? = none) -> Heap {
   var heap = Heap.new(pieces, spine_entries, id: 0)
@@ -295,6 +303,15 @@ fn left_after_allocating(count: Int) -> Int {
   expect heap.allocate(1000) fails OutOfSpace { .. }
   for _ in 0..count { expect heap.has(heap.allocate(100)) }
   heap.allocations_left()
+}
+
+test "with no allocations left, an array that couldn't fit panics too" {
+  sim.allow_panics(1)
+  expect tasks.isolated(() => {
+    var heap = Heap.new(8, id: 0)
+    heap.last_serial = 1 << 56
+    _ = heap.allocate(1000) catch _ {}
+  }) fails tasks.StopReport { reason: :panic, .. }
 }
 
 test "the last of an array's holds is added, and the next panics" {

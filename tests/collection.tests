@@ -1,5 +1,5 @@
 import arraylets { Heap }
-import ./helpers { step_until_idle }
+import ./helpers { space, step_until_idle }
 
 test "a ring of arrays lives while one is held, and no longer" {
   var heap = Heap.new(8, id: 0)
@@ -76,6 +76,32 @@ test "collect reclaims an array that the cycle under way has already marked" {
   heap.release(array)
   heap.collect()
   expect not heap.has(array)
+}
+
+test "a step stops when its cycle ends, which an array that was made during it outlasts" {
+  var heap = Heap.new(8, id: 0)
+  _ = heap.step(1)
+  array = heap.allocate(100)
+  heap.release(array)
+  expect heap.step(1_000_000) and heap.phase() == :idle
+  expect heap.has(array) and heap.free_space() == space(4, 8)
+  expect heap.step(1_000_000)
+  expect not heap.has(array) and heap.free_space() == space(8, 8)
+}
+
+test "a dead array's spine entries are free when marking ends, and its pieces after the sweep" {
+  var heap = Heap.new(8, id: 0)
+  log = heap.allocate(100, maximum: 256)
+  expect heap.free_space() == space(4, 0)
+  heap.release(log)
+  while heap.phase() != :sweeping {
+    expect heap.has(log)
+    _ = heap.step(1)
+  }
+
+  expect not heap.has(log) and heap.free_space() == space(4, 8)
+  step_until_idle(edit heap)
+  expect heap.free_space() == space(8, 8)
 }
 
 test "a heap with no pieces can be collected" {

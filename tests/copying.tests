@@ -170,6 +170,23 @@ test "a copy from a dropped array spares only what the copied links lead to" {
   expect heap.has(copied) and not heap.has(other) and not heap.has(source)
 }
 
+test "a link that's copied onto itself spares its target for one cycle, but not its own array" {
+  var heap = Heap.new(8, id: 0)
+  s = heap.allocate(1, :links)
+  a = heap.allocate(4)
+  heap.set_link(s, 0, a)
+  for array in [s, a] { heap.release(array) }
+  _ = heap.step(1)
+  if each(true, false) {
+    heap.copy_elements(s, 0, s, 0, 1)
+    expect heap.step(1000)
+    expect heap.has(a) and not heap.has(s) and heap.free_space() == space(7, 8)
+  }
+
+  expect heap.step(1000)
+  expect not heap.has(a) and not heap.has(s) and heap.free_space() == space(8, 8)
+}
+
 test "a count of 0 does nothing, even at the end of an array" {
   var heap = Heap.new(8, id: 0)
   a = counting_up(edit heap, 40, 200)

@@ -237,6 +237,18 @@ test "finishing a contiguous log frees nothing, in either half of the spine area
   expect heap.is_contiguous(log) and heap.free_space() == space(6, 6)
 }
 
+test "a short log is lent whole once it's finished" {
+  var heap = Heap.new(8, id: 0)
+  log = heap.allocate(0, maximum: 100)
+  for reading in 1180..=1182 { heap.append(log, reading) }
+  expect heap.free_space() == space(7, 4)
+  expect heap.as_slice(log) is none and heap.slice_from(log, 1) == [1181, 1182]
+  heap.finish(log)
+  expect heap.as_slice(log) is some(readings) and readings == [1180, 1181, 1182]
+  heap.collect()
+  expect heap.free_space() == space(7, 8)
+}
+
 test "a finished log can't be resized, appended to or finished again" {
   sim.allow_panics(1)
   call = each(0..3)
@@ -267,6 +279,21 @@ test "the log in README.md takes the space that it says" {
   heap.finish(log)
   heap.collect()
   expect heap.get(log, 28_999) == 1179 and heap.free_space() == space(3189, 3189)
+}
+
+test "the default spine entries fit one long log, and those that README.md works out fit three" {
+  var plain = Heap.new(4096, id: 1)
+  _ = plain.allocate(0, maximum: 86_400)
+  expect plain.allocate(0, maximum: 86_400) fails OutOfSpace {
+    needed: space(1, 2700),
+    free: space(4095, 1396),
+  }
+
+  spine_entries = 3 * space_needed(0, 86_400).spine_entries + 4096
+  expect spine_entries == 12_196
+  var planned = Heap.new(4096, spine_entries, id: 2)
+  for _ in 0..3 { _ = planned.allocate(0, maximum: 86_400) }
+  expect planned.free_space() == space(4093, 4096)
 }
 
 // Each way to misuse a call that's only for arrays with a maximum.
