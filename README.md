@@ -303,8 +303,8 @@ and 120 for a unit of collection, or 1,500 in a cycle that frees pieces. It allo
 `finish` or an append, and 2,500 for a call that takes or frees a piece. A copy of 1,000 elements
 may take 20 for each number, or 100 for each link. It needs valgrind, and is skipped without it.
 
-The compiler refuses a copy of a heap, since `Heap` is a `unique type`. test/copies.py checks that
-programs that try it don't build, and test/ids.py does the same for a heap without an id.
+The compiler refuses a copy of a heap, since `Heap` is a `unique type`. test/heap_is_unique.py checks
+that programs that try it don't build, and test/ids.py does the same for a heap without an id.
 
 These are checked on every call, and panic: an index out of range, an array that has been collected,
 an array from a heap with another id, an array of the wrong kind, a `release` without a hold, a

@@ -5,18 +5,11 @@
 
 import pathlib
 import sys
-import time
 
 sys.path.insert(0, str(pathlib.Path(__file__).resolve().parent.parent / "test"))
 
-from importer import PACKAGE, new_project, readme_programs, warnings_in
-
-README_PRINTS = [
-    ["1180", "2,700 pieces and 2,700 spine entries", "false"],
-    ["1179", "3,189 pieces and 3,189 spine entries"],
-    ["6400", "9999"],
-    ["8 pieces and 8 spine entries"],
-]
+from importer import PACKAGE, new_project, warnings_in
+from programs import FILING_PRINTS, check_and_exit, filing, problem_running, readme_programs
 
 COLLECTING = """
 import kiln/arraylets { Heap }
@@ -65,26 +58,6 @@ fn main() {
   heap.release(readings)
   _ = heap.step(50)
   if heap.has(readings) { Console.print("{heap.get(readings, 86_399)}") }
-}
-"""
-
-FILING = """
-must not panic
-
-import kiln/arraylets { Heap }
-
-fn main() {
-  var live = Heap.new(8, id: 1), archive = Heap.new(8, id: 2)
-  log = live.allocate(3)
-  earlier = archive.allocate(3)
-  firing = archive.allocate(3)
-  for index in 0..3 {
-    live.set(log, index, 1180 + index)
-    archive.set(earlier, index, 900 + index)
-  }
-
-  archive.copy_elements(log, 0, firing, 0, 3, source_heap: live)
-  for index in 0..3 { Console.print("{archive.get(firing, index)} {archive.get(earlier, index)}") }
 }
 """
 
@@ -165,14 +138,11 @@ def doing(jobs, first_line=""):
 
 # Each is a name, a main program, and the lines that its release prints.
 PROGRAMS = [
-    *(
-        (f"README.md's program {at + 1}", *program)
-        for at, program in enumerate(zip(readme_programs(), README_PRINTS, strict=True))
-    ),
+    *readme_programs(),
     ("collecting", COLLECTING, ["1180"]),
     ("stepping, with no panic", STEPPING, ["1180"]),
     ("looping, with no panic", LOOPING, ["1180"]),
-    ("filing, with no panic", FILING, ["1180 900", "1181 901", "1182 902"]),
+    ("filing, with no panic", "must not panic\n" + filing(), FILING_PRINTS),
     *((job, *doing([job])) for job in JOBS),
     *((f"{job}, with no panic", *doing([job], "must not panic\n\n")) for job in JOBS),
     ("every call", *doing(JOBS)),
@@ -193,21 +163,9 @@ def problem_with(source, lines):
         if slow := [name for name in saved if not name.startswith("main-")]:
             return f"these proofs of the package's took a long search: {slow}"
 
-        # README.md's fourth program takes a number of passes.
-        got = project.must_run("out/main", "1000").splitlines()
-        return None if got == lines else f"expected {lines}, but got {got}"
+        return problem_running(project, "out/main", lines)
 
 
-def main():
-    failures = 0
-    for name, source, lines in PROGRAMS:
-        if sys.argv[1:] and not any(word in name for word in sys.argv[1:]):
-            continue
-        start = time.monotonic()
-        problem = problem_with(source, lines)
-        print(f"{name}, in {time.monotonic() - start:.0f} s: {problem or 'released'}", flush=True)
-        failures += problem is not None
-    sys.exit(failures > 0)
-
-
-main()
+words = sys.argv[1:]
+chosen = [program for program in PROGRAMS if not words or any(word in program[0] for word in words)]
+check_and_exit(chosen, problem_with)

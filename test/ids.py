@@ -2,27 +2,9 @@
 # Checks that a program has to choose each heap's id, and is then stopped if it mixes two heaps up.
 
 import itertools
-import sys
 
 from importer import errors_in, new_project
-
-FILING = """
-import kiln/arraylets { Heap }
-
-fn main() {
-  var live = Heap.new(LIVE), archive = Heap.new(ARCHIVE)
-  log = live.allocate(3)
-  earlier = archive.allocate(3)
-  firing = archive.allocate(3)
-  for index in 0..3 {
-    live.set(log, index, 1180 + index)
-    archive.set(earlier, index, 900 + index)
-  }
-
-  archive.copy_elements(log, 0, firing, 0, 3)
-  Console.print("{archive.get(firing, 0)}")
-}
-"""
+from programs import check_and_exit, filing
 
 MAKING = """
 import kiln/arraylets { Heap }
@@ -45,9 +27,9 @@ def outcome(source):
         return "panic" if was_stopped else printed.strip()
 
 
-def filing(live, archive):
-    """A program that copies a log to the archive, and forgets to give the log's heap."""
-    return FILING.replace("LIVE", live).replace("ARCHIVE", archive)
+def problem_with(source, wanted):
+    if (got := outcome(source)) != wanted:
+        return f"expected {wanted!r}, but got {got!r}"
 
 
 def ways_to_make_a_heap():
@@ -64,21 +46,10 @@ def ways_to_make_a_heap():
         yield call, MAKING.replace("CALL", call), {"arg-count"} if heap_id is None else described
 
 
-CASES = [
-    ("filing a log without ids", filing("8", "8"), {"arg-count"}),
-    ("filing a log with ids", filing("8, id: 1", "8, id: 2"), "panic"),
+PROGRAMS = [
+    ("misfiling without ids", filing(gives_ids=False, gives_source_heap=False), {"arg-count"}),
+    ("misfiling with ids", filing(gives_source_heap=False), "panic"),
     *ways_to_make_a_heap(),
 ]
 
-
-def main():
-    failures = 0
-    for name, source, wanted in CASES:
-        if (got := outcome(source)) != wanted:
-            print(f"{name}: expected {wanted!r}, but got {got!r}")
-            failures += 1
-    print(f"{len(CASES) - failures} of {len(CASES)} programs ended as they should")
-    sys.exit(failures > 0)
-
-
-main()
+check_and_exit(PROGRAMS, problem_with)

@@ -38,11 +38,6 @@ def new_project(source):
         yield project
 
 
-def readme_programs():
-    samples = re.findall(r"```stet\n(.*?)```", (PACKAGE / "README.md").read_text(), re.DOTALL)
-    return [sample for sample in samples if "fn main" in sample]
-
-
 def warnings_in(printed):
     return re.findall(r"^\S+ warning: [a-z-]+", printed, re.MULTILINE)
 

@@ -2,27 +2,8 @@
 # Checks that a program that uses the package correctly builds with no warning. Stet ignores a
 # package's `allow` notes in an importer's project, so only a new project shows this.
 
-import sys
-
-from importer import new_project, readme_programs, warnings_in
-
-FILING = """
-import kiln/arraylets { Heap }
-
-fn main() {
-  var live = Heap.new(8, id: 1), archive = Heap.new(8, id: 2)
-  log = live.allocate(3)
-  earlier = archive.allocate(3)
-  firing = archive.allocate(3)
-  for index in 0..3 {
-    live.set(log, index, 1180 + index)
-    archive.set(earlier, index, 900 + index)
-  }
-
-  archive.copy_elements(log, 0, firing, 0, 3, source_heap: live)
-  for index in 0..3 { Console.print("{archive.get(firing, index)} {archive.get(earlier, index)}") }
-}
-"""
+from importer import new_project, warnings_in
+from programs import FILING_PRINTS, check_and_exit, filing, problem_running, readme_programs
 
 # Every call, in a function that knows nothing of its arguments, so that each check has to run.
 CALLS = [
@@ -54,32 +35,21 @@ fn main() {
 }
 """.replace("ARMS", "\n    ".join(f"{at} => {call}" for at, call in enumerate(CALLS)))
 
-# Each is a name, a main program, and what it prints, if that's checked here.
+# Each is a name, a main program, and the lines that it prints, if it can be run.
 PROGRAMS = [
-    *((f"README.md's program {at + 1}", text, None) for at, text in enumerate(readme_programs())),
-    ("filing a log", FILING, "1180 900\n1181 901\n1182 902\n"),
+    *readme_programs(),
+    ("filing a log", filing(), FILING_PRINTS),
     ("any call", ANY_CALL, None),
 ]
 
 
-def problem_with(source, wanted):
+def problem_with(source, lines):
     with new_project(source) as project:
         if warnings := warnings_in(project.must_run("stet", "check")):
             return ", ".join(warnings)
-        if wanted is not None:
+        if lines is not None:
             project.must_run("stet", "build")
-            if (got := project.must_run("tmp/main")) != wanted:
-                return f"expected {wanted!r}, but got {got!r}"
+            return problem_running(project, "tmp/main", lines)
 
 
-def main():
-    failures = 0
-    for name, source, wanted in PROGRAMS:
-        if problem := problem_with(source, wanted):
-            print(f"{name}: {problem}")
-            failures += 1
-    print(f"{len(PROGRAMS) - failures} of {len(PROGRAMS)} programs were fine")
-    sys.exit(failures > 0)
-
-
-main()
+check_and_exit(PROGRAMS, problem_with)

@@ -1,4 +1,4 @@
-// What a program can do with a heap without copying it. test/copies.py has what it can't.
+// What a program can do with a heap without copying it. test/heap_is_unique.py has what it can't.
 
 import arraylets { Heap, Space }
 

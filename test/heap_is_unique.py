@@ -3,10 +3,11 @@
 # program imports the package, and would build if it weren't for its copy.
 
 import os
-import re
 import subprocess
-import sys
 import tempfile
+
+from importer import errors_in
+from programs import check_and_exit
 
 DECLARATIONS = """
 import arraylets { Heap }
@@ -60,35 +61,26 @@ COPIES = [
     ("unmet-trait", "second = duplicate(first)"),
 ]
 
-PROGRAMS = SLIPS + [
+MAINS = SLIPS + [
     (error, [f"first = {holder}", copy, "look(second)", "look(first)"])
     for holder in HOLDERS
     for error, copy in COPIES
 ]
 
 
-def build(lines):
-    """Returns whether a program with this main was built, and the codes of its errors."""
+def problem_with(lines, error):
+    """Says what's wrong, unless just this error refuses a program with this main."""
     body = "".join(f"  {line}\n" for line in lines)
     with tempfile.TemporaryDirectory(dir="tmp") as folder:
         with open(f"{folder}/main.stet", "w") as source:
             source.write(f"{DECLARATIONS}\nfn main() {{\n{body}}}\n")
         command = ["stet", "build", f"{folder}/main.stet", "--dev", "-o", f"{folder}/main"]
         run = subprocess.run(command, stdout=subprocess.PIPE, stderr=subprocess.STDOUT, text=True)
-    return run.returncode == 0, re.findall(r": error: ([a-z-]+):", run.stdout)
+    if run.returncode == 0:
+        return f"expected {error}, but it built"
+    if (errors := errors_in(run.stdout)) != [error]:
+        return f"expected {error}, but got {errors}"
 
 
-def main():
-    os.makedirs("tmp", exist_ok=True)
-    failures = 0
-    for error, lines in PROGRAMS:
-        was_built, errors = build(lines)
-        if was_built or errors != [error]:
-            print(f"expected {error}, but {'it built' if was_built else f'got {errors}'}:")
-            print(f"  {'; '.join(lines)}")
-            failures += 1
-    print(f"{len(PROGRAMS) - failures} of {len(PROGRAMS)} copies were refused")
-    sys.exit(failures > 0)
-
-
-main()
+os.makedirs("tmp", exist_ok=True)
+check_and_exit([("; ".join(lines), lines, error) for error, lines in MAINS], problem_with)
