@@ -1,6 +1,6 @@
 // Which pieces are free: a bitmap, a count of its bits, and a tree that finds runs of them.
 
-import ./bits { all_set, bit_range, bits_of_word, is_set, lowest_one, word_bits }
+import ./bits { bit_range, bits_of_word, is_set, word_bits }
 import ./run_tree { Runs }
 import ./space { Capacity }
 
