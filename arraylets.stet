@@ -11,9 +11,14 @@ part resizing
 part shapes
 part work
 part proofs/adding
+part proofs/common
+part proofs/copying
 part proofs/lengths
+part proofs/linking
 part proofs/reaching
+part proofs/shapes
 part proofs/sweeping
+part proofs/work
 
 import ./heap/bits { is_set, next_set_bit, set_bit, word_bits }
 import ./heap/free_map { FreeMap, has_free_run }
@@ -543,31 +548,6 @@ pub fn Heap.set_link(edit self, array: Array, index: Int, link: Array?) {
   )
   proof relinking_adds_no_work(@collector, @links, old @links)
   proof others_are_left_alone(self, old self, array)
-}
-
-// The word that's written stands for the new link, and for no other element.
-proof fn linking_keeps_links(heap: Heap, first: u32, index: Int, link: u32?, words: [Int]) {
-  require heap.is_alive(first), 0 <= index < link_count(heap.headers[first]), heap.can_store([link])
-
-  spec place = place_of(heap.layout[first], index)
-  spec links = heap.links.with_item_at(first, heap.links[first].with_item_at(index, link))
-
-  require 0 <= place < heap.words.size == words.size, is_stored_as(link, words[place])
-  require every at in 0..words.size { at == place or words[at] == heap.words[at] }
-
-  claim links_are_stored(heap.headers, heap.layout, words, links)
-  claim links_lead_to_the_living(heap.headers, links, heap.collector.phase, heap.collector.mark)
-  claim marking_misses_no_link(heap.headers, links, heap.collector)
-  claim changes_one_element(heap, first, index, words)
-}
-
-spec fn changes_one_element(heap: Heap, first: u32, index: Int, words: [Int]) -> Bool {
-  words.size == heap.words.size and every other in 0..heap.headers.size {
-    every at in 0..heap.layout[other].size * piece_length {
-      other == first and at == index
-        or words[place_of(heap.layout[other], at)] == heap.word(other, at)
-    }
-  }
 }
 
 // A link is stored as its target's first piece plus one, so that a cleared word is none.

@@ -101,34 +101,3 @@ proof fn is_an_allocation(after: Heap, before: Heap, array: Array) {
 
   others_are_left_alone(after, before, array)
 }
-
-// An array that has the same header, pieces, words and links reads as it did.
-proof fn others_are_left_alone(after: Heap, before: Heap, array: Array) {
-  require after.id == before.id, after.headers.size == before.headers.size
-  require after.is_stretch(array, 0, 0)
-  require before.has(array) or not is_array(before.headers, array.piece)
-  require every first in 0..after.headers.size {
-    first == array.piece or after.is_alive(first) == before.is_alive(first)
-  }
-
-  require every first in 0..after.headers.size {
-    if first != array.piece and before.is_alive(first) {
-      is_same_array(after.headers[first], before.headers[first])
-        and after.headers[first].holds == before.headers[first].holds
-        and after.layout[first] == before.layout[first]
-        and after.links[first] == before.links[first]
-        and every index in 0..before.headers[first].length {
-          after.word(first, index) == before.word(first, index)
-        }
-    }
-  }
-
-  claim every other: Array { other == array or after.has(other) == before.has(other) }
-  claim every other: Array { other == array or after.leaves_alone(before, other) }
-
-  prove every other: Array {
-    if other != array and before.has(other) {
-      other.piece != array.piece and after.has_in_place(before, other)
-    }
-  }
-}
