@@ -532,7 +532,10 @@ pub fn Heap.set_link(edit self, array: Array, index: Int, link: Array?) {
   require if link is some(target) { @has(target) }
   claim @get_link(array, index) == link
   claim @differs_only_at(old self, array, index)
-  claim @spares_only(old self, link) by { relinking_adds_no_path(@links, old @links, link?.piece) }
+  claim @spares_only(old self, link) by {
+    relinking_adds_no_path(@links, old @links, [link?.piece])
+  }
+
   claim @has_shapes_of(old self) by { marking_keeps_shapes(self, old self) }
   claim @has_added_no_work(old self)
   claim never allocates

@@ -412,7 +412,7 @@ spec fn Heap.has_resized(self, before: Heap, array: Array, length: Int) -> Bool 
     and @has_taken(before, before.extra_pieces(array, length))
     and @has_added_only_growth(before, array)
     and @has_same_roots(before)
-    and adds_only(@links, before.links, none)
+    and adds_only(@links, before.links, [])
 }
 
 // Whether a stretch lies side by side in `words`.

@@ -235,15 +235,6 @@ pub spec fn Heap.is_doomed(self, array: Array) -> Bool {
   @has(array) and not @may_keep(array.piece)
 }
 
-// Whether each doomed array still is, or is gone, unless `wanted` is that array or leads to it.
-pub spec fn Heap.spares_only(self, before: Heap, wanted: Array?) -> Bool {
-  every array: Array {
-    if before.is_doomed(array) and @has(array) and not @is_doomed(array) {
-      wanted is some(from) and has_path(before.links, from.piece, array.piece)
-    }
-  }
-}
-
 // The links in a stretch, as their targets' first pieces. A stretch of numbers has none.
 pub spec fn Heap.links_in(self, array: Array, start: Int, count: Int) -> List<u32?> {
   if array.piece >= @links.size or not 0 <= start <= start + count <= @links[array.piece].size {
@@ -253,13 +244,18 @@ pub spec fn Heap.links_in(self, array: Array, start: Int, count: Int) -> List<u3
   @links[array.piece][start..start + count]
 }
 
-// Whether each doomed array still is, unless one of these links leads to it.
+// Whether each doomed array still is, or is gone, unless one of these links leads to it.
 pub spec fn Heap.spares_only_targets(self, before: Heap, links: [u32?]) -> Bool {
   every array: Array {
-    if before.is_doomed(array) and not @is_doomed(array) {
+    if before.is_doomed(array) and @has(array) and not @is_doomed(array) {
       any_leads_to(before.links, links, array.piece)
     }
   }
+}
+
+// The same for one link. It takes an `Array`, since an importer can't name an array's first piece.
+pub spec fn Heap.spares_only(self, before: Heap, link: Array?) -> Bool {
+  @spares_only_targets(before, [link?.piece])
 }
 
 spec fn any_leads_to(links: [List<u32?>], starts: [u32?], to: Int) -> Bool {

@@ -27,7 +27,7 @@ pub fn Heap.resize(edit self, array: Array, length: Int) fails PastMaximum | Out
   }
 
   claim @is_blank_from(array, (old self).length(array))
-  claim @spares_only(old self, none) by { relinking_adds_no_path(@links, old @links, none) }
+  claim @spares_only(old self, none)
   claim if succeeds {
     @reshapes_only(old self, array, Shape { ..(old self).shape(array), length })
   } by {
@@ -40,7 +40,7 @@ pub fn Heap.resize(edit self, array: Array, length: Int) fails PastMaximum | Out
   claim terminates
 
   // This is for the proof of `append_link`.
-  claim adds_only(@links, old @links, none) and @has_same_roots(old self)
+  claim adds_only(@links, old @links, []) and @has_same_roots(old self)
 
   header = @headers[array.piece]
   if length > header.room { fail PastMaximum { length, maximum: header.room } }
@@ -51,9 +51,15 @@ pub fn Heap.resize(edit self, array: Array, length: Int) fails PastMaximum | Out
     fail OutOfSpace { needed: Space { pieces: extra, spine_entries: 0 }, free: @free_space() }
   }
 
-  if extra < 0 { return @drop_pieces(array, length) }
-  @resize_last_piece(array, min(length, size * piece_length))
-  if extra > 0 { @add_pieces(array, length) }
+  if extra < 0 {
+    @drop_pieces(array, length)
+  } else {
+    @resize_last_piece(array, min(length, size * piece_length))
+    if extra > 0 { @add_pieces(array, length) }
+  }
+
+  prove adds_only(@links, old @links, []) and @has_same_roots(old self)
+  proof unlinking_spares_nothing(self, old self)
 }
 
 // Grows an array by one number, or fails as `resize` does.
@@ -135,7 +141,7 @@ pub fn Heap.append_link(edit self, array: Array, link: Array?) fails PastMaximum
 
   index = @length(array)
   @resize(array, index + 1)
-  proof relinking_adds_no_path(@links, old @links, none)
+  proof relinking_adds_no_path(@links, old @links, [])
   @set_link(array, index, link)
 }
 

@@ -180,7 +180,7 @@ proof fn pasting_is_copying(
 
   prove after.links.size == before.links.size and marked.links == before.links
   pasting_adds_only_copies(after, marked, origin, source, from, target, to, count)
-  copying_adds_no_path(after.links, before.links, copied)
+  relinking_adds_no_path(after.links, before.links, copied)
 }
 
 proof fn pasting_adds_only_copies(
@@ -199,7 +199,7 @@ proof fn pasting_adds_only_copies(
   require origin.kind(source) == before.kind(target)
   require after.has_pasted(before, origin, source, from, target, to, count)
 
-  claim adds_only_copies(after.links, before.links, copied)
+  claim adds_only(after.links, before.links, copied)
 
   prove every at in to..to + count {
     if at < after.links[target.piece].size { after.links[target.piece][at] == copied[at - to] }

@@ -177,7 +177,7 @@ proof fn is_a_resize(after: Heap, before: Heap, array: Array) {
   claim after.differs_only_in_length(before, array, length)
   claim after.is_blank_from(array, before.length(array))
   claim after.has_added_only_growth(before, array)
-  claim after.has_same_roots(before) and adds_only(after.links, before.links, none)
+  claim after.has_same_roots(before) and adds_only(after.links, before.links, [])
 
   resizing_adds_only_growth(after, before, array)
   prove every index in 0..min(length, before.length(array)) {

@@ -73,21 +73,22 @@ proof fn one_link_before(links: [List<u32?>], from: Int, target: Int, to: Int, s
   }
 }
 
-// Whether each link was there before, or else is to `target`.
-spec fn adds_only(links: [List<u32?>], before: [List<u32?>], target: u32?) -> Bool {
+// Whether each link was there before, or else is one of those that were `added`.
+spec fn adds_only(links: [List<u32?>], before: [List<u32?>], added: [u32?]) -> Bool {
   links.size == before.size and every from in 0..links.size {
     every link in links[from] {
-      if link is some(to) { link == target or links_to(before[from], to) }
+      if link is some(to) { links_to(added, to) or links_to(before[from], to) }
     }
   }
 }
 
-proof fn relinking_adds_no_path(links: [List<u32?>], before: [List<u32?>], target: u32?) {
-  require adds_only(links, before, target)
+// Any new path ends in an old one, which starts where an added link leads.
+proof fn relinking_adds_no_path(links: [List<u32?>], before: [List<u32?>], added: [u32?]) {
+  require adds_only(links, before, added)
   claim every from in 0..links.size {
     every to in 0..links.size {
       if has_path(links, from, to) {
-        has_path(before, from, to) or target is some(first) and has_path(before, first, to)
+        has_path(before, from, to) or any_leads_to(before, added, to)
       }
     }
   }
@@ -96,109 +97,47 @@ proof fn relinking_adds_no_path(links: [List<u32?>], before: [List<u32?>], targe
     every to in 0..links.size {
       every steps: Steps {
         if leads_to(links, from, to, steps.count) {
-          leads_to(before, from, to, steps.count)
-            or target is some(first) and leads_to(before, first, to, steps.count)
+          has_old_path(before, added, from, to, steps.count)
         }
       }
     }
   } by {
-    path_was_there(links, before, target, from, to, steps.count)
+    path_was_there(links, before, added, from, to, steps.count)
   }
+}
+
+// Whether an old path leads to `to`, from `from` or from an added link's target.
+spec fn has_old_path(before: [List<u32?>], added: [u32?], from: Int, to: Int, steps: Int) -> Bool {
+  leads_to(before, from, to, steps)
+    or any link in added { link is some(first) and leads_to(before, first, to, steps) }
 }
 
 proof fn path_was_there(
   links: [List<u32?>],
   before: [List<u32?>],
-  target: u32?,
+  added: [u32?],
   from: Int,
   to: Int,
   steps: Int,
 ) {
-  require adds_only(links, before, target)
+  require adds_only(links, before, added)
   decreases steps
-  claim if leads_to(links, from, to, steps) {
-    leads_to(before, from, to, steps)
-      or target is some(first) and leads_to(before, first, to, steps)
-  }
+  claim if leads_to(links, from, to, steps) { has_old_path(before, added, from, to, steps) }
 
   if steps > 0 {
     prove every via in 0..links.size {
-      if leads_to(links, from, via, steps - 1) {
-        leads_to(before, from, via, steps - 1)
-          or target is some(first) and leads_to(before, first, via, steps - 1)
-      }
+      if leads_to(links, from, via, steps - 1) { has_old_path(before, added, from, via, steps - 1) }
     } by {
-      path_was_there(links, before, target, from, via, steps - 1)
+      path_was_there(links, before, added, from, via, steps - 1)
     }
   }
 }
 
-// Whether each link was there before, or else is one of those that were copied.
-spec fn adds_only_copies(links: [List<u32?>], before: [List<u32?>], copied: [u32?]) -> Bool {
-  links.size == before.size and every from in 0..links.size {
-    every link in links[from] {
-      if link is some(to) { links_to(copied, to) or links_to(before[from], to) }
-    }
-  }
-}
+proof fn unlinking_spares_nothing(after: Heap, before: Heap) {
+  require after.has_same_roots(before), adds_only(after.links, before.links, [])
+  claim after.spares_only(before, none)
 
-proof fn copying_adds_no_path(links: [List<u32?>], before: [List<u32?>], copied: [u32?]) {
-  require adds_only_copies(links, before, copied)
-  claim every from in 0..links.size {
-    every to in 0..links.size {
-      if has_path(links, from, to) {
-        has_path(before, from, to) or any_leads_to(before, copied, to)
-      }
-    }
-  }
-
-  prove every from in 0..links.size {
-    every to in 0..links.size {
-      every steps: Steps {
-        if leads_to(links, from, to, steps.count) {
-          path_is_old_or_copied(before, copied, from, to, steps.count)
-        }
-      }
-    }
-  } by {
-    path_was_there_or_copied(links, before, copied, from, to, steps.count)
-  }
-}
-
-spec fn path_is_old_or_copied(
-  before: [List<u32?>],
-  copied: [u32?],
-  from: Int,
-  to: Int,
-  steps: Int,
-) -> Bool {
-  leads_to(before, from, to, steps)
-    or any link in copied { link is some(first) and leads_to(before, first, to, steps) }
-}
-
-proof fn path_was_there_or_copied(
-  links: [List<u32?>],
-  before: [List<u32?>],
-  copied: [u32?],
-  from: Int,
-  to: Int,
-  steps: Int,
-) {
-  require adds_only_copies(links, before, copied)
-  decreases steps
-  claim if leads_to(links, from, to, steps) {
-    path_is_old_or_copied(before, copied, from, to, steps)
-  }
-
-  if steps > 0 {
-    prove every via in 0..links.size {
-      if leads_to(links, from, via, steps - 1) {
-        path_is_old_or_copied(before, copied, from, via, steps - 1)
-      }
-    } by {
-      path_was_there_or_copied(links, before, copied, from, via, steps - 1)
-    }
-  }
+  relinking_adds_no_path(after.links, before.links, [])
 }
 
 proof fn path_stays_put(links: [List<u32?>], from: Int, to: Int, steps: Int) {
@@ -220,7 +159,7 @@ proof fn adding_spares_nothing(after: Heap, before: Heap, first: u32) {
   require after.differs_only_in_new(before, first)
   claim after.spares_only(before, none)
 
-  relinking_adds_no_path(after.links, before.links, none)
+  relinking_adds_no_path(after.links, before.links, [])
   prove every to in 0..after.links.size {
     every steps: Steps {
       if leads_to(after.links, first, to, steps.count) { first == to }
