@@ -384,7 +384,6 @@ pub fn Heap.release(edit self, array: Array) {
 // How many more holds an array can have, out of 2^56.
 pub fn Heap.holds_left(self, array: Array) -> Size {
   require @has(array)
-  claim result == (1 << 56) - @holds_on(array)
   claim result == (1 << 56) - @shape(array).holds
   claim never panics
 
@@ -393,7 +392,6 @@ pub fn Heap.holds_left(self, array: Array) -> Size {
 
 pub fn Heap.is_held(self, array: Array) -> Bool {
   require @has(array)
-  claim result == (@holds_on(array) > 0)
   claim result == (@shape(array).holds > 0)
   claim never panics
 
@@ -452,8 +450,8 @@ pub fn Heap.get(self, array: Array, index: Int) -> Int {
 pub fn Heap.set(edit self, array: Array, index: Int, value: Int) {
   require @has(array), @kind(array) == :numbers, 0 <= index < @length(array)
   claim @get(array, index) == value
-  claim @differs_only_at(old self, array, index)
-  claim @has_shapes_of(old self)
+  claim @differs_only_in_stretch(old self, array, index, 1)
+  claim @keeps_all_shapes(old self)
   claim @has_added_no_work(old self)
   claim never allocates
   claim never panics
@@ -482,7 +480,7 @@ pub fn Heap.slice_from(self, array: Array, index: Int) -> edit [Int] {
 
 // Where an element is in `words`, and how many lie side by side from there.
 fn Heap.side_by_side(self, array: Array, index: Size) -> (Int, Int) {
-  proved require @is_stretch(array, 0, 0) and @headers[array.piece].kind == :numbers
+  proved require @is_there(array) and @headers[array.piece].kind == :numbers
   proved require index < @headers[array.piece].length or index == 0
   spec start = result.0
   spec size = result.1
@@ -531,12 +529,12 @@ pub fn Heap.set_link(edit self, array: Array, index: Int, link: Array?) {
   require @has(array), @kind(array) == :links, 0 <= index < @length(array)
   require if link is some(target) { @has(target) }
   claim @get_link(array, index) == link
-  claim @differs_only_at(old self, array, index)
+  claim @differs_only_in_stretch(old self, array, index, 1)
   claim @spares_only(old self, link) by {
     relinking_adds_no_path(@links, old @links, [link?.piece])
   }
 
-  claim @has_shapes_of(old self) by { marking_keeps_shapes(self, old self) }
+  claim @keeps_all_shapes(old self) by { marking_keeps_shapes(self, old self) }
   claim @has_added_no_work(old self)
   claim never allocates
   claim never panics

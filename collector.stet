@@ -96,7 +96,7 @@ pub fn Heap.step(edit self, budget: Size) -> Bool {
     (old self).work_left() == 4 * @capacity.pieces + 3 + (old self).link_elements()
   }
 
-  claim @keeps_shapes(old self) by { collecting_keeps_shapes(self, old self) }
+  claim @keeps_surviving_shapes(old self) by { collecting_keeps_shapes(self, old self) }
   claim never allocates
   claim never panics
   claim terminates
@@ -144,7 +144,7 @@ pub fn Heap.collect(edit self) {
   claim @has_lost_only_garbage(old self) by { collecting_takes_only_garbage(self, old self) }
   claim every array: Array { @has(array) == (old self).can_reach(array) }
   claim @wastes_no_space() and @spare_entries == 0
-  claim @keeps_shapes(old self) by { collecting_keeps_shapes(self, old self) }
+  claim @keeps_surviving_shapes(old self) by { collecting_keeps_shapes(self, old self) }
   claim never panics
   claim terminates
 

@@ -82,7 +82,7 @@ fn Heap.try_copy(
     @spares_only(old self, none)
   }
 
-  claim @has_shapes_of(old self) by { marking_keeps_shapes(self, old self) }
+  claim @keeps_all_shapes(old self) by { marking_keeps_shapes(self, old self) }
   claim @has_added_no_work(old self)
   claim never allocates
   claim never panics

@@ -58,12 +58,11 @@ spec fn lengths_fit(headers: [Header], has_had_maximum: Bool) -> Bool {
 
 // The number of pieces that a header's array has, and the number of spine entries.
 spec fn size_of(header: Header) -> Int {
-  if header.serial == 0 { 0 } else { max(1, (header.length + piece_length - 1) / piece_length) }
+  if header.serial == 0 { 0 } else { piece_count(header.length) }
 }
 
 spec fn spine_size(header: Header) -> Int {
-  if header.is_contiguous or header.serial == 0 { return 0 }
-  max(1, (header.room + piece_length - 1) / piece_length)
+  if header.is_contiguous or header.serial == 0 { 0 } else { piece_count(header.room) }
 }
 
 // Whether an array's spine, with the room that it has to grow, is outside these entries.
@@ -377,28 +376,20 @@ spec fn Heap.has_only_marked(self, before: Heap, first: u32) -> Bool {
       or @collector.phase == :marking and @headers[first].mark == @collector.mark)
 }
 
-// The words in a `proved require` read only fields. If one calls a method such as `has`, an
-// importer that says `must not panic` can't use the proofs that rest on it.
+// These two say what `has` and `has_stretch` do, but call none of the heap's code. An importer that
+// says `must not panic` can't use a proof that rests on a `proved require` that does, so the words
+// in one read only fields. `extra_pieces` is written that way too.
+spec fn Heap.is_there(self, array: Array) -> Bool {
+  array.heap_id == @id and @is_alive(array.piece) and @headers[array.piece].serial == array.serial
+}
+
 spec fn Heap.is_stretch(self, array: Array, start: Int, count: Int) -> Bool {
-  array.heap_id == @id
-    and @is_alive(array.piece)
-    and @headers[array.piece].serial == array.serial
-    and 0 <= start <= start + count <= @headers[array.piece].length
+  @is_there(array) and 0 <= start <= start + count <= @headers[array.piece].length
 }
 
 spec fn Heap.can_have_length(self, array: Array, length: Int) -> Bool {
-  @is_stretch(array, 0, 0)
-    and @headers[array.piece].has_maximum
-    and length <= @headers[array.piece].room
+  @is_there(array) and @headers[array.piece].has_maximum and length <= @headers[array.piece].room
 }
-
-spec fn Heap.pieces_to_add(self, array: Array, length: Int) -> Int {
-  require array.piece < @headers.size
-
-  piece_count(length) - size_of(@headers[array.piece])
-}
-
-spec fn piece_count(length: Int) -> Int { max(1, (length + piece_length - 1) / piece_length) }
 
 spec fn Heap.has_same_roots(self, before: Heap) -> Bool {
   @headers.size == before.headers.size

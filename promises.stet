@@ -2,11 +2,6 @@
 
 part of arraylets
 
-// How many holds an array has.
-pub spec fn Heap.holds_on(self, array: Array) -> Int {
-  if @has(array) { @headers[array.piece].holds } else { 0 }
-}
-
 // Whether both heaps have the array, with the same length, maximum, kind and layout, in the same
 // pieces.
 pub spec fn Heap.has_in_place(self, before: Heap, array: Array) -> Bool {
@@ -49,15 +44,7 @@ pub spec fn Heap.has_intact(self, before: Heap, array: Array) -> Bool {
 // Whether an array is just as it was: either intact and with the same holds, or still absent.
 pub spec fn Heap.leaves_alone(self, before: Heap, array: Array) -> Bool {
   if not before.has(array) { return not @has(array) }
-  @has_intact(before, array) and @holds_on(array) == before.holds_on(array)
-}
-
-// Whether all that has changed, in any array, is this one element.
-pub spec fn Heap.differs_only_at(self, before: Heap, array: Array, index: Int) -> Bool {
-  @has_in_place(before, array)
-    and @holds_on(array) == before.holds_on(array)
-    and (every at in 0..@length(array) { at == index or @reads_alike(before, array, at) })
-    and every other: Array { other == array or @leaves_alone(before, other) }
+  @has_intact(before, array) and @shape(array).holds == before.shape(array).holds
 }
 
 // Whether all that has changed, in any array, is among the `count` elements from `start`.
@@ -69,7 +56,7 @@ pub spec fn Heap.differs_only_in_stretch(
   count: Int,
 ) -> Bool {
   @has_in_place(before, array)
-    and @holds_on(array) == before.holds_on(array)
+    and @shape(array).holds == before.shape(array).holds
     and (every at in 0..@length(array) {
       start <= at < start + count or @reads_alike(before, array, at)
     })
@@ -120,7 +107,7 @@ pub spec fn Heap.keeps_records(self, before: Heap) -> Bool {
 // Whether all that has changed, in any array, is the number of this one's holds.
 pub spec fn Heap.differs_only_in_holds(self, before: Heap, array: Array, change: Int) -> Bool {
   @has_intact(before, array)
-    and @holds_on(array) == before.holds_on(array) + change
+    and @shape(array).holds == before.shape(array).holds + change
     and every other: Array { other == array or @leaves_alone(before, other) }
 }
 
@@ -128,7 +115,7 @@ pub spec fn Heap.differs_only_in_holds(self, before: Heap, array: Array, change:
 // length still covers, where they were.
 pub spec fn Heap.keeps_elements(self, before: Heap, array: Array) -> Bool {
   @has_unmoved(before, array)
-    and @holds_on(array) == before.holds_on(array)
+    and @shape(array).holds == before.shape(array).holds
     and (every index in 0..min(@length(array), before.length(array)) {
       @reads_alike(before, array, index)
     })
@@ -153,11 +140,14 @@ pub spec fn Heap.is_blank_from(self, array: Array, start: Size) -> Bool {
   }
 }
 
+// The pieces that hold this many elements. Even an empty array has one.
+pub spec fn piece_count(length: Int) -> Int { max(1, (length + 31) / 32) }
+
 // The pieces that an array needs for this length, less those that it has.
 pub spec fn Heap.extra_pieces(self, array: Array, length: Int) -> Int {
-  require @has(array)
+  require @is_there(array)
 
-  max(1, (length + 31) / 32) - max(1, (@length(array) + 31) / 32)
+  piece_count(length) - piece_count(@headers[array.piece].length)
 }
 
 pub spec fn Heap.is_past_maximum(self, array: Array, length: Int) -> Bool {
@@ -176,15 +166,10 @@ pub spec fn Heap.has_only_added(self, before: Heap, array: Array, length: Int, k
   @has(array)
     and @length(array) == length
     and @kind(array) == kind
-    and @holds_on(array) == 1
+    and @shape(array).holds == 1
     and array.serial == @last_serial > before.last_serial
     and not before.has(array)
-    and (every index in 0..length {
-      match kind {
-        :numbers => @get(array, index) == 0
-        :links => @get_link(array, index) is none
-      }
-    })
+    and @is_blank_from(array, 0)
     and every other: Array { other == array or @leaves_alone(before, other) }
 }
 

@@ -42,7 +42,7 @@ pub fn copy_stretch(
     heap.spares_only(old heap, none)
   }
 
-  claim heap.has_added_no_work(old heap) and heap.has_shapes_of(old heap)
+  claim heap.has_added_no_work(old heap) and heap.keeps_all_shapes(old heap)
 
   // It takes away, moves and brings back no array.
   claim every array: Array {
@@ -93,7 +93,8 @@ pub fn write_in_slice(edit heap: Heap, array: Array, index: Int, at: Size, value
   require heap.has(array), heap.kind(array) == :numbers, 0 <= index < heap.length(array)
   claim result == (at < read_slice(old heap, array, index).size)
   claim if result {
-    heap.get(array, index + at) == value and heap.differs_only_at(old heap, array, index + at)
+    heap.get(array, index + at) == value
+      and heap.differs_only_in_stretch(old heap, array, index + at, 1)
   }
 
   claim heap.spares_only(old heap, none) and heap.has_added_no_work(old heap)
@@ -109,7 +110,7 @@ pub fn write_in_whole(edit heap: Heap, array: Array, index: Int, value: Int) {
   require heap.has(array), heap.kind(array) == :numbers, 0 <= index < heap.length(array)
   require heap.is_contiguous(array)
   claim heap.get(array, index) == value
-  claim heap.differs_only_at(old heap, array, index)
+  claim heap.differs_only_in_stretch(old heap, array, index, 1)
   claim heap.spares_only(old heap, none) and heap.has_added_no_work(old heap)
   claim heap.keeps_records(old heap)
 

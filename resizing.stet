@@ -206,7 +206,7 @@ pub fn Heap.finish(edit self, array: Array) {
 
 // Sets a length that needs the same number of pieces.
 fn Heap.resize_last_piece(edit self, array: Array, length: Size) {
-  proved require @can_have_length(array, length) and @pieces_to_add(array, length) == 0
+  proved require @can_have_length(array, length) and @extra_pieces(array, length) == 0
   claim @has_resized(old self, array, length)
   claim never panics
   claim terminates
@@ -234,7 +234,7 @@ fn Heap.resize_last_piece(edit self, array: Array, length: Size) {
 // Grows an array whose last piece is full.
 fn Heap.add_pieces(edit self, array: Array, length: Size) {
   proved require @can_have_length(array, length)
-    and 0 < @pieces_to_add(array, length) <= @free_pieces.count
+    and 0 < @extra_pieces(array, length) <= @free_pieces.count
   proved require @headers[array.piece].length > 0
     and @headers[array.piece].length % piece_length == 0
   claim @has_resized(old self, array, length)
@@ -270,7 +270,7 @@ fn Heap.add_pieces(edit self, array: Array, length: Size) {
 }
 
 fn Heap.drop_pieces(edit self, array: Array, length: Size) {
-  proved require @can_have_length(array, length) and @pieces_to_add(array, length) < 0
+  proved require @can_have_length(array, length) and @extra_pieces(array, length) < 0
   claim @has_resized(old self, array, length)
   claim never panics
   claim terminates

@@ -86,9 +86,7 @@ proof fn is_an_allocation(after: Heap, before: Heap, array: Array) {
   spec first = array.piece
   spec header = after.headers[first]
 
-  require after.is_stretch(array, 0, 0),
-    after.differs_only_in_new(before, first),
-    after.id == before.id
+  require after.is_there(array), after.differs_only_in_new(before, first), after.id == before.id
   require header.holds == 1, header.serial == after.last_serial > before.last_serial
   require after.layout == before.layout.with_item_at(first, after.layout[first])
   require every at in 0..after.words.size {

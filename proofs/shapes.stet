@@ -10,7 +10,7 @@ proof fn shapes_follow(after: Heap, before: Heap) {
 
 proof fn collecting_keeps_shapes(after: Heap, before: Heap) {
   require after.has_only_collected(before)
-  claim after.keeps_shapes(before)
+  claim after.keeps_surviving_shapes(before)
 }
 
 proof fn marking_keeps_shapes(after: Heap, before: Heap) {
@@ -21,7 +21,7 @@ proof fn marking_keeps_shapes(after: Heap, before: Heap) {
         == Header { ..before.headers[first], mark: after.headers[first].mark }
   }
 
-  claim after.has_shapes_of(before)
+  claim after.keeps_all_shapes(before)
 }
 
 proof fn adding_gives_shape(after: Heap, before: Heap, array: Array, length: Int, kind: Kind) {
