@@ -396,12 +396,9 @@ spec fn Heap.has_same_roots(self, before: Heap) -> Bool {
     and every first in 0..@headers.size { @is_root(first) == before.is_root(first) }
 }
 
-// What each part of a resize does.
-spec fn Heap.has_resized(self, before: Heap, array: Array, length: Int) -> Bool {
-  @differs_only_in_length(before, array, length)
+spec fn Heap.has_done_part_of_resize(self, before: Heap, array: Array, length: Int) -> Bool {
+  @has_resized(before, array, length)
     and @is_blank_from(array, before.length(array))
-    and @has_taken(before, before.extra_pieces(array, length))
-    and @has_added_only_growth(before, array)
     and @has_same_roots(before)
     and adds_only(@links, before.links, [])
 }

@@ -150,8 +150,39 @@ pub spec fn Heap.extra_pieces(self, array: Array, length: Int) -> Int {
   piece_count(length) - piece_count(@headers[array.piece].length)
 }
 
-pub spec fn Heap.is_past_maximum(self, array: Array, length: Int) -> Bool {
-  @has(array) and @maximum(array) is some(maximum) and length > maximum
+// Whether this length is within an array's maximum, and the extra pieces are free.
+pub spec fn Heap.can_resize(self, array: Array, length: Int) -> Bool {
+  require @has(array)
+
+  @maximum(array) is some(maximum)
+    and length <= maximum
+    and @extra_pieces(array, length) <= @free_space().pieces
+}
+
+// Whether this length is past an array's maximum, and the failure gives both.
+pub spec fn Heap.is_past_maximum(self, array: Array, length: Int, failure: PastMaximum) -> Bool {
+  require @has(array)
+
+  @maximum(array) == failure.maximum and length == failure.length > failure.maximum
+}
+
+// Whether this length is within an array's maximum, and the failure gives the extra pieces and the
+// free space.
+pub spec fn Heap.is_short_of_pieces(self, array: Array, length: Int, failure: OutOfSpace) -> Bool {
+  require @has(array)
+
+  @maximum(array) is some(maximum)
+    and length <= maximum
+    and failure.needed.pieces == @extra_pieces(array, length)
+    and failure.needed.spine_entries == 0
+    and failure.free == @free_space()
+}
+
+// What `resize` and both appends do if they succeed, apart from what the new elements are.
+pub spec fn Heap.has_resized(self, before: Heap, array: Array, length: Int) -> Bool {
+  @differs_only_in_length(before, array, length)
+    and @has_taken(before, before.extra_pieces(array, length))
+    and @has_added_only_growth(before, array)
 }
 
 // Whether all that the free space has lost is this many pieces.

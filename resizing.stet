@@ -7,34 +7,18 @@ part of arraylets
 // difference, and never collects. New elements are zeros, or links that are none.
 pub fn Heap.resize(edit self, array: Array, length: Int) fails PastMaximum | OutOfSpace {
   require @has(array), @maximum(array) is not none, length >= 0
-  spec extra = (old self).extra_pieces(array, length)
-  spec before = (old self).free_space()
-  spec is_too_long = (old self).is_past_maximum(array, length)
-
-  claim succeeds == (not is_too_long and extra <= before.pieces)
-  claim if fails { identical(self, old self) }
-  claim if is_too_long { fails PastMaximum }
-  claim if fails PastMaximum { length: wanted, maximum } {
-    is_too_long and wanted == length and maximum == @maximum(array)
-  }
-
-  claim if fails OutOfSpace { needed, free } {
-    needed.pieces == extra and needed.spine_entries == 0 and free == before
-  }
-
-  claim if succeeds {
-    @differs_only_in_length(old self, array, length) and @has_taken(old self, extra)
-  }
-
-  claim @is_blank_from(array, (old self).length(array))
-  claim @spares_only(old self, none)
+  claim succeeds == (old self).can_resize(array, length)
+  claim if succeeds { @has_resized(old self, array, length) } else { identical(self, old self) }
+  claim if fails PastMaximum(past) { (old self).is_past_maximum(array, length, past) }
+  claim if fails OutOfSpace(short) { (old self).is_short_of_pieces(array, length, short) }
   claim if succeeds {
     @reshapes_only(old self, array, Shape { ..(old self).shape(array), length })
   } by {
     shapes_follow(self, old self)
   }
 
-  claim @has_added_only_growth(old self, array)
+  claim @is_blank_from(array, (old self).length(array))
+  claim @spares_only(old self, none)
   claim never allocates
   claim never panics
   claim terminates
@@ -66,33 +50,18 @@ pub fn Heap.resize(edit self, array: Array, length: Int) fails PastMaximum | Out
 pub fn Heap.append(edit self, array: Array, value: Int) fails PastMaximum | OutOfSpace {
   require @has(array), @kind(array) == :numbers, @maximum(array) is not none
   spec length = (old self).length(array) + 1
-  spec extra = (old self).extra_pieces(array, length)
-  spec before = (old self).free_space()
-  spec is_too_long = (old self).is_past_maximum(array, length)
 
-  claim succeeds == (not is_too_long and extra <= before.pieces)
-  claim if fails { identical(self, old self) }
-  claim if is_too_long { fails PastMaximum }
-  claim if fails PastMaximum { length: wanted, maximum } {
-    is_too_long and wanted == length and maximum == @maximum(array)
-  }
-
-  claim if fails OutOfSpace { needed, free } {
-    needed.pieces == extra and needed.spine_entries == 0 and free == before
-  }
-
-  claim if succeeds {
-    @differs_only_in_length(old self, array, length) and @has_taken(old self, extra)
-  }
-
-  claim if succeeds { @get(array, length - 1) == value }
+  claim succeeds == (old self).can_resize(array, length)
+  claim if succeeds { @has_resized(old self, array, length) } else { identical(self, old self) }
+  claim if fails PastMaximum(past) { (old self).is_past_maximum(array, length, past) }
+  claim if fails OutOfSpace(short) { (old self).is_short_of_pieces(array, length, short) }
   claim if succeeds {
     @reshapes_only(old self, array, Shape { ..(old self).shape(array), length })
   } by {
     shapes_follow(self, old self)
   }
 
-  claim @has_added_only_growth(old self, array)
+  claim if succeeds { @get(array, length - 1) == value }
   claim never allocates
   claim never panics
   claim terminates
@@ -107,34 +76,19 @@ pub fn Heap.append_link(edit self, array: Array, link: Array?) fails PastMaximum
   require @has(array), @kind(array) == :links, @maximum(array) is not none
   require if link is some(target) { @has(target) }
   spec length = (old self).length(array) + 1
-  spec extra = (old self).extra_pieces(array, length)
-  spec before = (old self).free_space()
-  spec is_too_long = (old self).is_past_maximum(array, length)
 
-  claim succeeds == (not is_too_long and extra <= before.pieces)
-  claim if fails { identical(self, old self) }
-  claim if is_too_long { fails PastMaximum }
-  claim if fails PastMaximum { length: wanted, maximum } {
-    is_too_long and wanted == length and maximum == @maximum(array)
-  }
-
-  claim if fails OutOfSpace { needed, free } {
-    needed.pieces == extra and needed.spine_entries == 0 and free == before
-  }
-
-  claim if succeeds {
-    @differs_only_in_length(old self, array, length) and @has_taken(old self, extra)
-  }
-
-  claim if succeeds { @get_link(array, length - 1) == link }
-  claim @spares_only(old self, link)
+  claim succeeds == (old self).can_resize(array, length)
+  claim if succeeds { @has_resized(old self, array, length) } else { identical(self, old self) }
+  claim if fails PastMaximum(past) { (old self).is_past_maximum(array, length, past) }
+  claim if fails OutOfSpace(short) { (old self).is_short_of_pieces(array, length, short) }
   claim if succeeds {
     @reshapes_only(old self, array, Shape { ..(old self).shape(array), length })
   } by {
     shapes_follow(self, old self)
   }
 
-  claim @has_added_only_growth(old self, array)
+  claim if succeeds { @get_link(array, length - 1) == link }
+  claim @spares_only(old self, link)
   claim never allocates
   claim never panics
   claim terminates
@@ -207,7 +161,7 @@ pub fn Heap.finish(edit self, array: Array) {
 // Sets a length that needs the same number of pieces.
 fn Heap.resize_last_piece(edit self, array: Array, length: Size) {
   proved require @can_have_length(array, length) and @extra_pieces(array, length) == 0
-  claim @has_resized(old self, array, length)
+  claim @has_done_part_of_resize(old self, array, length)
   claim never panics
   claim terminates
 
@@ -237,7 +191,7 @@ fn Heap.add_pieces(edit self, array: Array, length: Size) {
     and 0 < @extra_pieces(array, length) <= @free_pieces.count
   proved require @headers[array.piece].length > 0
     and @headers[array.piece].length % piece_length == 0
-  claim @has_resized(old self, array, length)
+  claim @has_done_part_of_resize(old self, array, length)
   claim never panics
   claim terminates
 
@@ -271,7 +225,7 @@ fn Heap.add_pieces(edit self, array: Array, length: Size) {
 
 fn Heap.drop_pieces(edit self, array: Array, length: Size) {
   proved require @can_have_length(array, length) and @extra_pieces(array, length) < 0
-  claim @has_resized(old self, array, length)
+  claim @has_done_part_of_resize(old self, array, length)
   claim never panics
   claim terminates
 
