@@ -251,6 +251,8 @@ pub fn Heap.free_space(self) -> Space {
   // With an entry for each piece, the pieces always run out first, until an array has a maximum.
   claim if @capacity.spine_entries >= @capacity.pieces and not @has_had_maximum {
     result.spine_entries >= result.pieces
+  } by {
+    spines_take_no_more_than_pieces(self)
   }
 
   Space { pieces: @free_pieces.count, spine_entries: @spines.free() }

@@ -99,3 +99,14 @@ proof fn is_an_allocation(after: Heap, before: Heap, array: Array) {
 
   others_are_left_alone(after, before, array)
 }
+
+// Only an array with a maximum has more spine entries than pieces.
+proof fn spines_take_no_more_than_pieces(heap: Heap) {
+  claim heap.has_had_maximum or heap.spine_entries_in_use() <= pieces_in(heap.headers)
+
+  if not heap.has_had_maximum {
+    prove every header in heap.headers { 0 <= spine_size(header) <= size_of(header) }
+    prove spines_in(heap.headers) <= pieces_in(heap.headers)
+    prove marked_spines_in(heap.headers, heap.collector.mark) <= spines_in(heap.headers)
+  }
+}
