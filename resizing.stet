@@ -95,8 +95,9 @@ pub fn Heap.append_link(edit self, array: Array, link: Array?) fails PastMaximum
 
   index = @length(array)
   @resize(array, index + 1)
-  proof relinking_adds_no_path(@links, old @links, [])
+  spec grown = self
   @set_link(array, index, link)
+  proof appending_spares_only_target(self, grown, old self, link)
 }
 
 // Takes away an array's maximum, and leaves it as an ordinary array of its present length. The

@@ -140,6 +140,17 @@ proof fn unlinking_spares_nothing(after: Heap, before: Heap) {
   relinking_adds_no_path(after.links, before.links, [])
 }
 
+// Growing an array adds no path, so the link that's then written leads nowhere that it didn't
+// before.
+proof fn appending_spares_only_target(after: Heap, grown: Heap, before: Heap, link: Array?) {
+  require grown.spares_only(before, none), adds_only(grown.links, before.links, [])
+  require after.spares_only(grown, link), after.keeps_all_shapes(grown)
+  require if link is some(target) { grown.has(target) }
+  claim after.spares_only(before, link)
+
+  relinking_adds_no_path(grown.links, before.links, [])
+}
+
 proof fn path_stays_put(links: [List<u32?>], from: Int, to: Int, steps: Int) {
   require 0 <= from < links.size, every link in links[from] { link is none }
   decreases steps
