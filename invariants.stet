@@ -304,6 +304,20 @@ spec fn unscanned_are_marked(headers: [Header], collector: Collector) -> Bool {
     }
 }
 
+// All four of the heap's claims about links.
+spec fn links_are_sound(
+  headers: [Header],
+  layout: [List<Int>],
+  words: [Int],
+  links: [List<u32?>],
+  collector: Collector,
+) -> Bool {
+  links_are_stored(headers, layout, words, links)
+    and links_lead_to_the_living(headers, links, collector.phase, collector.mark)
+    and marking_misses_no_link(headers, links, collector)
+    and unscanned_are_marked(headers, collector)
+}
+
 spec fn Heap.is_alive(self, first: Int) -> Bool {
   is_alive(@headers, first, @collector.phase, @collector.mark)
 }

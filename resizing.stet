@@ -178,11 +178,8 @@ fn Heap.resize_last_piece(edit self, array: Array, length: Size) {
   // No element that an array already had was cleared.
   prove keeps_words(old self, first, length, @layout[first], @words)
 
-  @headers[first].length = length
-  @collector.job.fit_to(first, edit @headers[first])
-  @links = proof_only(@links.with_item_at(first, resized_links(@links[first], @headers[first])))
-  proof resizing_keeps_spines(old self, first, @headers, @layout, @spines, @collector)
-  proof resizing_keeps_links(old self, first, @headers, @layout, @words, @collector)
+  set_length(edit @headers[first], edit @collector.job, edit @links, first, length)
+  proof resizing_keeps_claims(old self, first, @headers, @layout, @words, @spines, @collector)
   proof is_a_resize(self, old self, array)
 }
 
@@ -216,11 +213,8 @@ fn Heap.add_pieces(edit self, array: Array, length: Size) {
 
   proof growing_keeps_words(old self, first, length, @layout[first], @words)
 
-  @headers[first].length = length
-  @collector.job.fit_to(first, edit @headers[first])
-  @links = proof_only(@links.with_item_at(first, resized_links(@links[first], @headers[first])))
-  proof resizing_keeps_spines(old self, first, @headers, @layout, @spines, @collector)
-  proof resizing_keeps_links(old self, first, @headers, @layout, @words, @collector)
+  set_length(edit @headers[first], edit @collector.job, edit @links, first, length)
+  proof resizing_keeps_claims(old self, first, @headers, @layout, @words, @spines, @collector)
   proof is_a_resize(self, old self, array)
 }
 
@@ -241,10 +235,23 @@ fn Heap.drop_pieces(edit self, array: Array, length: Size) {
   @layout = proof_only(@layout.with_item_at(first, @layout[first][..from]))
   prove finds(@headers[first], first, @spines.entries, 0, @layout[first])
 
-  @headers[first].length = length
-  @collector.job.fit_to(first, edit @headers[first])
-  @links = proof_only(@links.with_item_at(first, resized_links(@links[first], @headers[first])))
-  proof resizing_keeps_spines(old self, first, @headers, @layout, @spines, @collector)
-  proof resizing_keeps_links(old self, first, @headers, @layout, @words, @collector)
+  set_length(edit @headers[first], edit @collector.job, edit @links, first, length)
+  proof resizing_keeps_claims(old self, first, @headers, @layout, @words, @spines, @collector)
   proof is_a_resize(self, old self, array)
+}
+
+// Records an array's new length, once it has the pieces for that. It can't be a method, since the
+// heap's claims don't hold until it's done.
+inline fn set_length(
+  edit header: Header,
+  edit job: Job,
+  edit links: ProofOnly<List<List<u32?>>>,
+  first: u32,
+  length: Size,
+) {
+  proved require job.done <= job.size and first < links.size
+
+  header.length = length
+  job.fit_to(first, edit header)
+  links = proof_only(links.with_item_at(first, resized_links(links[first], header)))
 }

@@ -85,12 +85,14 @@ proof fn growing_keeps_words(heap: Heap, first: u32, length: Size, pieces: [Int]
   claim keeps_words(heap, first, length, pieces, words)
 }
 
-// A spine changes only in the room at its end, which is in the way of no other, and of no copy.
-proof fn resizing_keeps_spines(
+// A spine changes only in the room at its end, which is in the way of no other, and of no copy. The
+// links that an array keeps stay where they are, and new ones are none.
+proof fn resizing_keeps_claims(
   heap: Heap,
   first: u32,
   headers: [Header],
   layout: [List<Int>],
+  words: [Int],
   spines: SpineArea,
   collector: Collector,
 ) {
@@ -100,9 +102,11 @@ proof fn resizing_keeps_spines(
   spec header = headers[first]
   spec job = heap.collector.job
   spec mark = collector.mark
+  spec links = heap.links.with_item_at(first, resized_links(heap.links[first], header))
 
   require spines.differs_only_in(heap.spines, was.spine + size_of(was), was.spine + size_of(header))
   require finds(was, first, spines.entries, 0, layout[first])
+  require keeps_words(heap, first, header.length, layout[first], words)
 
   claim headers_lead_to_pieces(headers, spines.entries, layout)
   claim spines_are_safe(headers, spines, collector)
@@ -113,6 +117,9 @@ proof fn resizing_keeps_spines(
   claim marked_spines_in(headers, mark) == marked_spines_in(heap.headers, mark)
   claim spines.reserved + collector.job.copy_room(headers)
     == spines_to_copy(headers, mark, spines.start, spines.capacity)
+  claim links_are_sound(headers, layout, words, links, collector) by {
+    resizing_keeps_links(heap, first, headers, layout, words, collector)
+  }
 
   totals_follow_header(heap, headers, first)
   unfold job_is_sound(heap.headers, heap.spines, heap.collector, heap.layout)
@@ -152,10 +159,7 @@ proof fn resizing_keeps_links(
 
   spec links = heap.links.with_item_at(first, resized_links(heap.links[first], headers[first]))
 
-  claim links_are_stored(headers, layout, words, links)
-  claim links_lead_to_the_living(headers, links, collector.phase, collector.mark)
-  claim marking_misses_no_link(headers, links, collector)
-  claim unscanned_are_marked(headers, collector)
+  claim links_are_sound(headers, layout, words, links, collector)
 
   prove every index in 0..min(headers[first].length, heap.headers[first].length) {
     place_of(layout[first], index) == place_of(heap.layout[first], index)
