@@ -23,6 +23,7 @@ fn Heap.allocate_run(edit self, length: Size, kind: Kind, maximum: Size?) -> Arr
   claim never panics
   claim terminates
 
+  header = @next_header(length, kind, maximum)
   size = pieces_for(length)
   spec was_free = @free_pieces.is_free
   first = try @free_pieces.take_run(size)
@@ -31,32 +32,12 @@ fn Heap.allocate_run(edit self, length: Size, kind: Kind, maximum: Size?) -> Arr
   prove not is_array(@headers, first)
   proof layout.takes(@layout, first, pieces, was_free, @free_pieces.is_free)
   @layout = proof_only(@layout.with_item_at(first, pieces))
-
   clear_pieces(edit @words, first, size)
-  @last_serial += 1
-  header = Header {
-    serial: @last_serial,
-    length,
-    room: maximum else length,
-    kind,
-    holds: 1,
-    mark: @collector.mark,
-    has_maximum: maximum is not none,
-  }
 
-  @links = proof_only(@links.with_item_at(first, no_links(link_count(header))))
-  proof relinking_adds_no_work(@collector, @links, old @links)
-  @has_had_maximum = proof_only(@has_had_maximum or maximum is not none)
-  proof adding_keeps_links(old self, first, header, pieces, @words)
-  proof adding_keeps_claims(old self, u32(first), header, pieces, @spines, @collector)
-  array = add_array(edit @headers, edit @first_pieces, @id, u32(first), header)
-
-  // The heap's hardest claims are proved one at a time, which keeps each search short.
-  prove are_apart(@layout, @free_pieces.is_free)
-  prove links_are_stored(@headers, @layout, @words, @links)
-  prove headers_lead_to_pieces(@headers, @spines.entries, @layout)
-  prove job_is_sound(@headers, @spines, @collector, @layout)
-  prove @free_pieces.count + pieces_in(@headers) + @layout[@headers.size].size == @capacity.pieces
+  proof adding_keeps_claims(old self, u32(first), header, pieces, @words, @spines, @collector)
+  @last_serial = header.serial
+  @has_had_maximum = proof_only(@has_had_maximum or header.has_maximum)
+  array = add_array(edit @headers, edit @first_pieces, edit @links, @id, u32(first), header)
   proof is_an_allocation(self, old self, array)
   array
 }
@@ -75,10 +56,13 @@ fn Heap.allocate_scattered(edit self, length: Size, kind: Kind, maximum: Size?) 
   claim never panics
   claim terminates
 
+  var header = @next_header(length, kind, maximum)
   size = pieces_for(length)
-  room = maximum else length
+  room = header.room
   spec was_free = @free_pieces.is_free
   spine = @spines.add(pieces_for(room))
+  header.is_contiguous = false
+  header.spine = spine
   fill_spine(edit @spines, edit @free_pieces, edit @words, spine, 0, size)
   first = @spines.piece(spine, 0)
 
@@ -91,22 +75,6 @@ fn Heap.allocate_scattered(edit self, length: Size, kind: Kind, maximum: Size?) 
 
   // A new array is born marked.
   @collector.marked_spine_entries += pieces_for(room)
-  @last_serial += 1
-  header = Header {
-    serial: @last_serial,
-    length,
-    room,
-    kind,
-    holds: 1,
-    mark: @collector.mark,
-    is_contiguous: false,
-    has_maximum: maximum is not none,
-    spine,
-  }
-
-  @links = proof_only(@links.with_item_at(first, no_links(link_count(header))))
-  proof relinking_adds_no_work(@collector, @links, old @links)
-  @has_had_maximum = proof_only(@has_had_maximum or maximum is not none)
 
   // The new spine leads to the pieces that were taken, and they're blank.
   prove size_of(header) == size and spine_size(header) == pieces_for(room)
@@ -115,38 +83,46 @@ fn Heap.allocate_scattered(edit self, length: Size, kind: Kind, maximum: Size?) 
     prove pieces[index / piece_length] == @spines.entries[spine + index / piece_length]
   }
 
-  proof adding_keeps_links(old self, first, header, pieces, @words)
-  proof adding_keeps_claims(old self, first, header, pieces, @spines, @collector)
-  array = add_array(edit @headers, edit @first_pieces, @id, first, header)
-
-  // The heap's hardest claims are proved one at a time, which keeps each search short.
-  prove are_apart(@layout, @free_pieces.is_free)
-  prove links_are_stored(@headers, @layout, @words, @links)
-  prove headers_lead_to_pieces(@headers, @spines.entries, @layout)
-  prove job_is_sound(@headers, @spines, @collector, @layout)
-  prove @free_pieces.count + pieces_in(@headers) + @layout[@headers.size].size == @capacity.pieces
-  prove @differs_only_in_new(old self, first)
+  proof adding_keeps_claims(old self, first, header, pieces, @words, @spines, @collector)
+  @last_serial = header.serial
+  @has_had_maximum = proof_only(@has_had_maximum or header.has_maximum)
+  array = add_array(edit @headers, edit @first_pieces, edit @links, @id, first, header)
   proof is_an_allocation(self, old self, array)
   array
+}
+
+// The header that the next array gets, if it's contiguous.
+fn Heap.next_header(self, length: Size, kind: Kind, maximum: Size?) -> Header {
+  Header {
+    serial: @last_serial + 1,
+    length,
+    room: maximum else length,
+    kind,
+    holds: 1,
+    mark: @collector.mark,
+    has_maximum: maximum is not none,
+  }
 }
 
 fn add_array(
   edit headers: [Header],
   edit first_pieces: [u64],
+  edit links: ProofOnly<List<List<u32?>>>,
   heap_id: HeapId,
   first: u32,
   header: Header,
 ) -> Array {
   proved require header.serial >= 1 and headers.size <= first_pieces.size * word_bits
-  proved require first < headers.size and arrays_are_listed(headers, first_pieces)
+  proved require first < headers.size == links.size and arrays_are_listed(headers, first_pieces)
   claim headers == (old headers).with_item_at(first, header)
-  claim marked_count(headers, header.mark) >= marked_count(old headers, header.mark)
+  claim links == (old links).with_item_at(first, no_links(link_count(header)))
   claim arrays_are_listed(headers, first_pieces)
   claim result.heap_id == heap_id and result.piece == first and result.serial == header.serial
   claim never panics
 
   headers[first] = header
   set_bit(edit first_pieces, first, true)
+  links = proof_only(links.with_item_at(first, no_links(link_count(header))))
   Array { heap_id: u32(heap_id), piece: first, serial: header.serial }
 }
 

@@ -262,6 +262,15 @@ spec fn links_lead_to_the_living(
   }
 }
 
+// Whether the collector is where it was in its cycle, apart from its job.
+spec fn Collector.has_place_of(self, before: Collector) -> Bool {
+  @phase == before.phase
+    and @mark == before.mark
+    and @cursor == before.cursor
+    and @unscanned == before.unscanned
+    and @unscanned_count == before.unscanned_count
+}
+
 spec fn Collector.will_scan(self, first: Int) -> Bool {
   any at in 0..min(@unscanned_count, @unscanned.size) { @unscanned[at] == first }
 }

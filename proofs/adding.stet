@@ -2,6 +2,16 @@
 
 part of arraylets
 
+// Whether these pieces are blank in `words`, which differ from the heap's only in free pieces.
+spec fn clears_only_free(heap: Heap, pieces: List<Int>, words: [Int]) -> Bool {
+  words.size == heap.words.size
+    and (every piece in pieces { 0 <= piece < heap.headers.size })
+    and (every at in 0..words.size {
+      heap.free_pieces.is_free[at / piece_length] or words[at] == heap.words[at]
+    })
+    and every index in 0..pieces.size * piece_length { words[place_of(pieces, index)] == 0 }
+}
+
 // Clearing free pieces for a new array gives it no links, and damages no other array's.
 proof fn adding_keeps_links(
   heap: Heap,
@@ -10,23 +20,20 @@ proof fn adding_keeps_links(
   pieces: List<Int>,
   words: [Int],
 ) {
-  require 0 <= first < heap.headers.size, words.size == heap.words.size
-  require link_count(header) <= pieces.size * piece_length
-  require every piece in pieces { 0 <= piece < heap.headers.size }
-  require every at in 0..words.size {
-    heap.free_pieces.is_free[at / piece_length] or words[at] == heap.words[at]
-  }
-
-  require every index in 0..pieces.size * piece_length { words[place_of(pieces, index)] == 0 }
+  require 0 <= first < heap.headers.size, link_count(header) <= pieces.size * piece_length
+  require clears_only_free(heap, pieces, words)
   require not is_array(heap.headers, first), header.serial != 0, header.mark == heap.collector.mark
 
   spec headers = heap.headers.with_item_at(first, header)
   spec links = heap.links.with_item_at(first, no_links(link_count(header)))
 
-  claim links_are_stored(headers, heap.layout.with_item_at(first, pieces), words, links)
-  claim links_lead_to_the_living(headers, links, heap.collector.phase, heap.collector.mark)
-  claim marking_misses_no_link(headers, links, heap.collector)
-  claim unscanned_are_marked(headers, heap.collector)
+  claim links_are_sound(
+    headers,
+    heap.layout.with_item_at(first, pieces),
+    words,
+    links,
+    heap.collector,
+  )
 }
 
 // A new spine is put after all the others, so it's in the way of none, and of no copy.
@@ -35,11 +42,13 @@ proof fn adding_keeps_claims(
   first: u32,
   header: Header,
   pieces: List<Int>,
+  words: [Int],
   spines: SpineArea,
   collector: Collector,
 ) {
   spec headers = heap.headers.with_item_at(first, header)
   spec layout = heap.layout.with_item_at(first, pieces)
+  spec links = heap.links.with_item_at(first, no_links(link_count(header)))
 
   require first < heap.headers.size, not is_array(heap.headers, first)
   require header.serial > heap.last_serial, header.mark == heap.collector.mark
@@ -55,8 +64,17 @@ proof fn adding_keeps_claims(
 
   require pieces.size == size_of(header), pieces[0] == first
   require finds(header, first, spines.entries, 0, pieces)
-  require collector.phase == heap.collector.phase, collector.mark == heap.collector.mark
-  require collector.cursor == heap.collector.cursor, collector.job == heap.collector.job
+  require collector.has_place_of(heap.collector), collector.job == heap.collector.job
+  require clears_only_free(heap, pieces, words)
+
+  claim links_are_sound(headers, layout, words, links, heap.collector) by {
+    adding_keeps_links(heap, first, header, pieces, words)
+  }
+
+  claim stack_work(collector.unscanned, collector.unscanned_count, links)
+      == stack_work(collector.unscanned, collector.unscanned_count, heap.links) by {
+    relinking_adds_no_work(heap.collector, links, heap.links)
+  }
 
   claim headers_lead_to_pieces(headers, spines.entries, layout)
   claim spines_are_safe(headers, spines, collector) and spines_are_apart(headers)

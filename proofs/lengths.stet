@@ -20,15 +20,6 @@ spec fn is_fitted(job: Job, header: Header, before: Job, was: Header, first: u32
     }
 }
 
-// Whether the collector is where it was in its cycle, apart from its job.
-spec fn Collector.has_place_of(self, before: Collector) -> Bool {
-  @phase == before.phase
-    and @mark == before.mark
-    and @cursor == before.cursor
-    and @unscanned == before.unscanned
-    and @unscanned_count == before.unscanned_count
-}
-
 // Whether these differ from the heap's own only as a new length for one array calls for.
 spec fn has_new_length(
   heap: Heap,
