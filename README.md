@@ -320,6 +320,6 @@ the programs above. It also releases one for each kind of job and one that makes
 and without `must not panic`. Each is in a new project, and has to get no warning and need no long
 search for any of the package's proofs. test/release.sh does that for test/controller.stet alone.
 
-The claims are on `Heap` and its methods, and in copying.stet and proved.stet.
+The claims are on `Heap` and its methods, and in copying.stet and laws.stet.
 `stet prove --list-claims` lists them. promises.stet, shapes.stet and work.stet define the words in
 the ones that callers rely on, and invariants.stet the rest.

@@ -155,7 +155,11 @@ pub unique type Heap {
   claim links_lead_to_the_living(@headers, @links, @collector.phase, @collector.mark)
   claim marking_misses_no_link(@headers, @links, @collector)
   claim unscanned_are_marked(@headers, @collector)
-  // Three calls can't have claims, so proved.stet has theirs. A heap keeps its id for life.
+  // The claims below leave out three calls, and laws.stet has theirs. `as_slice` and `slice_from`
+  // lend elements that the caller writes to afterwards, so Stet lets no claim cover them.
+  // `copy_elements` can't have one if a caller that must not panic is to use it.
+  //
+  // A heap keeps its id for life.
   claim every pub method except [as_slice, slice_from, copy_elements] { @id == old @id }
   // Only `allocate` uses up an allocation.
   claim every pub method except [as_slice, slice_from, copy_elements, allocate] {

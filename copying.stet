@@ -7,6 +7,8 @@ part of arraylets
 //
 // If the source is in another heap, give that as `source_heap`. A link can't lead out of its heap,
 // so any links in that stretch have to be none.
+//
+// `has_copied`, below, is all that a copy promises.
 pub inline fn Heap.copy_elements(
   edit self,
   source: Array,
@@ -21,16 +23,44 @@ pub inline fn Heap.copy_elements(
   require (source_heap else self).kind(source) == @kind(target)
 
   // A `require` that loops would get every importer a warning. A caller that must not panic can
-  // still rule this out, so long as the function is `inline` and has no claims of its own. So its
-  // claims are on `try_copy`, and on `copy_stretch` in proved.stet.
+  // still rule this out, so long as the function is `inline` and has no claims of its own. So a
+  // caller's proof uses those of `try_copy`, and two laws state them of this function: the one
+  // below, and `law_copy_keeps_its_promises` in laws.stet.
   if not @try_copy(source, from, target, to, count, source_heap) {
     panic("a link can't lead to another heap's array")
   }
 }
 
-// A correct copy never panics. This law isn't in proved.stet because `must not panic` in this
-// project would reject the panic above if the module had no call of `copy_elements`.
-fn copy_correctly(
+// Whether the target's stretch now reads as the source's did, and nothing else has changed.
+pub spec fn Heap.has_copied(
+  self,
+  before: Heap,
+  source: Array,
+  from: Int,
+  target: Array,
+  to: Int,
+  count: Int,
+  source_heap: read Heap?,
+) -> Bool {
+  // This is as it was before the call, so an overlap can't garble the copy.
+  origin = source_heap else before
+
+  @reads_as_stretch(origin, source, from, target, to, count)
+    and @differs_only_in_stretch(before, target, to, count)
+    and @has_taken(before, 0)
+    and @keeps_records(before)
+    and @has_added_no_work(before)
+    and if source_heap is none {
+      @spares_only_targets(before, before.links_in(source, from, count))
+    } else {
+      // No link to another heap's array gets through, whatever the ids.
+      origin.is_unlinked(source, from, count) and @spares_only(before, none)
+    }
+}
+
+// This is only here to carry its claims. It isn't in laws.stet because `must not panic` in this
+// project would reject the panic in `copy_elements` if the module had no call of it.
+fn law_correct_copy_never_panics(
   edit heap: Heap,
   source: Array,
   from: Int,
@@ -50,7 +80,8 @@ fn copy_correctly(
   heap.copy_elements(source, from, target, to, count, source_heap)
 }
 
-// Returns false, and changes nothing, if the stretch has a link to another heap's array.
+// Does the copy. Returns false, and changes nothing, if the stretch has a link to another heap's
+// array.
 fn Heap.try_copy(
   edit self,
   source: Array,
@@ -66,24 +97,13 @@ fn Heap.try_copy(
   spec origin = source_heap else old self
 
   claim result == (source_heap is none or origin.is_unlinked(source, from, count))
-
-  // `origin` is as it was before the call, so an overlap can't garble the copy.
   claim if result {
-    @has_copy(origin, source, from, target, to, count)
+    @has_copied(old self, source, from, target, to, count, source_heap)
   } else {
     identical(self, old self)
   }
 
-  claim @differs_only_in_stretch(old self, target, to, count)
-  claim @has_taken(old self, 0) and @keeps_records(old self)
-  claim if source_heap is none {
-    @spares_only_targets(old self, (old self).links_in(source, from, count))
-  } else {
-    @spares_only(old self, none)
-  }
-
   claim @keeps_all_shapes(old self) by { marking_keeps_shapes(self, old self) }
-  claim @has_added_no_work(old self)
   claim never allocates
   claim never panics
   claim terminates
@@ -104,7 +124,7 @@ fn Heap.try_copy(
   prove (source_heap else self).links_in(source, from, count) == copied
   @copy_runs(source, from, target, to, count, source_heap)
   prove @has_pasted(marked, origin, source, from, target, to, count)
-  proof pasting_is_copying(self, marked, old self, origin, source, from, target, to, count)
+  proof is_a_copy(self, marked, old self, source, from, target, to, count, source_heap)
   true
 }
 

@@ -64,7 +64,7 @@ pub spec fn Heap.differs_only_in_stretch(
 }
 
 // Whether a stretch of `target` reads as a stretch of `source` does in `origin`.
-pub spec fn Heap.has_copy(
+pub spec fn Heap.reads_as_stretch(
   self,
   origin: Heap,
   source: Array,

@@ -146,7 +146,39 @@ proof fn links_read_as_listed(heap: Heap, array: Array, start: Size, count: Size
 }
 
 // What a caller sees of the marking and the pasting together.
-proof fn pasting_is_copying(
+proof fn is_a_copy(
+  after: Heap,
+  marked: Heap,
+  before: Heap,
+  source: Array,
+  from: Size,
+  target: Array,
+  to: Size,
+  count: Size,
+  source_heap: read Heap?,
+) {
+  spec origin = source_heap else before
+  spec copied = origin.links_in(source, from, count)
+
+  require origin.has_stretch(source, from, count), before.has_stretch(target, to, count)
+  require origin.kind(source) == before.kind(target)
+  require source_heap is none or origin.is_unlinked(source, from, count)
+  require marked.has_only_kept_targets(before, copied), after.has_added_no_work(before)
+  require after.has_pasted(marked, origin, source, from, target, to, count)
+
+  claim after.has_copied(before, source, from, target, to, count, source_heap)
+
+  prove after.reads_as_stretch(origin, source, from, target, to, count)
+  prove after.has_taken(before, 0) and after.keeps_records(before)
+  pasting_changes_only_stretch(after, marked, before, origin, source, from, target, to, count)
+  if source_heap is not none {
+    links_read_as_listed(origin, source, from, count)
+    prove every link in copied { link is none }
+    prove after.spares_only(before, none)
+  }
+}
+
+proof fn pasting_changes_only_stretch(
   after: Heap,
   marked: Heap,
   before: Heap,

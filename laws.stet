@@ -1,4 +1,6 @@
-// Laws that fit on no method. Most are about those that copy or lend a slice, which have no claims.
+// The promises that fit on no method. Most are about `copy_elements`, `as_slice` and `slice_from`,
+// which can't have claims. A function whose name begins with `law_` makes such a call just to carry
+// its claims, and no program runs it.
 
 import ./arraylets { Array, Heap }
 
@@ -16,8 +18,8 @@ pub proof fn heaps_share_no_array(x: Heap, y: Heap, a: Array, b: Array) {
   claim if y.has(b) { a != b }
 }
 
-// What a copy does, if it returns.
-pub fn copy_stretch(
+// Any copy that returns has done all that `has_copied`, in copying.stet, says.
+pub fn law_copy_keeps_its_promises(
   edit heap: Heap,
   source: Array,
   from: Int,
@@ -26,25 +28,10 @@ pub fn copy_stretch(
   count: Int,
   source_heap: read Heap?,
 ) {
-  spec origin = source_heap else old heap
+  claim heap.has_copied(old heap, source, from, target, to, count, source_heap)
+  claim heap.keeps_all_shapes(old heap)
 
-  // `origin` is as it was before the call, so an overlap can't garble the copy.
-  claim heap.has_copy(origin, source, from, target, to, count)
-  claim heap.differs_only_in_stretch(old heap, target, to, count)
-
-  // No link to another heap's array gets through, whatever the ids.
-  claim source_heap is none or origin.is_unlinked(source, from, count)
-
-  claim heap.has_taken(old heap, 0) and heap.keeps_records(old heap)
-  claim if source_heap is none {
-    heap.spares_only_targets(old heap, (old heap).links_in(source, from, count))
-  } else {
-    heap.spares_only(old heap, none)
-  }
-
-  claim heap.has_added_no_work(old heap) and heap.keeps_all_shapes(old heap)
-
-  // It takes away, moves and brings back no array.
+  // Like the heap's other methods, it takes away, moves and brings back no array.
   claim every array: Array {
     if (old heap).has(array) {
       heap.has_in_place(old heap, array) and heap.has_unmoved(old heap, array)
@@ -59,7 +46,7 @@ pub fn copy_stretch(
 }
 
 // A slice has the array's elements from `index`, up to the end of the array or of a piece.
-pub fn read_slice(heap: Heap, array: Array, index: Int) -> List<Int> {
+pub fn law_reading_a_slice(heap: Heap, array: Array, index: Int) -> List<Int> {
   require heap.has(array), heap.kind(array) == :numbers, 0 <= index < heap.length(array)
   claim index + result.size
     == if heap.is_contiguous(array) {
@@ -75,7 +62,7 @@ pub fn read_slice(heap: Heap, array: Array, index: Int) -> List<Int> {
 }
 
 // An array is lent whole if it's contiguous, and otherwise not at all.
-pub fn read_whole(heap: Heap, array: Array) -> List<Int>? {
+pub fn law_reading_a_whole_array(heap: Heap, array: Array) -> List<Int>? {
   require heap.has(array), heap.kind(array) == :numbers
   claim (result is not none) == heap.is_contiguous(array)
   claim if result is some(elements) {
@@ -89,9 +76,15 @@ pub fn read_whole(heap: Heap, array: Array) -> List<Int>? {
 }
 
 // A write anywhere in either slice does just what `set` would.
-pub fn write_in_slice(edit heap: Heap, array: Array, index: Int, at: Size, value: Int) -> Bool {
+pub fn law_writing_in_a_slice(
+  edit heap: Heap,
+  array: Array,
+  index: Int,
+  at: Size,
+  value: Int,
+) -> Bool {
   require heap.has(array), heap.kind(array) == :numbers, 0 <= index < heap.length(array)
-  claim result == (at < read_slice(old heap, array, index).size)
+  claim result == (at < law_reading_a_slice(old heap, array, index).size)
   claim if result {
     heap.get(array, index + at) == value
       and heap.differs_only_in_stretch(old heap, array, index + at, 1)
@@ -106,7 +99,7 @@ pub fn write_in_slice(edit heap: Heap, array: Array, index: Int, at: Size, value
   true
 }
 
-pub fn write_in_whole(edit heap: Heap, array: Array, index: Int, value: Int) {
+pub fn law_writing_in_a_whole_array(edit heap: Heap, array: Array, index: Int, value: Int) {
   require heap.has(array), heap.kind(array) == :numbers, 0 <= index < heap.length(array)
   require heap.is_contiguous(array)
   claim heap.get(array, index) == value
