@@ -274,6 +274,7 @@ fn Heap.copy_run(
   spec links = pasted_links(@links[target.piece], to, origin.links_in(source, from, count))
   @links = proof_only(@links.with_item_at(target.piece, links))
   proof relinking_adds_no_work(@collector, @links, old @links)
+  proof is_a_paste(self, old self, origin, source, from, target, to, count)
 }
 
 // How many elements lie side by side at the start of a stretch.

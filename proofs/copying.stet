@@ -132,6 +132,27 @@ proof fn pasting_keeps_links(
   }
 }
 
+proof fn is_a_paste(
+  after: Heap,
+  before: Heap,
+  origin: Heap,
+  source: Array,
+  from: Size,
+  target: Array,
+  to: Size,
+  count: Size,
+) {
+  require before.can_copy(origin, source, from, target, to, count)
+  require pastes_words(before, origin, source, from, target, to, count, after.words)
+
+  spec pasted = pasted_links(before.links[target.piece], to, origin.links_in(source, from, count))
+
+  require after.links == before.links.with_item_at(target.piece, pasted)
+  require identical(after, Heap { ..before, words: after.words, links: after.links })
+
+  claim after.has_pasted(before, origin, source, from, target, to, count)
+}
+
 proof fn links_read_as_listed(heap: Heap, array: Array, start: Size, count: Size) {
   require heap.has_stretch(array, start, count)
   claim every link in heap.links_in(array, start, count) {
