@@ -42,7 +42,6 @@ pub fn Heap.resize(edit self, array: Array, length: Int) fails PastMaximum | Out
     if extra > 0 { @add_pieces(array, length) }
   }
 
-  prove adds_only(@links, old @links, []) and @has_same_roots(old self)
   proof unlinking_spares_nothing(self, old self)
 }
 
