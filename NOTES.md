@@ -29,7 +29,6 @@ None.
 11. A program that imports the package and uses it correctly can be released, with no warning.
 
 ## Other rules
-- Holds are counted, so an array needs one `release` for its allocation and one for each `hold`.
 - A dropped array can still be used, held or linked to while `has` is true of it, and then all that
   it links to is alive too.
 - When marking ends, `has` turns false for all dead arrays and their spine space is free. Their
