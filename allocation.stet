@@ -23,7 +23,6 @@ fn Heap.allocate_run(edit self, length: Size, kind: Kind, maximum: Size?) -> Arr
   claim never panics
   claim terminates
 
-  header = @next_header(length, kind, maximum)
   size = pieces_for(length)
   spec was_free = @free_pieces.is_free
   first = try @free_pieces.take_run(size)
@@ -34,8 +33,9 @@ fn Heap.allocate_run(edit self, length: Size, kind: Kind, maximum: Size?) -> Arr
   @layout = proof_only(@layout.with_item_at(first, pieces))
   clear_pieces(edit @words, first, size)
 
+  @last_serial += 1
+  header = new_header(@last_serial, @collector.mark, length, kind, maximum)
   proof adding_keeps_claims(old self, u32(first), header, pieces, @words, @spines, @collector)
-  @last_serial = header.serial
   @has_had_maximum = proof_only(@has_had_maximum or header.has_maximum)
   array = add_array(edit @headers, edit @first_pieces, edit @links, @id, u32(first), header)
   proof is_an_allocation(self, old self, array)
@@ -56,13 +56,10 @@ fn Heap.allocate_scattered(edit self, length: Size, kind: Kind, maximum: Size?) 
   claim never panics
   claim terminates
 
-  var header = @next_header(length, kind, maximum)
   size = pieces_for(length)
-  room = header.room
+  room = maximum else length
   spec was_free = @free_pieces.is_free
   spine = @spines.add(pieces_for(room))
-  header.is_contiguous = false
-  header.spine = spine
   fill_spine(edit @spines, edit @free_pieces, edit @words, spine, 0, size)
   first = @spines.piece(spine, 0)
 
@@ -75,6 +72,12 @@ fn Heap.allocate_scattered(edit self, length: Size, kind: Kind, maximum: Size?) 
 
   // A new array is born marked.
   @collector.marked_spine_entries += pieces_for(room)
+  @last_serial += 1
+  header = Header {
+    ..new_header(@last_serial, @collector.mark, length, kind, maximum),
+    is_contiguous: false,
+    spine,
+  }
 
   // The new spine leads to the pieces that were taken, and they're blank.
   prove size_of(header) == size and spine_size(header) == pieces_for(room)
@@ -84,22 +87,21 @@ fn Heap.allocate_scattered(edit self, length: Size, kind: Kind, maximum: Size?) 
   }
 
   proof adding_keeps_claims(old self, first, header, pieces, @words, @spines, @collector)
-  @last_serial = header.serial
   @has_had_maximum = proof_only(@has_had_maximum or header.has_maximum)
   array = add_array(edit @headers, edit @first_pieces, edit @links, @id, first, header)
   proof is_an_allocation(self, old self, array)
   array
 }
 
-// The header that the next array gets, if it's contiguous.
-fn Heap.next_header(self, length: Size, kind: Kind, maximum: Size?) -> Header {
+// The header of a new array that's contiguous.
+fn new_header(serial: Int, mark: Bool, length: Size, kind: Kind, maximum: Size?) -> Header {
   Header {
-    serial: @last_serial + 1,
+    serial,
     length,
     room: maximum else length,
     kind,
     holds: 1,
-    mark: @collector.mark,
+    mark,
     has_maximum: maximum is not none,
   }
 }
